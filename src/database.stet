@@ -26,5 +26,27 @@ pub Migrations is db.Schema {
       "create_font",
       "create table font (id bigserial primary key, name text not null unique)",
     ),
+
+    // Each foreign key has the font's id in it, so that no row can refer to another font's.
+    db.step(
+      "create_glyph",
+      """
+        create table glyph (
+          font_id bigint not null references font,
+          id bigserial,
+          name text not null,
+          primary key (font_id, id),
+          unique (font_id, name));
+
+        create table component (
+          font_id bigint not null,
+          glyph_id bigint not null,
+          base_id bigint not null,
+          primary key (font_id, glyph_id, base_id),
+          foreign key (font_id, glyph_id) references glyph,
+          constraint base_is_kept foreign key (font_id, base_id) references glyph);
+        create index component_by_base on component (font_id, base_id)
+        """,
+    ),
   ]
 }

@@ -12,10 +12,18 @@ import ./access { Role }
 import ./accounts
 import ./database
 import ./fonts
+import ./glyphs
+import ./refusals
 
 fn add_routes(edit router: http.Router<Text>) {
   accounts.add_routes(edit router)
   fonts.add_routes(edit router)
+
+  // One request can import a whole font.
+  router.with(http.Options { max_body: 32 << 20, cpu: 2s }, group => {
+    glyphs.add_routes(edit group)
+  })
+
   router.health("/healthz", () => true)
 }
 
@@ -34,9 +42,8 @@ fn main() {
   // Check the settings first, since a migration can't be undone.
   http_config.validate(host)
 
-  // Transactions behave as if they ran one at a time, across all copies of the server. So what a
-  // handler has checked is still true when it commits.
-  var opened = db.open_from_settings(db.all_serializable())
+  // A font's changes take turns by its lock (access.LockedFont), so they need no stricter level.
+  var opened = db.open_from_settings(db.all_read_committed())
   opened.migrate<database.Migrations>()
 
   // Up to four cores serve requests. They share what's created above, and the database's
@@ -48,7 +55,7 @@ fn main() {
         port,
         http_config,
         request => access.sign_in(request, admin_token),
-        http.json_errors,
+        refusals.respond,
         add_routes,
       )
     }
