@@ -1,5 +1,30 @@
 // A font's glyphs, and the classes that they're in.
+import json { Json }
 import sql { Row }
 
 pub type GlyphId = distinct Int
 pub GlyphId is Row
+
+pub type ClassId = distinct Int
+pub ClassId is Row
+
+// A place in a pair. A left class is for glyphs that come first.
+pub type Side = left | right
+pub Side is Json
+pub Side is Row
+
+// What a kerning record names on one side.
+pub type Party = glyph(GlyphId) | class(ClassId)
+
+// One glyph's classes. There's only room for one on each side.
+pub data Membership { left: ClassId? = none, right: ClassId? = none }
+
+pub data Grouping { glyphs: Map<GlyphId, Membership> }
+
+pub fn Grouping.class_of(self, side: Side, glyph: GlyphId) -> ClassId? {
+  membership = try @glyphs.get(glyph)
+  match side {
+    :left => membership.left
+    :right => membership.right
+  }
+}

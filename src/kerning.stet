@@ -1,0 +1,65 @@
+// A font's kerning records, and which of them decides the spacing of a pair of glyphs.
+import ./grouping { GlyphId, Grouping, Party, Side }
+
+// In font units. The range is that of OpenType's kerning tables.
+pub type Spacing = i16
+
+pub data Pair { left: Party, right: Party }
+pub type Records = Map<Pair, Spacing>
+
+pub data Kerning { grouping: Grouping, records: Records }
+
+// The pairs whose records can apply to these two glyphs, in order of precedence. A place is none if
+// it needs a class that the glyph doesn't have.
+pub fn candidates(grouping: Grouping, left: GlyphId, right: GlyphId) -> [Pair?; 4] {
+  left_class = grouping.class_of(:left, left)
+  right_class = grouping.class_of(:right, right)
+  [
+    Pair { left: :glyph(left), right: :glyph(right) },
+    right_class.map(class => Pair { left: :glyph(left), right: :class(class) }),
+    left_class.map(class => Pair { left: :class(class), right: :glyph(right) }),
+    if left_class is some(first) and right_class is some(second) {
+      Pair { left: :class(first), right: :class(second) }
+    } else {
+      none
+    },
+  ]
+}
+
+spec fn stands_for(grouping: Grouping, side: Side, party: Party, glyph: GlyphId) -> Bool {
+  match party {
+    :glyph(named) => named == glyph
+    :class(class) => grouping.class_of(side, glyph) == class
+  }
+}
+
+spec fn applies(grouping: Grouping, pair: Pair, left: GlyphId, right: GlyphId) -> Bool {
+  stands_for(grouping, :left, pair.left, left) and stands_for(grouping, :right, pair.right, right)
+}
+
+// Naming a glyph counts for more than naming its class, and for more on the left than on the right.
+spec fn precedence(pair: Pair) -> Int {
+  (if pair.left is :glyph(_) { 2 } else { 0 }) + (if pair.right is :glyph(_) { 1 } else { 0 })
+}
+
+pub fn Kerning.deciding_record(self, left: GlyphId, right: GlyphId) -> Pair? {
+  claim if result is some(pair) { @records.has(pair) and applies(@grouping, pair, left, right) }
+
+  // It outranks every other record that applies, and it's only none if no record does.
+  claim every other, _ in @records {
+    if applies(@grouping, other, left, right) {
+      result is some(pair) and (other == pair or precedence(other) < precedence(pair))
+    }
+  }
+
+  for candidate in candidates(@grouping, left, right) {
+    if candidate is some(pair) and @records.has(pair) { return pair }
+  }
+
+  none
+}
+
+pub fn Kerning.spacing(self, left: GlyphId, right: GlyphId) -> Spacing {
+  pair = @deciding_record(left, right) else return 0
+  @records[pair]
+}
