@@ -17,6 +17,7 @@ pub fn most_common(values: [Spacing], preferred: Spacing) -> Spacing {
   var counts = Map<Spacing, Int>()
   for at, value in values {
     invariant every other: Spacing { (counts.get(other) else 0) == values[..at].count_of(other) }
+
     counts.increment(value)
   }
 
@@ -25,6 +26,7 @@ pub fn most_common(values: [Spacing], preferred: Spacing) -> Spacing {
     invariant most == values.count_of(best)
     invariant best == preferred or values.count_of(preferred) < most
     invariant every other: Spacing { _rest.has(other) or values.count_of(other) <= most }
+
     if count > most or (count == most and best != preferred and is_milder(value, best)) {
       best = value
       most = count

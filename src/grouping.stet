@@ -28,3 +28,10 @@ pub fn Grouping.class_of(self, side: Side, glyph: GlyphId) -> ClassId? {
     :right => membership.right
   }
 }
+
+// Each class on this side with its members, and each glyph that has no class there, by itself.
+pub fn Grouping.parties(self, side: Side) -> Map<Party, List<GlyphId>> {
+  @glyphs.keys().group_by(glyph => {
+    if @class_of(side, glyph) is some(class) { Party.class(class) } else { Party.glyph(glyph) }
+  })
+}
