@@ -137,3 +137,34 @@ Components is tables.OfTenant {
 
 pub fn OpenFont.components(self) -> sql.Rows<Components> { Components.readable(@tenant) }
 pub fn LockedFont.components(self) -> sql.Writable<Components> { Components.writable(@open.tenant) }
+
+pub type Classes {}
+
+Classes is tables.OfTenant {
+  Tenant = Font
+  name = "kerning_class"
+  tenant_column = "font_id"
+}
+
+pub fn OpenFont.classes(self) -> sql.Rows<Classes> { Classes.readable(@tenant) }
+
+pub type Members {}
+
+Members is tables.OfTenant {
+  Tenant = Font
+  name = "class_member"
+  tenant_column = "font_id"
+}
+
+pub fn OpenFont.members(self) -> sql.Rows<Members> { Members.readable(@tenant) }
+
+pub type Records {}
+
+Records is tables.OfTenant {
+  Tenant = Font
+  name = "kerning_record"
+  tenant_column = "font_id"
+}
+
+pub fn OpenFont.records(self) -> sql.Rows<Records> { Records.readable(@tenant) }
+pub fn LockedFont.records(self) -> sql.Writable<Records> { Records.writable(@open.tenant) }

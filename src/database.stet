@@ -48,5 +48,56 @@ pub Migrations is db.Schema {
         create index component_by_base on component (font_id, base_id)
         """,
     ),
+    db.step(
+      "create_kerning_class",
+      """
+        create table kerning_class (
+          font_id bigint not null references font,
+          id bigserial,
+          side text not null check (side in ('left', 'right')),
+          name text not null,
+          primary key (font_id, id),
+          unique (font_id, id, side),
+          unique (font_id, side, name));
+
+        create table class_member (
+          font_id bigint not null,
+          glyph_id bigint not null,
+          side text not null,
+          class_id bigint not null,
+          constraint one_class_on_each_side primary key (font_id, glyph_id, side),
+          foreign key (font_id, glyph_id) references glyph,
+          foreign key (font_id, class_id, side) references kerning_class (font_id, id, side));
+        create index member_by_class on class_member (font_id, class_id)
+        """,
+    ),
+
+    // The generated columns give each id a foreign key of its kind. None of them cascades, so a
+    // glyph or a class can't take a record with it unnoticed.
+    db.step(
+      "create_kerning_record",
+      """
+        create table kerning_record (
+          font_id bigint not null references font,
+          left_is_class boolean not null,
+          left_id bigint not null,
+          right_is_class boolean not null,
+          right_id bigint not null,
+          value smallint not null,
+          left_glyph bigint generated always as (case when not left_is_class then left_id end) stored,
+          left_class bigint generated always as (case when left_is_class then left_id end) stored,
+          right_glyph bigint generated always as (case when not right_is_class then right_id end) stored,
+          right_class bigint generated always as (case when right_is_class then right_id end) stored,
+          primary key (font_id, left_is_class, left_id, right_is_class, right_id),
+          foreign key (font_id, left_glyph) references glyph,
+          foreign key (font_id, left_class) references kerning_class,
+          foreign key (font_id, right_glyph) references glyph,
+          foreign key (font_id, right_class) references kerning_class);
+        create index on kerning_record (left_glyph) where left_glyph is not null;
+        create index on kerning_record (left_class) where left_class is not null;
+        create index on kerning_record (right_glyph) where right_glyph is not null;
+        create index on kerning_record (right_class) where right_class is not null
+        """,
+    ),
   ]
 }

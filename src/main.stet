@@ -13,6 +13,7 @@ import ./accounts
 import ./database
 import ./fonts
 import ./glyphs
+import ./records
 import ./refusals
 
 fn add_routes(edit router: http.Router<Text>) {
@@ -22,6 +23,7 @@ fn add_routes(edit router: http.Router<Text>) {
   // One request can import a whole font.
   router.with(http.Options { max_body: 32 << 20, cpu: 2s }, group => {
     glyphs.add_routes(edit group)
+    records.add_routes(edit group)
   })
 
   router.health("/healthz", () => true)

@@ -106,3 +106,63 @@ test "components can be replaced, unless that builds a glyph from itself" {
     expect ann.get("/fonts/1/glyphs").json_at("items.1.components") == `["V"]`
   })
 }
+
+// ## Records and lookups
+
+// Records are written as in "@T o -80, V A -60".
+fn kern(client: TestClient, records: Str) -> Reply {
+  items = records.split(',').map(record => {
+    [left, right, value] = record.words().list() else panic("a record has three words")
+    `{"left":"` + left + `","right":"` + right + `","value":` + value + "}"
+  })
+
+  client.post("/fonts/1/records", `{"records":[` + items.join(",") + "]}")
+}
+
+fn record_at(reply: Reply, path: Str) -> Text {
+  "{reply.text_at("{path}.left")} {reply.text_at("{path}.right")} {reply.int_at("{path}.value")}"
+}
+
+// All of the font's records, sorted.
+fn records_of(client: TestClient) -> Text {
+  page = client.get("/fonts/1/records")
+  List.filled_by(page.int_at("items.size"), at => record_at(page, "items.{at}")).sorted().join(", ")
+}
+
+fn look_up(client: TestClient, left: Str, right: Str) -> Reply {
+  client.get("/fonts/1/spacing?left={left}&right={right}")
+}
+
+test "a record is written, replaced, looked up and deleted" {
+  with_server(() => {
+    ann = start_font()
+    expect kern(ann, "T o -32768, V A 32767").int_at("records") == 2
+    expect kern(ann, "T o -80, A A 0").int_at("records") == 3
+    expect records_of(ann) == "A A 0, T o -80, V A 32767"
+    expect look_up(ann, "T", "o").body
+      == `{"spacing":-80,"decided_by":{"left":"T","right":"o","value":-80},"overridden":[]}`
+    expect record_at(look_up(ann, "A", "A"), "decided_by") == "A A 0"
+
+    first = ann.get("/fonts/1/records?limit=2")
+    expect ann.get("/fonts/1/records?after={first.text_at("next")}").int_at("items.size") == 1
+
+    expect ann.delete("/fonts/1/records/T/o").status() == 204
+    expect refusal(ann.delete("/fonts/1/records/T/o")) == "404 unknown_record"
+    expect look_up(ann, "T", "o").body == `{"spacing":0,"decided_by":null,"overridden":[]}`
+    expect refusal(look_up(ann, "T", "Z")) == "404 unknown_glyph"
+  })
+}
+
+test "a batch with one bad record saves none" {
+  with_server(() => {
+    ann = start_font()
+    expect refusal(kern(ann, "T o -80, T Z 1")) == "404 unknown_glyph"
+    expect refusal(kern(ann, "T o -80, @T o 1")) == "404 unknown_class"
+    expect refusal(kern(ann, "T o -80, T o -70")) == "400 repeated_pair"
+    for bad in ["T a 1.5", "T a 32768", "T a -32769", "@@T a 1"] {
+      expect kern(ann, "T o -80, {bad}").status() == 400
+    }
+
+    expect records_of(ann) == ""
+  })
+}

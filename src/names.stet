@@ -1,8 +1,8 @@
-// Callers know glyphs by their names, and the rest of the program by their ids.
+// Callers know glyphs and classes by their names, and the rest of the program by their ids.
 import sql { Row }
 import server/db { Tx }
 import ./access { OpenFont }
-import ./grouping { GlyphId }
+import ./grouping { ClassId, GlyphId, Party, Side }
 import ./refusals
 
 pub const max_glyphs = 10_000
@@ -17,6 +17,11 @@ pub fn is_name(text: Str) -> Bool {
 pub type Name = Text where is_name(it), "must be 1 to 63 of A-Z, a-z, 0-9, '.', '_' and '-'"
 pub type Names = List<Name> where 1 <= it.size <= max_glyphs, "must have 1 to 10000 names"
 
+// A glyph's name, or a class's after an @, as in a feature file.
+pub type PartyName = Text
+  where is_name(it.trim_prefix("@")), "must be a glyph's name, or @ and a class's"
+
+data NamedClass is Row { id: ClassId, name: Text }
 data NamedGlyph is Row { id: GlyphId, name: Text }
 
 // Has an id for each of `names`, or fails with 404.
@@ -33,6 +38,59 @@ pub fn glyph_ids(edit tx: Tx, font: OpenFont, names: [Text]) -> Map<Text, GlyphI
 
 pub fn glyph_id(edit tx: Tx, font: OpenFont, name: Str) -> GlyphId {
   glyph_ids(edit tx, font, [copy name])[name]
+}
+
+// Has an id for each of `names`, or fails with 404.
+pub fn class_ids(edit tx: Tx, font: OpenFont, side: Side, names: [Text]) -> Map<Text, ClassId> {
+  rows = tx.all<NamedClass>("""
+    select id, name from {font.classes()} where side = {side} and name = any({Set.of(names)})
+    """)
+  ids = Map.of(rows, row => (copy row.name, row.id))
+  if names.first_where(name => not ids.has(name)) is some(name) {
+    fail refusals.unknown("unknown_class", `There's no class {name} on that side.`, name)
+  }
+
+  ids
+}
+
+// The party for each of `names`, in the same order. Fails with 404 if one is unknown.
+pub fn parties(edit tx: Tx, font: OpenFont, side: Side, names: [Text]) -> List<Party> {
+  glyphs = glyph_ids(edit tx, font, names.filter(name => not name.starts_with("@")))
+  classes = class_ids(
+    edit tx,
+    font,
+    side,
+    names.filter_map(name => name.strip_prefix("@").map(rest => Text(rest))),
+  )
+  names.map(name => {
+    if name.strip_prefix("@") is some(class) {
+      Party.class(classes[class])
+    } else {
+      Party.glyph(glyphs[name])
+    }
+  })
+}
+
+// The reverse of `parties`.
+pub fn party_names(edit tx: Tx, font: OpenFont, wanted: [Party]) -> Map<Party, Text> {
+  var glyphs = Set<GlyphId>(), classes = Set<ClassId>()
+  for party in wanted {
+    match party {
+      :glyph(id) => glyphs.add(id)
+      :class(id) => classes.add(id)
+    }
+  }
+
+  var names = Map<Party, Text>()
+  for row in tx.all<NamedGlyph>("select id, name from {font.glyphs()} where id = any({glyphs})") {
+    names[:glyph(row.id)] = row.name
+  }
+
+  for row in tx.all<NamedClass>("select id, name from {font.classes()} where id = any({classes})") {
+    names[:class(row.id)] = "@{row.name}"
+  }
+
+  names
 }
 
 expect ["A", "a.sc", ".notdef", "f_f_i", "ka-deva", "x".repeat(63)].all(name => is_name(name))

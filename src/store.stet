@@ -1,0 +1,118 @@
+// Reads and writes a font's grouping and records.
+import error
+import sql { Row }
+import server/db { Page, Tx }
+import server/row
+import ./access { LockedFont, OpenFont }
+import ./grouping { ClassId, GlyphId, Grouping, Membership, Party }
+import ./kerning { Kerning, Pair, Records, Spacing }
+
+pub const max_records = 200_000
+
+pub fn too_many_records() -> error.Error {
+  error.conflict("A font can have at most {max_records} records.", code: "too_many_records")
+}
+
+// ## Rows
+
+data GlyphRow is Row { id: GlyphId, left_class: ClassId?, right_class: ClassId? }
+
+fn glyph_rows(font: OpenFont) -> sql.Rows<GlyphRow> {
+  """
+    select glyph.id,
+      (select class_id from {font.members()} where glyph_id = glyph.id and side = 'left') as left_class,
+      (select class_id from {font.members()} where glyph_id = glyph.id and side = 'right') as right_class
+    from {font.glyphs()} glyph
+    """
+}
+
+fn grouping_of(rows: [GlyphRow]) -> Grouping {
+  Grouping {
+    glyphs: Map.of(
+      rows,
+      row => (row.id, Membership { left: row.left_class, right: row.right_class }),
+    ),
+  }
+}
+
+data PairRow is Row { left_is_class: Bool, left_id: Int, right_is_class: Bool, right_id: Int }
+data RecordRow is Row { pair: PairRow, value: Spacing }
+
+const pair_columns: Sql = "left_is_class, left_id, right_is_class, right_id"
+
+fn PairRow.of(pair: Pair) -> PairRow {
+  claim result.to_pair() == pair
+
+  (left_is_class, left_id) = columns_of(pair.left)
+  (right_is_class, right_id) = columns_of(pair.right)
+  PairRow { left_is_class, left_id, right_is_class, right_id }
+}
+
+fn PairRow.to_pair(self) -> Pair {
+  Pair { left: party_of(@left_is_class, @left_id), right: party_of(@right_is_class, @right_id) }
+}
+
+fn columns_of(party: Party) -> (Bool, Int) {
+  match party {
+    :glyph(id) => (false, Int(id))
+    :class(id) => (true, Int(id))
+  }
+}
+
+fn party_of(is_class: Bool, id: Int) -> Party {
+  if is_class { :class(ClassId(id)) } else { :glyph(GlyphId(id)) }
+}
+
+fn records_of(rows: [RecordRow]) -> Records { Map.of(rows, row => (row.pair.to_pair(), row.value)) }
+
+fn is_one_of(pairs: [Pair]) -> sql.Fragment<RecordRow> {
+  rows = pairs.map(pair => PairRow.of(pair))
+  """
+    ({pair_columns}) in (select * from unnest(
+      {rows.map(row => row.left_is_class)}::boolean[], {rows.map(row => row.left_id)}::bigint[],
+      {rows.map(row => row.right_is_class)}::boolean[], {rows.map(row => row.right_id)}::bigint[]))
+    """
+}
+
+// ## Reading
+
+// Just these two glyphs, and the records that apply to them as a pair.
+pub fn load_pair(edit tx: Tx, font: OpenFont, left: GlyphId, right: GlyphId) -> Kerning {
+  grouping =
+    grouping_of(tx.all<GlyphRow>("select * from {glyph_rows(font)} where id in ({left}, {right})"))
+  pairs = kerning.candidates(grouping, left, right).filter_map(candidate => candidate)
+  rows =
+    tx.all<RecordRow>("select {pair_columns}, value from {font.records()} where {is_one_of(pairs)}")
+  Kerning { grouping, records: records_of(rows) }
+}
+
+pub fn page_of_records(
+  edit tx: Tx,
+  font: OpenFont,
+  wanted: db.PageRequest,
+) -> Page<(Pair, Spacing)> {
+  page =
+    tx.page<RecordRow>(font.records(), "left_is_class, left_id, right_is_class, right_id", wanted)
+  Page { items: page.items.map(row => (row.pair.to_pair(), row.value)), next: page.next }
+}
+
+// ## Writing
+
+// Adds or replaces these records, and returns how many the font then has.
+pub fn put_records(edit tx: Tx, font: LockedFont, records: Records) -> Int {
+  rows = records.map((pair, value) => RecordRow { pair: PairRow.of(pair), value })
+  _ = tx.insert_all(
+    font.records(),
+    rows,
+    on_conflict: "(left_is_class, left_id, right_is_class, right_id) do update set value = excluded.value",
+  )
+
+  count = row.required(tx.one<Int>("select count(*) from {font.records()}"))
+  if count > max_records { fail too_many_records() }
+  count
+}
+
+// Returns how many of them there were.
+pub fn delete_records(edit tx: Tx, font: LockedFont, pairs: [Pair]) -> Int {
+  tx.execute_and_count("delete from {font.records()} where {is_one_of(pairs)}")
+}
