@@ -9,3 +9,6 @@ limits src/main.stet
   only src/access may use server/tables
   only src/access may use owned.any_tenant
   nobody may use db.unchecked
+
+  // A glyph can only change its class through store.regroup, which keeps every pair's spacing.
+  only src/store may use src/access.LockedFont.members, src/access.LockedFont.records

@@ -147,6 +147,7 @@ Classes is tables.OfTenant {
 }
 
 pub fn OpenFont.classes(self) -> sql.Rows<Classes> { Classes.readable(@tenant) }
+pub fn LockedFont.classes(self) -> sql.Writable<Classes> { Classes.writable(@open.tenant) }
 
 pub type Members {}
 
@@ -157,6 +158,7 @@ Members is tables.OfTenant {
 }
 
 pub fn OpenFont.members(self) -> sql.Rows<Members> { Members.readable(@tenant) }
+pub fn LockedFont.members(self) -> sql.Writable<Members> { Members.writable(@open.tenant) }
 
 pub type Records {}
 

@@ -35,3 +35,17 @@ pub fn Grouping.parties(self, side: Side) -> Map<Party, List<GlyphId>> {
     if @class_of(side, glyph) is some(class) { Party.class(class) } else { Party.glyph(glyph) }
   })
 }
+
+pub fn Grouping.members(self, side: Side, class: ClassId) -> List<GlyphId> {
+  @glyphs.keys().filter(glyph => @class_of(side, glyph) == class)
+}
+
+// Puts these glyphs in `class`, or in none, and so takes them out of the classes that they were in.
+pub fn Grouping.assign(edit self, side: Side, moved: [GlyphId], class: ClassId?) {
+  for glyph in moved {
+    match side {
+      :left => @glyphs[glyph].left = class
+      :right => @glyphs[glyph].right = class
+    }
+  }
+}

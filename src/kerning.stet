@@ -63,3 +63,18 @@ pub fn Kerning.spacing(self, left: GlyphId, right: GlyphId) -> Spacing {
   pair = @deciding_record(left, right) else return 0
   @records[pair]
 }
+
+pub data Difference { written: Records, discarded: List<Pair> }
+
+// What to write and to delete, to turn the records `before` into those `after`.
+pub fn difference(before: Records, after: Records) -> Difference {
+  claim every pair: Pair {
+    kept = if result.discarded.has(pair) { none } else { before.get(pair) }
+    after.get(pair) == (result.written.get(pair) else kept)
+  }
+
+  Difference {
+    written: after.filter((pair, value) => before.get(pair) != value),
+    discarded: before.keys().filter(pair => not after.has(pair)),
+  }
+}

@@ -10,6 +10,7 @@ import server/db { Db, Tx }
 import server/http
 import ./access { Role }
 import ./accounts
+import ./classes
 import ./database
 import ./fonts
 import ./glyphs
@@ -24,6 +25,7 @@ fn add_routes(edit router: http.Router<Text>) {
   router.with(http.Options { max_body: 32 << 20, cpu: 2s }, group => {
     glyphs.add_routes(edit group)
     records.add_routes(edit group)
+    classes.add_routes(edit group)
   })
 
   router.health("/healthz", () => true)

@@ -166,3 +166,76 @@ test "a batch with one bad record saves none" {
     expect records_of(ann) == ""
   })
 }
+
+// ## Classes
+
+fn create_class(client: TestClient, side: Str, name: Str, glyphs: Str) -> Reply {
+  body = json.object().text("side", side).text("name", name).put("glyphs", words(glyphs))
+  client.post("/fonts/1/classes", body.finish())
+}
+
+fn words(text: Str) -> List<Text> { text.words().map(word => Text(word)) }
+
+// As in "left V: V W, right O: e o".
+fn classes_of(client: TestClient) -> Text {
+  page = client.get("/fonts/1/classes")
+  List
+    .filled_by(page.int_at("items.size"), at => {
+      glyphs = json.decode<List<Text>>(page.json_at("items.{at}.glyphs")).join(" ")
+      "{page.text_at("items.{at}.side")} {page.text_at("items.{at}.name")}: {glyphs}"
+    })
+    .join(", ")
+}
+
+// The font of `start_font`, with classes and some kerning.
+fn start_kerned_font() -> TestClient {
+  ann = start_font()
+  expect create_class(ann, "left", "V", "V W").status() == 201
+  expect create_class(ann, "left", "Y", "Y").status() == 201
+  expect create_class(ann, "right", "O", "c e o").status() == 201
+  expect create_class(ann, "right", "A", "A Aacute").status() == 201
+  expect kern(ann, "@V @O -40, @V @A -70, @Y @O -90, @Y @A -70, Y c -40").status() == 200
+  ann
+}
+
+test "a lookup shows the deciding record, and those that it overrides" {
+  with_server(() => {
+    ann = start_kerned_font()
+    expect record_at(look_up(ann, "W", "e"), "decided_by") == "@V @O -40"
+    expect kern(ann, "@V e -30, W @O 0").status() == 200
+
+    found = look_up(add_account("rex", :reviewer), "W", "e")
+    expect found.int_at("spacing") == 0 and record_at(found, "decided_by") == "W @O 0"
+    expect found.int_at("overridden.size") == 2
+    expect record_at(found, "overridden.0") == "@V e -30"
+    expect record_at(found, "overridden.1") == "@V @O -40"
+  })
+}
+
+test "a new class takes its members' most common value, and deleting it hands that back" {
+  with_server(() => {
+    ann = start_font()
+    expect kern(ann, "V o -40, W o -40, Y o -90, V a -10, T o -80").status() == 200
+    expect create_class(ann, "left", "V", "V W Y").body == `{"written":1,"discarded":2,"records":4}`
+    expect records_of(ann) == "@V o -40, T o -80, V a -10, Y o -90"
+    expect classes_of(ann) == "left V: V W Y"
+
+    expect ann.delete("/fonts/1/classes/left/V").status() == 200
+    expect records_of(ann) == "T o -80, V a -10, V o -40, W o -40, Y o -90"
+    expect classes_of(ann) == ""
+    expect refusal(ann.delete("/fonts/1/classes/left/V")) == "404 unknown_class"
+  })
+}
+
+test "a glyph can have one class on each side, but not two on one" {
+  with_server(() => {
+    ann = start_font()
+    expect create_class(ann, "left", "V", "V W").status() == 201
+    expect create_class(ann, "right", "V", "V").status() == 201
+    expect refusal(create_class(ann, "left", "W", "Y W")) == "409 already_in_class"
+    expect refusal(create_class(ann, "left", "V", "Y")) == "409 name_taken"
+    expect refusal(create_class(ann, "left", "Z", "Z")) == "404 unknown_glyph"
+    expect create_class(ann, "left", "Empty", "").status() == 400
+    expect classes_of(ann) == "left V: V W, right V: V"
+  })
+}

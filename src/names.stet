@@ -53,6 +53,10 @@ pub fn class_ids(edit tx: Tx, font: OpenFont, side: Side, names: [Text]) -> Map<
   ids
 }
 
+pub fn class_id(edit tx: Tx, font: OpenFont, side: Side, name: Str) -> ClassId {
+  class_ids(edit tx, font, side, [copy name])[name]
+}
+
 // The party for each of `names`, in the same order. Fails with 404 if one is unknown.
 pub fn parties(edit tx: Tx, font: OpenFont, side: Side, names: [Text]) -> List<Party> {
   glyphs = glyph_ids(edit tx, font, names.filter(name => not name.starts_with("@")))

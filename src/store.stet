@@ -1,15 +1,17 @@
 // Reads and writes a font's grouping and records.
 import error
+import json { Json }
 import sql { Row }
 import server/db { Page, Tx }
 import server/row
 import ./access { LockedFont, OpenFont }
-import ./grouping { ClassId, GlyphId, Grouping, Membership, Party }
+import ./grouping { ClassId, GlyphId, Grouping, Membership, Party, Side }
 import ./kerning { Kerning, Pair, Records, Spacing }
+import ./reorganize
 
 pub const max_records = 200_000
 
-pub fn too_many_records() -> error.Error {
+fn too_many_records() -> error.Error {
   error.conflict("A font can have at most {max_records} records.", code: "too_many_records")
 }
 
@@ -76,6 +78,13 @@ fn is_one_of(pairs: [Pair]) -> sql.Fragment<RecordRow> {
 
 // ## Reading
 
+fn load(edit tx: Tx, font: OpenFont) -> Kerning {
+  Kerning {
+    grouping: grouping_of(tx.all<GlyphRow>("select * from {glyph_rows(font)}")),
+    records: records_of(tx.all<RecordRow>("select {pair_columns}, value from {font.records()}")),
+  }
+}
+
 // Just these two glyphs, and the records that apply to them as a pair.
 pub fn load_pair(edit tx: Tx, font: OpenFont, left: GlyphId, right: GlyphId) -> Kerning {
   grouping =
@@ -115,4 +124,53 @@ pub fn put_records(edit tx: Tx, font: LockedFont, records: Records) -> Int {
 // Returns how many of them there were.
 pub fn delete_records(edit tx: Tx, font: LockedFont, pairs: [Pair]) -> Int {
   tx.execute_and_count("delete from {font.records()} where {is_one_of(pairs)}")
+}
+
+// ## Regrouping
+
+// How many records were added or given a new value, how many were deleted, and how many are left.
+pub data Outcome is Json { written: Int, discarded: Int, records: Int }
+
+// Lets `change` edit the font's grouping, and saves that with the records that keep every pair's
+// spacing. A class that's left with no members is deleted.
+pub fn regroup(
+  edit tx: Tx,
+  font: LockedFont,
+  change: pure fn(edit Grouping) fails error.Error,
+) -> Outcome {
+  before = load(edit tx, font.open)
+  var grouping = copy before.grouping
+  change(edit grouping)
+  after = reorganize.reorganized(before, grouping, max_records) catch _ { fail too_many_records() }
+
+  difference = kerning.difference(before.records, after.records)
+  discarded = delete_records(edit tx, font, difference.discarded)
+  records = put_records(edit tx, font, difference.written)
+  for side in Side.all {
+    save_members(edit tx, font, side, before.grouping, after.grouping)
+  }
+
+  tx.execute("""
+    delete from {font.classes()}
+    where not exists (select 1 from {font.members()} member where member.class_id = kerning_class.id)
+    """)
+
+  Outcome { written: difference.written.size, discarded, records }
+}
+
+data MemberRow is Row { glyph_id: GlyphId, side: Side, class_id: ClassId }
+
+fn save_members(edit tx: Tx, font: LockedFont, side: Side, before: Grouping, after: Grouping) {
+  moved = before.glyphs.keys()
+    .filter(glyph => before.class_of(side, glyph) != after.class_of(side, glyph))
+  if moved.is_empty() { return }
+
+  tx.execute("delete from {font.members()} where side = {side} and glyph_id = any({moved})")
+  rows = moved.filter_map(glyph => MemberRow {
+    glyph_id: glyph,
+    side,
+    class_id: try after.class_of(side, glyph),
+  })
+
+  _ = tx.insert_all(font.members(), rows)
 }

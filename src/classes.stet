@@ -1,0 +1,73 @@
+// Designers create, merge, split and delete classes, and move glyphs between them. Each handler
+// only says who goes where, and store.regroup keeps the spacing.
+import json { Json }
+import sql { Row }
+import server/db { Page, Tx }
+import server/http { Created }
+import server/owned
+import server/verbs { Verbs }
+import ./access { LockedFont, OpenFont }
+import ./grouping { ClassId, Side }
+import ./names { Name, Names }
+import ./refusals
+import ./store { Outcome }
+
+pub fn add_routes(edit router: http.Router<Text>) {
+  router.query("GET /fonts/:font_id/classes", list_classes)
+  router.change("POST /fonts/:font_id/classes", create_class)
+  router.change("DELETE /fonts/:font_id/classes/:side/:name", delete_class)
+}
+
+data Class is Json, Row { side: Side, name: Text, glyphs: List<Text> }
+
+fn list_classes(font: OpenFont, edit tx: Tx, paging: owned.Wanted<1000>) -> Page<Class> {
+  classes: sql.Rows<Class> = """
+    select class.side, class.name,
+      array(
+        select glyph.name from {font.members()} member
+        join {font.glyphs()} glyph on glyph.id = member.glyph_id
+        where member.class_id = class.id order by glyph.name) as glyphs
+    from {font.classes()} class
+    """
+  tx.page<Class>(classes, "side, name", paging.page())
+}
+
+data NewClass is Json { side: Side, name: Name, glyphs: Names }
+
+// The class takes over the most common values of its members' own records.
+fn create_class(font: LockedFont, edit tx: Tx, new: NewClass) -> Created<Outcome> {
+  glyphs = names.glyph_ids(edit tx, font.open, new.glyphs)
+  class = add_class(edit tx, font, new.side, new.name)
+  Created(store.regroup(edit tx, font, grouping => {
+    for name, glyph in glyphs {
+      if grouping.class_of(new.side, glyph) is not none {
+        fail refusals.conflict(
+          "already_in_class",
+          `{name} is already in a class on that side.`,
+          name,
+        )
+      }
+    }
+
+    grouping.assign(new.side, glyphs.values(), class)
+  }))
+}
+
+fn add_class(edit tx: Tx, font: LockedFont, side: Side, name: Str) -> ClassId {
+  added = tx.execute_one<ClassId>("""
+    insert into {font.classes()} (side, name) values ({side}, {name})
+    on conflict (font_id, side, name) do nothing returning id
+    """)
+  added
+    else fail refusals.conflict("name_taken", `There's already a class {name} on that side.`, name)
+}
+
+// Its members stay in the font, and get records of their own.
+fn delete_class(font: LockedFont, edit tx: Tx, side: Side, name: Name) -> Outcome {
+  class = names.class_id(edit tx, font.open, side, name)
+  store.regroup(
+    edit tx,
+    font,
+    grouping => grouping.assign(side, grouping.members(side, class), none),
+  )
+}
