@@ -1,5 +1,6 @@
 // Designers create, merge, split and delete classes, and move glyphs between them. Each handler
 // only says who goes where, and store.regroup keeps the spacing.
+import error
 import json { Json }
 import sql { Row }
 import server/db { Page, Tx }
@@ -16,6 +17,9 @@ pub fn add_routes(edit router: http.Router<Text>) {
   router.query("GET /fonts/:font_id/classes", list_classes)
   router.change("POST /fonts/:font_id/classes", create_class)
   router.change("DELETE /fonts/:font_id/classes/:side/:name", delete_class)
+  router.change("POST /fonts/:font_id/merges", merge_classes)
+  router.change("POST /fonts/:font_id/splits", split_class)
+  router.change("POST /fonts/:font_id/moves", move_glyphs)
 }
 
 data Class is Json, Row { side: Side, name: Text, glyphs: List<Text> }
@@ -68,6 +72,46 @@ fn delete_class(font: LockedFont, edit tx: Tx, side: Side, name: Name) -> Outcom
   store.regroup(
     edit tx,
     font,
-    grouping => grouping.assign(side, grouping.members(side, class), none),
+    grouping => grouping.assign(side, grouping.members(side, [class]), none),
   )
+}
+
+data Merge is Json { side: Side, classes: Names, into: Name }
+
+// `into` is one of the merged classes, or else a new name.
+fn merge_classes(font: LockedFont, edit tx: Tx, merge: Merge) -> Outcome {
+  merged = names.class_ids(edit tx, font.open, merge.side, merge.classes)
+  error.check(merged.size >= 2, "A merge needs two or more classes.", code: "too_few_classes")
+  into = merged.get(merge.into) else add_class(edit tx, font, merge.side, merge.into)
+  store.regroup(edit tx, font, grouping => {
+    grouping.assign(merge.side, grouping.members(merge.side, merged.values()), into)
+  })
+}
+
+data Split is Json { side: Side, class: Name, glyphs: Names, into: Name }
+
+// The glyphs leave their class for a new one. If they're all of its members, that renames it.
+fn split_class(font: LockedFont, edit tx: Tx, split: Split) -> Outcome {
+  from = names.class_id(edit tx, font.open, split.side, split.class)
+  glyphs = names.glyph_ids(edit tx, font.open, split.glyphs)
+  into = add_class(edit tx, font, split.side, split.into)
+  store.regroup(edit tx, font, grouping => {
+    for name, glyph in glyphs {
+      if grouping.class_of(split.side, glyph) != from {
+        fail refusals.conflict("not_in_class", `{name} isn't in that class.`, name)
+      }
+    }
+
+    grouping.assign(split.side, glyphs.values(), into)
+  })
+}
+
+// A null `to` means no class. It has to be sent, so that a slip doesn't empty a class.
+data Move is Json { side: Side, glyphs: Names, to: Name?? }
+
+fn move_glyphs(font: LockedFont, edit tx: Tx, move: Move) -> Outcome {
+  to = error.check_field("to", move.to, "must be a class's name, or null")
+  class = to.map(name => names.class_id(edit tx, font.open, move.side, name))
+  glyphs = names.glyph_ids(edit tx, font.open, move.glyphs)
+  store.regroup(edit tx, font, grouping => grouping.assign(move.side, glyphs.values(), class))
 }

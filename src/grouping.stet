@@ -36,8 +36,10 @@ pub fn Grouping.parties(self, side: Side) -> Map<Party, List<GlyphId>> {
   })
 }
 
-pub fn Grouping.members(self, side: Side, class: ClassId) -> List<GlyphId> {
-  @glyphs.keys().filter(glyph => @class_of(side, glyph) == class)
+// The glyphs that are in any of these classes.
+pub fn Grouping.members(self, side: Side, classes: [ClassId]) -> List<GlyphId> {
+  wanted = Set.of(classes)
+  @glyphs.keys().filter(glyph => @class_of(side, glyph) is some(class) and wanted.has(class))
 }
 
 // Puts these glyphs in `class`, or in none, and so takes them out of the classes that they were in.

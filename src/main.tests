@@ -239,3 +239,84 @@ test "a glyph can have one class on each side, but not two on one" {
     expect classes_of(ann) == "left V: V W, right V: V"
   })
 }
+
+// ## Merging, splitting and moving
+
+fn merge(client: TestClient, side: Str, merged: Str, into: Str) -> Reply {
+  body = json.object().text("side", side).put("classes", words(merged)).text("into", into)
+  client.post("/fonts/1/merges", body.finish())
+}
+
+fn split(client: TestClient, side: Str, class: Str, glyphs: Str, into: Str) -> Reply {
+  body = json.object().text("side", side).text("class", class).put("glyphs", words(glyphs))
+  client.post("/fonts/1/splits", body.text("into", into).finish())
+}
+
+fn move(client: TestClient, side: Str, glyphs: Str, to: Str?) -> Reply {
+  target = if to is some(name) { json.quote(name) } else { "null" }
+  client.post(
+    "/fonts/1/moves",
+    `{"side":"` + side + `","glyphs":` + json.encode(words(glyphs)) + `,"to":` + target + "}",
+  )
+}
+
+test "a merge takes the most common values, and a split drops the exceptions again" {
+  with_server(() => {
+    ann = start_kerned_font()
+    original = records_of(ann)
+    expect merge(ann, "left", "V Y", "Diagonal").status() == 200
+    expect classes_of(ann) == "left Diagonal: V W Y, right A: A Aacute, right O: c e o"
+    expect records_of(ann) == "@Diagonal @A -70, @Diagonal @O -40, Y @O -90, Y c -40"
+    expect record_at(look_up(ann, "Y", "o"), "decided_by") == "Y @O -90"
+
+    expect split(ann, "left", "Diagonal", "Y", "Y").status() == 200
+    expect split(ann, "left", "Diagonal", "V W", "V").status() == 200
+    expect classes_of(ann) == "left V: V W, left Y: Y, right A: A Aacute, right O: c e o"
+    expect records_of(ann) == original.replace("Y c -40", "@Y c -40")
+  })
+}
+
+test "a merge on the right writes exceptions for the outvoted glyphs" {
+  with_server(() => {
+    ann = start_kerned_font()
+    expect merge(ann, "right", "A O", "O").status() == 200
+    expect classes_of(ann) == "left V: V W, left Y: Y, right O: A Aacute c e o"
+
+    // After Y, -70 and -90 are equally common, so O keeps the one that it had.
+    expect records_of(ann)
+      == "@V @O -40, @V A -70, @V Aacute -70, @Y @O -90, @Y A -70, @Y Aacute -70, @Y c -40"
+  })
+}
+
+test "a moved glyph gets no kerning from its new class, and loses none from its old one" {
+  with_server(() => {
+    ann = start_kerned_font()
+    original = records_of(ann)
+    expect move(ann, "left", "T", "V").body == `{"written":2,"discarded":0,"records":7}`
+    expect record_at(look_up(ann, "T", "o"), "decided_by") == "T @O 0"
+    expect move(ann, "left", "T", "V").body == `{"written":0,"discarded":0,"records":7}`
+    expect move(ann, "left", "T", none).status() == 200
+    expect records_of(ann) == original
+
+    expect move(ann, "left", "Y", none).status() == 200
+    expect classes_of(ann) == "left V: V W, right A: A Aacute, right O: c e o"
+    expect records_of(ann) == "@V @A -70, @V @O -40, Y @A -70, Y @O -90, Y c -40"
+  })
+}
+
+test "a reorganization that's refused changes nothing" {
+  with_server(() => {
+    ann = start_kerned_font()
+    original = (classes_of(ann), records_of(ann))
+    expect refusal(merge(ann, "left", "V V", "New")) == "400 too_few_classes"
+    expect refusal(merge(ann, "left", "V O", "New")) == "404 unknown_class"
+    expect refusal(split(ann, "left", "V", "W Y", "New")) == "409 not_in_class"
+    expect refusal(split(ann, "left", "V", "W", "Y")) == "409 name_taken"
+    expect refusal(move(ann, "left", "T", "O")) == "404 unknown_class"
+    expect ann.post("/fonts/1/moves", `{"side":"left","glyphs":["V"]}`).status() == 400
+    expect (classes_of(ann), records_of(ann)) == original
+
+    expect create_class(ann, "left", "T", "T").status() == 201
+    expect refusal(merge(ann, "left", "V Y", "T")) == "409 name_taken"
+  })
+}
