@@ -320,3 +320,42 @@ test "a reorganization that's refused changes nothing" {
     expect refusal(merge(ann, "left", "V Y", "T")) == "409 name_taken"
   })
 }
+
+// ## Removing glyphs
+
+fn remove(client: TestClient, glyphs: Str) -> Reply {
+  client.post("/fonts/1/removals", json.object().put("glyphs", words(glyphs)).finish())
+}
+
+test "a letter can't be removed while an accented character is built from it" {
+  with_server(() => {
+    ann = start_kerned_font()
+    refused = remove(ann, "T A")
+    expect refusal(refused) == "409 glyph_in_use"
+    expect refused.text_at("error") == "Aacute is still built from A."
+    expect ann.get("/fonts/1/glyphs").int_at("items.size") == 11
+
+    expect remove(ann, "A Aacute").status() == 200
+    expect classes_of(ann) == "left V: V W, left Y: Y, right O: c e o"
+    expect records_of(ann) == "@V @O -40, @Y @O -90, Y c -40"
+    expect refusal(look_up(ann, "V", "A")) == "404 unknown_glyph"
+    expect remove(ann, "acute").status() == 200
+  })
+}
+
+test "decomposing an accented character frees its letter, and keeps its kerning" {
+  with_server(() => {
+    ann = start_kerned_font()
+    expect ann.put("/fonts/1/glyphs/Aacute/components", `{"components":[]}`).status() == 204
+    expect remove(ann, "A").status() == 200
+    expect record_at(look_up(ann, "V", "Aacute"), "decided_by") == "@V @A -70"
+  })
+}
+
+test "a removal discards the exceptions that it makes redundant" {
+  with_server(() => {
+    ann = start_kerned_font()
+    expect remove(ann, "e o").body == `{"written":1,"discarded":1,"records":4}`
+    expect records_of(ann) == "@V @A -70, @V @O -40, @Y @A -70, @Y @O -40"
+  })
+}

@@ -132,7 +132,7 @@ pub fn delete_records(edit tx: Tx, font: LockedFont, pairs: [Pair]) -> Int {
 pub data Outcome is Json { written: Int, discarded: Int, records: Int }
 
 // Lets `change` edit the font's grouping, and saves that with the records that keep every pair's
-// spacing. A class that's left with no members is deleted.
+// spacing. A glyph that it takes out is deleted, and so is a class that's left with no members.
 pub fn regroup(
   edit tx: Tx,
   font: LockedFont,
@@ -150,6 +150,8 @@ pub fn regroup(
     save_members(edit tx, font, side, before.grouping, after.grouping)
   }
 
+  removed = before.grouping.glyphs.keys().filter(glyph => not after.grouping.glyphs.has(glyph))
+  tx.execute("delete from {font.glyphs()} where id = any({removed})")
   tx.execute("""
     delete from {font.classes()}
     where not exists (select 1 from {font.members()} member where member.class_id = kerning_class.id)
