@@ -1,6 +1,8 @@
 // These tests run the real server beside an empty database, on a simulated network and clock.
 import json
 import keys { FakeKeys }
+import random
+import tasks
 import server/db { Schema }
 import server/scenarios { Reply, TestClient, anonymous, as_user, kill, start }
 import server/test_db
@@ -357,5 +359,206 @@ test "a removal discards the exceptions that it makes redundant" {
     ann = start_kerned_font()
     expect remove(ann, "e o").body == `{"written":1,"discarded":1,"records":4}`
     expect records_of(ann) == "@V @A -70, @V @O -40, @Y @A -70, @Y @O -40"
+  })
+}
+
+// ## The server against a model
+
+// A font as a client sees it. `classes` has the class of each side and glyph that has one.
+data Export {
+  glyphs: List<Text>,
+  classes: Map<(Text, Text), Text>,
+  records: Map<(Text, Text), Int>,
+}
+
+fn export(client: TestClient) -> Export {
+  var font = Export { glyphs: [], classes: Map(), records: Map() }
+  for glyph in json.parse(client.get("/fonts/1/glyphs").body).at("items").items() {
+    font.glyphs.push(glyph.at("name").text())
+  }
+
+  for class in json.parse(client.get("/fonts/1/classes").body).at("items").items() {
+    expect not class.at("glyphs").decode<List<Text>>().is_empty()
+    for glyph in class.at("glyphs").decode<List<Text>>() {
+      expect font.classes.put((class.at("side").text(), glyph), class.at("name").text()) is none
+    }
+  }
+
+  for record in json.parse(client.get("/fonts/1/records").body).at("items").items() {
+    font.records[(record.at("left").text(), record.at("right").text())] = record.at("value").int()
+  }
+
+  font
+}
+
+// What a record may call this glyph, most specific first.
+fn Export.names_for(self, side: Str, glyph: Str) -> List<Text> {
+  class = @classes.get((Text(side), Text(glyph))) else return [Text(glyph)]
+  [Text(glyph), "@{class}"]
+}
+
+// NOTES.md's order of precedence, worked out from the names alone.
+fn Export.spacing(self, left: Str, right: Str) -> Int {
+  for first in @names_for("left", left) {
+    for second in @names_for("right", right) {
+      if @records.get((first, second)) is some(value) { return value }
+    }
+  }
+
+  0
+}
+
+fn Export.keeps_spacing_of(self, original: Export) -> Bool {
+  @glyphs.all(left => @glyphs.all(right => @spacing(left, right) == original.spacing(left, right)))
+}
+
+fn Export.members(self, side: Str, class: Str) -> List<Text> {
+  @glyphs.filter(glyph => @classes.get((Text(side), glyph)) == class)
+}
+
+fn Export.assign(edit self, side: Str, moved: [Text], class: Str?) {
+  for glyph in moved {
+    @classes.swap_remove((Text(side), glyph))
+    if class is some(name) { @classes[(Text(side), glyph)] = name }
+  }
+}
+
+fn pick(edit rng: random.Rng, choices: [Text]) -> Text { choices[rng.below(choices.size)] }
+
+// Sends one random reorganization, which may be invalid, and makes it in the model if it isn't.
+fn take_random_step(edit rng: random.Rng, client: TestClient, edit model: Export) {
+  side = pick(edit rng, ["left", "right"])
+  class_names = words(if side == "left" { "V Y N" } else { "O A N" })
+  [first, second, third] =
+    class_names.map(_ => pick(edit rng, class_names)) else panic("three names")
+  glyphs = List.filled_by(1 + rng.below(2), _ => pick(edit rng, model.glyphs))
+  (in_first, in_second) = (model.members(side, first), model.members(side, second))
+  (has_first, has_second) = (not in_first.is_empty(), not in_second.is_empty())
+
+  match rng.below(9) {
+    0 | 1 => {
+      is_valid = not has_first and glyphs.all(glyph => not model.classes.has((side, glyph)))
+      if is_done(create_class(client, side, first, glyphs.join(" ")), is_valid) {
+        model.assign(side, glyphs, first)
+      }
+    }
+    2 | 3 => {
+      is_free = third == first or third == second or model.members(side, third).is_empty()
+      is_valid = first != second and has_first and has_second and is_free
+      if is_done(merge(client, side, "{first} {second}", third), is_valid) {
+        model.assign(side, in_first + in_second, third)
+      }
+    }
+    4 => {
+      leaving = if has_first { [pick(edit rng, in_first)] } else { glyphs }
+      reply = split(client, side, first, leaving.join(" "), second)
+      if is_done(reply, has_first and not has_second) { model.assign(side, leaving, second) }
+    }
+    5 | 6 => if is_done(move(client, side, glyphs.join(" "), first), has_first) {
+      model.assign(side, glyphs, first)
+    }
+    7 => if is_done(client.delete("/fonts/1/classes/{side}/{first}"), has_first) {
+      model.assign(side, in_first, none)
+    }
+    else => {
+      glyph = glyphs[0]
+      is_in_use = model.glyphs.has("Aacute") and (glyph == "A" or glyph == "acute")
+      if is_done(remove(client, glyph), not is_in_use) {
+        for each_side in ["left", "right"] { model.assign(each_side, [glyph], none) }
+        model.glyphs.retain(other => other != glyph)
+      }
+    }
+  }
+}
+
+fn is_done(reply: Reply, is_valid: Bool) -> Bool {
+  expect reply.status() / 100 == if is_valid { 2 } else { 4 }
+  is_valid
+}
+
+test "through any reorganizations, the classes are as asked and every spacing stays" {
+  set_time_limit(5m)
+  var rng = random.new(u64(each(0..8)))
+  with_server(() => {
+    ann = start_kerned_font()
+    for _ in 0..20 {
+      left = pick(edit rng, words("@V @Y A T V W Y"))
+      right = pick(edit rng, words("@O @A A Aacute a c e o"))
+      expect kern(ann, "{left} {right} {rng.below(3) * -40}").status() == 200
+    }
+
+    original = export(ann)
+    var model = copy original
+    for _ in 0..25 {
+      take_random_step(edit rng, ann, edit model)
+      now = export(ann)
+      expect now.glyphs == model.glyphs and now.classes == model.classes
+      expect now.keeps_spacing_of(original)
+
+      (left, right) = (pick(edit rng, now.glyphs), pick(edit rng, now.glyphs))
+      expect look_up(ann, left, right).int_at("spacing") == original.spacing(left, right)
+    }
+  })
+}
+
+// ## Designers at work together, and failures
+
+test "reorganizations at the same time all take effect, and a reviewer never sees one half done" {
+  with_server(() => {
+    (ann, bo) = (start_kerned_font(), add_account("bo", :designer))
+    rex = add_account("rex", :reviewer)
+    original = export(ann)
+    statuses = simulate(only: [], () => tasks.map_index(5, task => match task {
+      0 => merge(ann, "left", "V Y", "V").status()
+      1 => merge(bo, "right", "A O", "O").status()
+      2 => move(ann, "left", "T", "V").status()
+      3 => remove(bo, "e").status()
+      else => {
+        for _ in 0..4 { expect look_up(rex, "Y", "o").int_at("spacing") == -90 }
+        200
+      }
+    }))
+
+    expect statuses.all(status => status == 200)
+    expect classes_of(ann) == "left V: T V W Y, right O: A Aacute c o"
+    expect export(ann).keeps_spacing_of(original)
+  })
+}
+
+test "of two designers who race for one glyph, just one wins" {
+  with_server(() => {
+    (ann, bo) = (start_font(), add_account("bo", :designer))
+    classed =
+      tasks.map_index(2, task => create_class([ann, bo][task], "left", "T{task}", "T").status())
+    expect classed.sorted() == [201, 409]
+
+    ogonek = `{"glyphs":[{"name":"eogonek","components":["e"]}]}`
+    statuses = tasks.map_index(2, task => {
+      if task == 0 {
+        remove(ann, "e").status()
+      } else {
+        bo.post("/fonts/1/glyphs", ogonek).status()
+      }
+    })
+
+    expect statuses == [200, 404] or statuses == [409, 201]
+  })
+}
+
+test "whatever fails, a merge is saved whole or not at all, and a retry makes it once" {
+  set_time_limit(5m)
+  with_server(() => {
+    ann = start_kerned_font()
+    original = export(ann)
+    retrying = ann.with_header("idempotency-key", "merge")
+    _ = simulate(() => merge(retrying, "left", "V Y", "Diagonal"))
+    kill()
+    start([])
+
+    now = export(ann)
+    expect now == original or now.members("left", "Diagonal") == words("V W Y")
+    expect now.keeps_spacing_of(original)
+    expect merge(retrying, "left", "V Y", "Diagonal").body
+      == `{"written":3,"discarded":4,"records":4}`
   })
 }
