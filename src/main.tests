@@ -1,9 +1,10 @@
 // These tests run the real server beside an empty database, on a simulated network and clock.
+import error
 import json
 import keys { FakeKeys }
 import random
 import tasks
-import server/db { Schema }
+import server/db { Db, Schema }
 import server/scenarios { Reply, TestClient, anonymous, as_user, kill, start }
 import server/test_db
 
@@ -560,5 +561,74 @@ test "whatever fails, a merge is saved whole or not at all, and a retry makes it
     expect now.keeps_spacing_of(original)
     expect merge(retrying, "left", "V Y", "Diagonal").body
       == `{"written":3,"discarded":4,"records":4}`
+  })
+}
+
+// ## Access and constraints
+
+test "a reviewer is refused every change, and a stranger everything" {
+  with_server(() => {
+    (ann, rex) = (start_kerned_font(), add_account("rex", :reviewer))
+    original = export(ann)
+    for (client, status) in [(rex, 403), (anonymous(), 401)] {
+      replies = [
+        client.post("/fonts/1/glyphs", `{"glyphs":[{"name":"B"}]}`),
+        client.put("/fonts/1/glyphs/Aacute/components", `{"components":[]}`),
+        remove(client, "T"),
+        kern(client, "T o -80"),
+        client.delete("/fonts/1/records/Y/c"),
+        create_class(client, "left", "T", "T"),
+        client.delete("/fonts/1/classes/left/V"),
+        merge(client, "left", "V Y", "V"),
+        split(client, "left", "V", "W", "W"),
+        move(client, "left", "T", "V"),
+      ]
+      expect replies.all(reply => reply.status() == status)
+    }
+
+    expect export(rex) == original
+    for path in words("glyphs classes records spacing?left=T&right=o") {
+      expect anonymous().get("/fonts/1/{path}").status() == 401
+    }
+  })
+}
+
+test "fonts that use the same names are kept apart" {
+  with_server(() => {
+    ann = start_kerned_font()
+    original = export(ann)
+    for (path, body) in [
+      ("", `{"name":"Birch"}`),
+      ("/2/glyphs", `{"glyphs":[{"name":"A"},{"name":"V"},{"name":"Y"}]}`),
+      ("/2/classes", `{"side":"left","name":"V","glyphs":["V"]}`),
+      ("/2/classes", `{"side":"left","name":"Y","glyphs":["Y"]}`),
+      ("/2/records", `{"records":[{"left":"@V","right":"A","value":-5}]}`),
+      ("/2/merges", `{"side":"left","classes":["V","Y"],"into":"V"}`),
+      ("/2/removals", `{"glyphs":["A","Y"]}`),
+    ] {
+      expect ann.post("/fonts{path}", body).status() / 100 == 2
+    }
+
+    expect export(ann) == original
+    expect ann.get("/fonts/2/records").int_at("items.size") == 0
+    expect refusal(ann.get("/fonts/2/spacing?left=V&right=o")) == "404 unknown_glyph"
+  })
+}
+
+test "the database itself refuses a second class on one side, and the loss of a component" {
+  with_server(() => {
+    _ = start_kerned_font()
+    with db.Pool = db.new_pool(), Db = test_db.of_scene() {
+      expect db.execute("""
+        insert into class_member (font_id, glyph_id, side, class_id)
+        select 1, glyph.id, 'left', class.id from glyph, kerning_class class
+        where glyph.name = 'W' and class.name = 'Y'
+        """) fails error.Error { cause: :duplicate("one_class_on_each_side"), .. }
+
+      expect db.execute("delete from glyph where name = 'acute'") fails error.Error {
+        cause: :foreign_key("base_is_kept"),
+        ..,
+      }
+    }
   })
 }
