@@ -99,5 +99,18 @@ pub Migrations is db.Schema {
         create index on kerning_record (right_class) where right_class is not null
         """,
     ),
+
+    // Statistics say that a font which was imported since they were taken has no rows. Postgres
+    // would then scan the whole font for each row of a join, which takes minutes for a large one.
+    db.step(
+      "no_statistics_on_font_id",
+      """
+        alter table glyph alter font_id set statistics 0;
+        alter table component alter font_id set statistics 0;
+        alter table kerning_class alter font_id set statistics 0;
+        alter table class_member alter font_id set statistics 0;
+        alter table kerning_record alter font_id set statistics 0
+        """,
+    ),
   ]
 }

@@ -17,12 +17,21 @@ import ./glyphs
 import ./records
 import ./refusals
 
+const longest_computation = 60s
+
 fn add_routes(edit router: http.Router<Text>) {
   accounts.add_routes(edit router)
   fonts.add_routes(edit router)
 
-  // One request can import a whole font.
-  router.with(http.Options { max_body: 32 << 20, cpu: 2s }, group => {
+  // One request can import a whole font, or rework every pair in one.
+  whole_font = http.Options {
+    max_body: 48 << 20,
+    memory: 1 << 30,
+    cpu: longest_computation,
+    time_limit: 3m,
+  }
+
+  router.with(whole_font, group => {
     glyphs.add_routes(edit group)
     records.add_routes(edit group)
     classes.add_routes(edit group)
@@ -48,6 +57,9 @@ fn main() {
 
   // A font's changes take turns by its lock (access.LockedFont), so they need no stricter level.
   var opened = db.open_from_settings(db.all_read_committed())
+
+  // A transaction sends nothing while it works out a large class's records.
+  opened.idle_transaction_timeout = longest_computation + 10s
   opened.migrate<database.Migrations>()
 
   // Up to four cores serve requests. They share what's created above, and the database's

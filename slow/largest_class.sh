@@ -1,0 +1,7 @@
+#!/bin/sh
+# Merges classes that hold all 10,000 glyphs of a font. After a build, from the project's top:
+#   DATA=$(mktemp -d) kit/bin/with-database slow/largest_class.sh
+set -e
+export PROGRAM="${PROGRAM:-tmp/main}" PORT="${PORT:-8123}"
+export URL="http://127.0.0.1:$PORT"
+exec "$(dirname "$0")/../test/largest.py" 10000

@@ -1,0 +1,123 @@
+#!/usr/bin/env python3
+"""Sends the built server the largest requests that its limits allow, and checks the spacing.
+
+It needs PROGRAM, PORT, URL, psql and an empty database in DATABASE_URL. Its argument is how many
+glyphs go in the largest class. All 10,000 take over a minute, so slow/largest_class.sh does that.
+"""
+import json, os, random, subprocess, sys, time, urllib.error, urllib.request
+
+GLYPHS, RECORDS = 10_000, 200_000
+TOKEN = "a token for this script alone"
+rng = random.Random(1)
+names = [f"g{number}".ljust(63, "_") for number in range(GLYPHS)]
+
+
+def call(method, path, body=None, status=200):
+    request = urllib.request.Request(
+        os.environ["URL"] + path,
+        method=method,
+        data=None if body is None else json.dumps(body).encode(),
+        headers={"authorization": f"Bearer {TOKEN}", "content-type": "application/json"},
+    )
+    began = time.monotonic()
+    try:
+        reply = urllib.request.urlopen(request, timeout=200)
+    except urllib.error.HTTPError as refusal:
+        reply = refusal
+    text = reply.read().decode()
+    if (took := time.monotonic() - began) > 0.2:
+        print(f"{took:5.1f} s  {method} {path[:40]}  {text[:70]}", flush=True)
+    assert reply.status == status, (method, path, reply.status, text)
+    return json.loads(text) if text else None
+
+
+def new_font(name, glyphs):
+    font = f"/fonts/{call('POST', '/fonts', {'name': name}, 201)['id']}"
+    call("POST", f"{font}/glyphs", {"glyphs": glyphs}, 201)
+    return font
+
+
+def add_class(font, side, name, glyphs):
+    call("POST", f"{font}/classes", {"side": side, "name": name, "glyphs": glyphs}, 201)
+
+
+def kern(font, values, status=200):
+    records = [{"left": left, "right": right, "value": value} for (left, right), value in values.items()]
+    return call("POST", f"{font}/records", {"records": records}, status)
+
+
+def check(font, values):
+    for (left, right), value in values.items():
+        assert call("GET", f"{font}/spacing?left={left}&right={right}")["spacing"] == value
+
+
+def fullest_font():
+    """As many glyphs, components and records as a font can have."""
+    font = new_font("Full", [
+        {"name": name, "components": names[max(at - 16, 0):at]} for at, name in enumerate(names)
+    ])
+    assert call("POST", f"{font}/glyphs", {"glyphs": [{"name": "x"}]}, 409)["code"] == "too_many_glyphs"
+    cycle = call("PUT", f"{font}/glyphs/{names[0]}/components", {"components": names[-16:]}, 409)
+    assert cycle["code"] == "built_from_itself"
+
+    values = {(left, right): rng.choice([-40, -40, -40, 10]) for left in names[:400] for right in names[:500]}
+    assert kern(font, values)["records"] == RECORDS
+    assert kern(font, {(names[-1], names[-1]): 1}, 409)["code"] == "too_many_records"
+    sample = dict(rng.sample(list(values.items()), 50))
+    for path in ["glyphs", "records"]:
+        assert len(call("GET", f"{font}/{path}")["items"]) == 1000
+
+    add_class(font, "left", "First", names[:200])
+    add_class(font, "left", "Second", names[200:400])
+    add_class(font, "right", "All", names[:500])
+    merged = call("POST", f"{font}/merges", {"side": "left", "classes": ["First", "Second"], "into": "All"})
+    assert merged["records"] == 1 + sum(value == 10 for value in values.values())
+    check(font, sample)
+
+    assert call("POST", f"{font}/removals", {"glyphs": names[:-1]}, 409)["code"] == "glyph_in_use"
+    assert call("POST", f"{font}/removals", {"glyphs": names})["records"] == 0
+
+
+def widest_font(size):
+    """Classes that hold every glyph, so that one change reworks every pair."""
+    glyphs, most = names[:size], size * 3 // 5
+    font = new_font("Wide", [{"name": name} for name in glyphs])
+    add_class(font, "left", "Most", glyphs[:most])
+    add_class(font, "right", "All", glyphs)
+    call("POST", f"{font}/splits", {"side": "left", "class": "Most", "glyphs": glyphs[:10], "into": "Rest"})
+    call("POST", f"{font}/moves", {"side": "left", "glyphs": glyphs[most:], "to": "Rest"})
+    rest = set(glyphs[:10] + glyphs[most:])
+
+    exceptions = {(rng.choice(glyphs), rng.choice(glyphs)): 7 for _ in range(size * 10)}
+    kern(font, {("@Most", "@All"): -40, ("@Rest", "@All"): -10, **exceptions})
+    merged = call("POST", f"{font}/merges", {"side": "left", "classes": ["Most", "Rest"], "into": "All"})
+    assert merged["records"] == 1 + len(rest) + len(exceptions)
+    assert len(call("GET", f"{font}/classes")["items"]) == 2
+
+    # Without the right class, each glyph of Rest would need a record for every glyph.
+    assert call("DELETE", f"{font}/classes/right/All", status=409)["code"] == "too_many_records"
+    sample = [(rng.choice(glyphs), rng.choice(glyphs)) for _ in range(50)] + list(exceptions)[:10]
+    check(font, {pair: exceptions.get(pair, -10 if pair[0] in rest else -40) for pair in sample})
+
+
+def take_statistics():
+    """A font that's imported after this used to look empty, and took minutes to list."""
+    new_font("Earlier", [{"name": name, "components": names[:at][-1:]} for at, name in enumerate(names[:1000])])
+    tables = "glyph, component, kerning_class, class_member, kerning_record"
+    subprocess.run(["psql", os.environ["DATABASE_URL"], "-qc", f"analyze {tables}"], check=True)
+
+
+server = subprocess.Popen([os.environ["PROGRAM"]], env={**os.environ, "ADMIN_TOKEN": TOKEN})
+try:
+    for _ in range(300):
+        try:
+            urllib.request.urlopen(os.environ["URL"] + "/healthz")
+            break
+        except OSError:
+            time.sleep(0.1)
+    widest_font(int(sys.argv[1]) if len(sys.argv) > 1 else 2000)
+    take_statistics()
+    fullest_font()
+finally:
+    server.terminate()
+    server.wait()
