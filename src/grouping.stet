@@ -44,7 +44,23 @@ pub fn Grouping.members(self, side: Side, classes: [ClassId]) -> List<GlyphId> {
 
 // Puts these glyphs in `class`, or in none, and so takes them out of the classes that they were in.
 pub fn Grouping.assign(edit self, side: Side, moved: [GlyphId], class: ClassId?) {
-  for glyph in moved {
+  claim every glyph: GlyphId { @glyphs.has(glyph) == (old @glyphs).has(glyph) }
+  claim every place: Side, glyph: GlyphId {
+    @class_of(place, glyph)
+      == if place == side and moved.has(glyph) { class } else { (old self).class_of(place, glyph) }
+  }
+
+  for at, glyph in moved {
+    invariant every other: GlyphId { @glyphs.has(other) == (old @glyphs).has(other) }
+    invariant every place: Side, other: GlyphId {
+      @class_of(place, other)
+        == if place == side and moved[..at].has(other) {
+          class
+        } else {
+          (old self).class_of(place, other)
+        }
+    }
+
     match side {
       :left => @glyphs[glyph].left = class
       :right => @glyphs[glyph].right = class

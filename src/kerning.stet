@@ -60,6 +60,8 @@ pub fn Kerning.deciding_record(self, left: GlyphId, right: GlyphId) -> Pair? {
 }
 
 pub fn Kerning.spacing(self, left: GlyphId, right: GlyphId) -> Spacing {
+  claim result == if @deciding_record(left, right) is some(pair) { @records[pair] } else { 0 }
+
   pair = @deciding_record(left, right) else return 0
   @records[pair]
 }
