@@ -23,6 +23,13 @@ pub fn reorganized(before: Kerning, grouping: Grouping, limit: Size) -> Kerning 
   change = Change.between(before.grouping, grouping)
   var after = Kerning { grouping, records: first_draft(before, change, limit) }
 
+  // Two glyphs that aren't affected have the classes and the records that they had.
+  prove every left: GlyphId, right: GlyphId {
+    change.affects(:left, :glyph(left))
+      or change.affects(:right, :glyph(right))
+      or agree(after, before, left, right)
+  }
+
   glyphs = grouping.glyphs.keys()
   lefts = glyphs.filter(glyph => change.affects(:left, :glyph(glyph)))
   rights = glyphs.filter(glyph => change.affects(:right, :glyph(glyph)))
