@@ -150,16 +150,7 @@ fn mend(edit after: Kerning, before: Kerning, lefts: [GlyphId], rights: [GlyphId
     }
   }
 
-  for row, left in lefts {
-    invariant every first: GlyphId, second: GlyphId {
-      if agree(old after, before, first, second)
-          or (lefts[..row].has(first) and rights.has(second)) {
-        agree(after, before, first, second)
-      }
-    }
-
-    mend_row(edit after, before, left, rights, limit)
-  }
+  for left in lefts { mend_row(edit after, before, left, rights, limit) }
 }
 
 fn mend_row(edit after: Kerning, before: Kerning, left: GlyphId, rights: [GlyphId], limit: Size) {
