@@ -16,3 +16,16 @@ SPEC.md is a short brief. These are the readings that the program follows until 
 5. A new class gets its members' most common values, and is left with no exception that does nothing.
 6. A change is saved whole or not at all, and designers who work at the same time don't undo each other's work.
 7. A reviewer can't change a font, and a change to one font never touches another.
+
+## Other rules
+- A class always has a member. One that loses its last is deleted, with its records.
+- Any class that gains or loses a member counts as new, so its values and its members' exceptions on that side are chosen afresh. That includes an exception that a designer wrote. No other record is touched.
+- A reorganization stores no class value of 0, but it writes an exception of 0 where one has to cancel a class's value.
+- It prefers one exception between a glyph and a class to several between glyphs, but doesn't promise the fewest records possible.
+- A reorganization that would pass the limit on records is refused whole.
+- Records that a designer sends are saved as they are, even redundant ones. A batch can't name a pair twice.
+- Splitting off all of a class's glyphs renames it. Moving a glyph to the class that it's in changes nothing.
+- A letter and the accented characters built from it can be removed in one request.
+- A glyph can't be built from itself, even through others. Its components are a set, with no order or repeats.
+- A glyph's or a class's name is 1 to 63 of A-Z, a-z, 0-9, `.`, `_` and `-`, and not dots alone. Case matters. A left class, a right class and a glyph may share a name.
+- Fonts' names are unique, and have 1 to 100 characters.
