@@ -112,5 +112,39 @@ pub Migrations is db.Schema {
         alter table kerning_record alter font_id set statistics 0
         """,
     ),
+
+    // A foreign key can't name a constant, so each side is a column that only has one value.
+    db.step(
+      "add_record_sides",
+      """
+        alter table kerning_record
+          add left_side text not null default 'left',
+          add right_side text not null default 'right',
+          add constraint sides_are_fixed check (left_side = 'left' and right_side = 'right') not valid,
+          add constraint left_class_is_left foreign key (font_id, left_class, left_side)
+            references kerning_class (font_id, id, side) not valid,
+          add constraint right_class_is_right foreign key (font_id, right_class, right_side)
+            references kerning_class (font_id, id, side) not valid
+        """,
+    ).ignorable(),
+    db.step(
+      "validate_record_sides",
+      """
+        alter table kerning_record
+          validate constraint sides_are_fixed,
+          validate constraint left_class_is_left,
+          validate constraint right_class_is_right
+        """,
+    ).ignorable(),
+
+    // The keys above imply these, which would only slow each write.
+    db.step(
+      "drop_sideless_class_keys",
+      """
+        alter table kerning_record
+          drop constraint kerning_record_font_id_left_class_fkey,
+          drop constraint kerning_record_font_id_right_class_fkey
+        """,
+    ).ignorable(),
   ]
 }

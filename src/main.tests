@@ -3,6 +3,7 @@ import error
 import json
 import keys { FakeKeys }
 import random
+import sql
 import tasks
 import server/db { Db, Schema }
 import server/scenarios { Reply, TestClient, anonymous, as_user, kill, start }
@@ -630,5 +631,68 @@ test "the database itself refuses a second class on one side, and the loss of a 
         ..,
       }
     }
+  })
+}
+
+// Font 1 has the glyphs 1 and 2, the left class 1 and the right class 2. Font 2 has the glyph 3,
+// the left class 3 and the right class 4.
+const two_fonts: Sql = """
+  insert into font (name) values ('Alder'), ('Birch');
+  insert into glyph (font_id, name) values (1, 'T'), (1, 'o'), (2, 'T');
+  insert into kerning_class (font_id, side, name)
+    values (1, 'left', 'T'), (1, 'right', 'O'), (2, 'left', 'T'), (2, 'right', 'T');
+  insert into class_member (font_id, glyph_id, side, class_id)
+    values (1, 1, 'left', 1), (1, 2, 'right', 2), (2, 3, 'left', 3), (2, 3, 'right', 4);
+  insert into kerning_record (font_id, left_is_class, left_id, right_is_class, right_id, value)
+    values (1, true, 1, true, 2, -80), (1, false, 2, false, 1, -10)
+  """
+
+// The constraint that refuses the statement.
+fn broken_constraint(statement: sql.Statement) -> Text {
+  with db.Pool = db.new_pool(), Db = test_db.of_scene() {
+    _ = db.execute(statement) catch e {
+      (:foreign_key(name) | :constraint(name)) = e.cause else return "{e}"
+      return Text(name)
+    }
+  }
+
+  "none"
+}
+
+test "the database itself refuses a class on the wrong side, and another font's glyph or class" {
+  // These rows are older than the constraints on sides, which the server adds as it starts.
+  test_db.run(main, database.Migrations.steps[..8], inserts: [two_fonts], () => {
+    expect records_of(admin()) == "@T @O -80, o T -10"
+    refusals: List<(sql.Statement, Text)> = [
+      ("update kerning_record set left_id = 2 where left_is_class", "left_class_is_left"),
+      ("update kerning_record set right_id = 1 where right_is_class", "right_class_is_right"),
+      ("update kerning_record set left_id = 2, left_side = 'right'", "sides_are_fixed"),
+      ("update kerning_record set right_id = 1, right_side = 'left'", "sides_are_fixed"),
+      ("update kerning_record set left_id = 3 where left_is_class", "left_class_is_left"),
+      ("update kerning_record set right_id = 4 where right_is_class", "right_class_is_right"),
+      (
+        "update kerning_record set left_id = 3 where not left_is_class",
+        "kerning_record_font_id_left_glyph_fkey",
+      ),
+      (
+        "update kerning_record set right_id = 3 where not right_is_class",
+        "kerning_record_font_id_right_glyph_fkey",
+      ),
+      (
+        "update class_member set class_id = 2 where class_id = 1",
+        "class_member_font_id_class_id_side_fkey",
+      ),
+      (
+        "update class_member set class_id = 3 where class_id = 1",
+        "class_member_font_id_class_id_side_fkey",
+      ),
+      (
+        "update class_member set glyph_id = 3 where class_id = 1",
+        "class_member_font_id_glyph_id_fkey",
+      ),
+      ("insert into component values (1, 1, 3)", "base_is_kept"),
+      ("insert into component values (1, 3, 1)", "component_font_id_glyph_id_fkey"),
+    ]
+    for (statement, constraint) in refusals { expect broken_constraint(statement) == constraint }
   })
 }
