@@ -4,15 +4,33 @@ import ./kerning { Spacing }
 
 // The spacing of each pair, with a row for each left glyph and a column for each right one.
 pub data Block { height: Size, width: Size, values: List<Spacing> }
+  where values.size == height * width
+
+pub spec fn Block.at(self, row: Int, column: Int) -> Spacing? { @values.get(row * @width + column) }
 
 // The block's own value, and an exception for each row or column that's better off with one. As in
 // a lookup, a row's exception beats a column's.
 pub data Pattern { common: Spacing, rows: List<Spacing?>, columns: List<Spacing?> }
 
 // A tie goes to `preferred`, then to the value nearest 0, and then to the negative one.
+spec fn wins_tie(value: Spacing, other: Spacing, preferred: Spacing) -> Bool {
+  if value == preferred or other == preferred { return value == preferred }
+  -Int(other).abs() <= value < Int(other).abs() or value == other
+}
+
+// Just one value passes this test.
+pub spec fn is_most_common(value: Spacing, values: [Spacing], preferred: Spacing) -> Bool {
+  every other: Spacing { beats(value, other, values, preferred) }
+}
+
+spec fn beats(value: Spacing, other: Spacing, values: [Spacing], preferred: Spacing) -> Bool {
+  lead = values.count_of(value) - values.count_of(other)
+  lead > 0 or (lead == 0 and wins_tie(value, other, preferred))
+}
+
 pub fn most_common(values: [Spacing], preferred: Spacing) -> Spacing {
-  claim every other: Spacing { values.count_of(other) <= values.count_of(result) }
-  claim result == preferred or values.count_of(preferred) < values.count_of(result)
+  claim is_most_common(result, values, preferred)
+  claim result == preferred or values.has(result)
 
   var counts = Map<Spacing, Int>()
   for at, value in values {
@@ -25,7 +43,7 @@ pub fn most_common(values: [Spacing], preferred: Spacing) -> Spacing {
   for value, count in counts {
     invariant most == values.count_of(best)
     invariant best == preferred or values.count_of(preferred) < most
-    invariant every other: Spacing { _rest.has(other) or values.count_of(other) <= most }
+    invariant every other: Spacing { _rest.has(other) or beats(best, other, values, preferred) }
 
     if count > most or (count == most and best != preferred and is_milder(value, best)) {
       best = value
@@ -42,8 +60,26 @@ fn is_milder(value: Spacing, other: Spacing) -> Bool {
 
 // `current` is the value that the block has now, which it keeps in a tie.
 pub fn Block.pattern(self, current: Spacing) -> Pattern {
+  claim is_most_common(result.common, @values, current)
+  claim result.rows.size == @height and result.columns.size == @width
+  claim every row in 0..@height {
+    @row_is_useful(row, result.rows[row], result.columns, result.common)
+  }
+
+  claim every column in 0..@width {
+    @column_is_useful(column, result.columns[column], result.rows, result.common)
+  }
+
+  // An only row or column is the whole block, so it has no exception.
+  claim if @height == 1 { result.rows[0] is none }
+  claim if @width == 1 { result.columns[0] is none }
+
   common = most_common(@values, current)
   row_values = List.filled_by(@height, row => most_common(@row(row), common))
+  prove if @height == 1 { row_values[0] == common } by {
+    prove if @height == 1 { @row(0) == @values[..] }
+  }
+
   var columns = List<Spacing?>.filled(@width, none)
   var rows = @row_exceptions(row_values, columns, common)
 
@@ -51,6 +87,12 @@ pub fn Block.pattern(self, current: Spacing) -> Pattern {
   // decides some pair. This ends, since a round that changes the rows leaves fewer pairs wrong, or
   // as many with fewer exceptions.
   loop {
+    invariant rows.size == @height
+    invariant if @height == 1 { rows[0] is none }
+    invariant if @width == 1 {
+      every row in 0..@height { rows[row] is not none or @at(row, 0) == common }
+    }
+
     columns = @column_exceptions(rows, common)
     next_rows = @row_exceptions(row_values, columns, common)
     if next_rows == rows { return Pattern { common, rows, columns } }
@@ -58,30 +100,87 @@ pub fn Block.pattern(self, current: Spacing) -> Pattern {
   }
 }
 
-fn Block.row(self, row: Int) -> [Spacing] { @values[row * @width..(row + 1) * @width] }
+// If there's an exception, it gives some pair in the row its spacing, which it would otherwise
+// lack.
+pub spec fn Block.row_is_useful(
+  self,
+  row: Int,
+  exception: Spacing?,
+  columns: [Spacing?],
+  common: Spacing,
+) -> Bool {
+  value = exception else return true
+  any column in 0..columns.size {
+    @at(row, column) == value and value != (columns[column] else common)
+  }
+}
+
+// The same for a column, in a row that doesn't override it.
+pub spec fn Block.column_is_useful(
+  self,
+  column: Int,
+  exception: Spacing?,
+  rows: [Spacing?],
+  common: Spacing,
+) -> Bool {
+  value = exception else return true
+  value != common and any row in 0..rows.size { rows[row] is none and @at(row, column) == value }
+}
+
+fn Block.row(self, row: Int) -> [Spacing] {
+  claim result.size == @width
+  claim if @height == 1 and row == 0 { result == @values[..] }
+  claim every column in 0..@width { @at(row, column) == result[column] }
+
+  @values[row * @width..(row + 1) * @width]
+}
 
 // A row gets its most common value, if that suits more of its pairs than the columns' values do.
+fn Block.row_exception(
+  self,
+  row: Int,
+  best: Spacing,
+  columns: [Spacing?],
+  common: Spacing,
+) -> Spacing? {
+  proved require columns.size == @width
+  claim result is none or result == best
+  claim @row_is_useful(row, result, columns, common)
+  claim if @width == 1 and @at(row, 0) == best {
+    result is not none or best == (columns[0] else common)
+  }
+
+  var gain = 0
+  for column, value in @row(row) {
+    invariant gain <= 0 or @row_is_useful(row, best, columns, common)
+
+    if value == best { gain += 1 }
+    if value == (columns[column] else common) { gain -= 1 }
+  }
+
+  if gain > 0 { some(best) } else { none }
+}
+
 fn Block.row_exceptions(
   self,
   row_values: [Spacing],
   columns: [Spacing?],
   common: Spacing,
 ) -> List<Spacing?> {
-  List.filled_by(@height, row => {
-    var gain = 0
-    for column, value in @row(row) {
-      if value == row_values[row] { gain += 1 }
-      if value == (columns[column] else common) { gain -= 1 }
-    }
+  proved require columns.size == @width
 
-    if gain > 0 { some(row_values[row]) } else { none }
-  })
+  List.filled_by(@height, row => @row_exception(row, row_values[row], columns, common))
 }
 
 // A column only reaches the rows that have no exception, so only those count.
 fn Block.column_exceptions(self, rows: [Spacing?], common: Spacing) -> List<Spacing?> {
+  claim result.size == @width
+  claim every column in 0..@width { @column_is_useful(column, result[column], rows, common) }
+
   var reached = List<Int>()
   for row, exception in rows {
+    invariant every at in reached { 0 <= at < rows.size and rows[at] is none }
+
     if exception is none { reached.push(row) }
   }
 
