@@ -20,6 +20,9 @@ pub fn reorganized(before: Kerning, grouping: Grouping, limit: Size) -> Kerning 
     }
   }
 
+  // A record that the change doesn't concern is neither added, changed nor deleted.
+  claim if succeeds { keeps_other_records(result, before) }
+
   change = Change.between(before.grouping, grouping)
   var after = Kerning { grouping, records: first_draft(before, change, limit) }
 
@@ -39,14 +42,55 @@ pub fn reorganized(before: Kerning, grouping: Grouping, limit: Size) -> Kerning 
   after
 }
 
+// ## The terms of those claims
+
+spec fn keeps_members(from: Grouping, to: Grouping, class: ClassId) -> Bool {
+  every side: Side, glyph: GlyphId {
+    (from.class_of(side, glyph) == class) == (to.class_of(side, glyph) == class)
+  }
+}
+
+// A class that has just the members it had, one of those members, or a glyph that stays in no
+// class.
+spec fn is_untouched(from: Grouping, to: Grouping, side: Side, party: Party) -> Bool {
+  match party {
+    :class(class) => keeps_members(from, to, class)
+    :glyph(glyph) => if from.class_of(side, glyph) is some(class) {
+      keeps_members(from, to, class)
+    } else {
+      to.glyphs.has(glyph) and to.class_of(side, glyph) is none
+    }
+  }
+}
+
+spec fn is_rewritten(from: Grouping, to: Grouping, pair: Pair) -> Bool {
+  not (is_untouched(from, to, :left, pair.left) and is_untouched(from, to, :right, pair.right))
+}
+
+spec fn keeps_other_records(after: Kerning, before: Kerning) -> Bool {
+  every pair: Pair {
+    is_rewritten(before.grouping, after.grouping, pair)
+      or after.records.get(pair) == before.records.get(pair)
+  }
+}
+
 // ## What a change affects
 
 // `classes` are those that gain or lose a member.
-data Change { from: read Grouping, to: read Grouping, classes: Set<ClassId> }
+type Change { from: read Grouping, to: read Grouping, classes: Set<ClassId> }
+  claim every class: ClassId { @classes.has(class) == not keeps_members(@from, @to, class) }
 
 fn Change.between(from: Grouping, to: Grouping) -> Change {
+  claim identical(result.from, from) and identical(result.to, to)
+
   var classes = Set<ClassId>()
-  for glyph, _ in from.glyphs {
+  glyphs = from.glyphs.keys() + to.glyphs.keys()
+  for at, glyph in glyphs {
+    invariant every class in classes { not keeps_members(from, to, class) }
+    invariant every done in glyphs[..at] {
+      every side: Side { is_noted(from, to, side, done, classes) }
+    }
+
     for side in Side.all {
       (was, now) = (from.class_of(side, glyph), to.class_of(side, glyph))
       if was == now { continue }
@@ -58,7 +102,22 @@ fn Change.between(from: Grouping, to: Grouping) -> Change {
   Change { from, to, classes }
 }
 
+spec fn is_noted(
+  from: Grouping,
+  to: Grouping,
+  side: Side,
+  glyph: GlyphId,
+  classes: Set<ClassId>,
+) -> Bool {
+  (was, now) = (from.class_of(side, glyph), to.class_of(side, glyph))
+  was == now
+    or ((if was is some(class) { classes.has(class) } else { true })
+      and (if now is some(class) { classes.has(class) } else { true }))
+}
+
 fn Change.affects(self, side: Side, party: Party) -> Bool {
+  claim result == not is_untouched(@from, @to, side, party)
+
   match party {
     :class(class) => @classes.has(class)
     :glyph(glyph) => {
@@ -142,6 +201,7 @@ fn propose_block(
 // Gives each of these pairs that has lost its spacing a record of its own.
 fn mend(edit after: Kerning, before: Kerning, lefts: [GlyphId], rights: [GlyphId], limit: Size) {
   claim identical(after.grouping, (old after).grouping)
+  claim if keeps_other_records(old after, before) { keeps_other_records(after, before) }
   claim if succeeds {
     every left: GlyphId, right: GlyphId {
       if agree(old after, before, left, right) or (lefts.has(left) and rights.has(right)) {
@@ -155,6 +215,7 @@ fn mend(edit after: Kerning, before: Kerning, lefts: [GlyphId], rights: [GlyphId
 
 fn mend_row(edit after: Kerning, before: Kerning, left: GlyphId, rights: [GlyphId], limit: Size) {
   claim identical(after.grouping, (old after).grouping)
+  claim if keeps_other_records(old after, before) { keeps_other_records(after, before) }
   claim if succeeds {
     every first: GlyphId, second: GlyphId {
       if agree(old after, before, first, second) or (first == left and rights.has(second)) {
