@@ -29,8 +29,20 @@ pub fn Grouping.class_of(self, side: Side, glyph: GlyphId) -> ClassId? {
   }
 }
 
+// The glyph's class on this side, or the glyph itself if it has none there.
+pub spec fn Grouping.party_of(self, side: Side, glyph: GlyphId) -> Party {
+  if @class_of(side, glyph) is some(class) { :class(class) } else { :glyph(glyph) }
+}
+
+pub spec fn Grouping.glyphs_of(self, side: Side, party: Party) -> [GlyphId] {
+  @glyphs.keys().filter(glyph => @party_of(side, glyph) == party)
+}
+
 // Each class on this side with its members, and each glyph that has no class there, by itself.
 pub fn Grouping.parties(self, side: Side) -> Map<Party, List<GlyphId>> {
+  claim every party: Party { result.has(party) == (@glyphs_of(side, party).size > 0) }
+  claim every party, members in result { members == @glyphs_of(side, party) }
+
   @glyphs.keys().group_by(glyph => {
     if @class_of(side, glyph) is some(class) { Party.class(class) } else { Party.glyph(glyph) }
   })

@@ -1,6 +1,6 @@
 // Rewrites a font's records for a new grouping, so that every pair keeps its spacing. Merging,
 // splitting, moving and deleting all come here, and differ only in the grouping that they ask for.
-import ./blocks { Block }
+import ./blocks { Block, is_most_common }
 import ./grouping { ClassId, GlyphId, Grouping, Party, Side }
 import ./kerning { Kerning, Pair, Records, Spacing }
 
@@ -23,8 +23,22 @@ pub fn reorganized(before: Kerning, grouping: Grouping, limit: Size) -> Kerning 
   // A record that the change doesn't concern is neither added, changed nor deleted.
   claim if succeeds { keeps_other_records(result, before) }
 
+  // A changed class has its members' most common value against each class or lone glyph.
+  claim if succeeds {
+    every block: Pair {
+      if is_rewritten(before.grouping, grouping, block) { has_common_value(result, before, block) }
+    }
+  }
+
   change = Change.between(before.grouping, grouping)
-  var after = Kerning { grouping, records: first_draft(before, change, limit) }
+  var after = Kerning {
+    grouping,
+    records: before.records.filter((pair, _) => not change.affects_pair(pair)),
+  }
+
+  prove keeps_other_records(after, before)
+  propose(edit after, before, change, limit)
+  prove keeps_other_records(after, before)
 
   // Two glyphs that aren't affected have the classes and the records that they had.
   prove every left: GlyphId, right: GlyphId {
@@ -72,6 +86,32 @@ spec fn keeps_other_records(after: Kerning, before: Kerning) -> Bool {
     is_rewritten(before.grouping, after.grouping, pair)
       or after.records.get(pair) == before.records.get(pair)
   }
+}
+
+// Whether a record for `pair` is a class's own value, against another class or a glyph that has
+// none. Any other record is an exception.
+spec fn is_class_value(grouping: Grouping, pair: Pair) -> Bool {
+  (pair.left is :class(_) or pair.right is :class(_))
+    and grouping.glyphs_of(:left, pair.left).size > 0
+    and grouping.glyphs_of(:right, pair.right).size > 0
+}
+
+spec fn spacings(font: Kerning, lefts: [GlyphId], rights: [GlyphId]) -> [Spacing] {
+  lefts.flat_map(left => rights.map(right => font.spacing(left, right)))
+}
+
+// The value that the block had wins a tie.
+spec fn is_common_value(value: Spacing, before: Kerning, grouping: Grouping, block: Pair) -> Bool {
+  opaque
+
+  lefts = grouping.glyphs_of(:left, block.left)
+  rights = grouping.glyphs_of(:right, block.right)
+  is_most_common(value, spacings(before, lefts, rights), before.records.get(block) else 0)
+}
+
+spec fn has_common_value(after: Kerning, before: Kerning, block: Pair) -> Bool {
+  not is_class_value(after.grouping, block)
+    or is_common_value(after.records.get(block) else 0, before, after.grouping, block)
 }
 
 // ## What a change affects
@@ -135,73 +175,174 @@ fn Change.affects_pair(self, pair: Pair) -> Bool {
 
 // ## Writing the records
 
-// The records that the change doesn't affect, and proposals in place of those that it does.
-fn first_draft(before: Kerning, change: Change, limit: Size) -> Records {
-  claim if succeeds {
-    every pair: Pair {
-      change.affects_pair(pair) or result.get(pair) == before.records.get(pair)
-    }
-  }
-
-  var records = copy before.records
-  records.retain((pair, _) => not change.affects_pair(pair))
-  for pair, value in propose(before, change, limit) {
-    // That's true of every proposal. Testing it here keeps `propose` out of the proof.
-    if change.affects_pair(pair) { add_record(edit records, pair, value, limit) }
-  }
-
-  records
+spec fn owner(grouping: Grouping, side: Side, party: Party) -> Party {
+  if party is :glyph(glyph) { grouping.party_of(side, glyph) } else { party }
 }
 
-// Class values, and exceptions between a glyph and a class. They get most pairs right.
-fn propose(before: Kerning, change: Change, limit: Size) -> Records {
-  rights = change.to.parties(:right)
-  affected_rights = rights.filter((party, _) => change.affects(:right, party))
-  var records: Records = Map()
-  for left, rows in change.to.parties(:left) {
-    partners = if change.affects(:left, left) { rights } else { affected_rights }
-    for right, columns in partners {
-      // Two glyphs with no class have no value to choose, so `mend` does those.
-      if left is :glyph(_) and right is :glyph(_) { continue }
-      propose_block(edit records, before, Pair { left, right }, rows, columns, limit)
+// The block that has all the pairs of glyphs that a record for `pair` applies to.
+spec fn block_of(grouping: Grouping, pair: Pair) -> Pair {
+  Pair { left: owner(grouping, :left, pair.left), right: owner(grouping, :right, pair.right) }
+}
+
+// Writes class values, and exceptions between a glyph and a class. They get most pairs right.
+fn propose(edit after: Kerning, before: Kerning, change: Change, limit: Size) {
+  proved require identical(change.from, before.grouping) and identical(change.to, after.grouping)
+  proved require every pair, _ in after.records { not change.affects_pair(pair) }
+  claim identical(after.grouping, (old after).grouping)
+  claim every pair: Pair {
+    change.affects_pair(pair) or after.records.get(pair) == (old after).records.get(pair)
+  }
+
+  claim if succeeds {
+    every block: Pair {
+      if change.affects_pair(block) { has_common_value(after, before, block) }
     }
   }
 
-  records
+  (lefts, rights) = (change.to.parties(:left), change.to.parties(:right))
+  affected_rights = rights.filter((party, _) => change.affects(:right, party))
+  for left, rows in lefts {
+    invariant identical(after.grouping, change.to)
+    invariant every pair: Pair {
+      if _rest.has(block_of(change.to, pair).left) or not change.affects_pair(pair) {
+        after.records.get(pair) == (old after).records.get(pair)
+      }
+    }
+
+    invariant every block: Pair {
+      if change.affects_pair(block) and not _rest.has(block.left) {
+        has_common_value(after, before, block)
+      }
+    }
+
+    partners = if change.affects(:left, left) { rights } else { affected_rights }
+    spec earlier = after
+    propose_blocks(edit after, before, left, rows, partners, limit)
+    prove every block: Pair {
+      if is_class_value(change.to, block) { block_of(change.to, block) == block }
+    }
+
+    prove every block: Pair {
+      if block.left != left and has_common_value(earlier, before, block) {
+        has_common_value(after, before, block)
+      }
+    }
+
+    prove every block: Pair {
+      if block.left == left and change.affects_pair(block) and is_class_value(change.to, block) {
+        partners.has(block.right)
+      }
+    }
+  }
+}
+
+// Does that for each block between `left` and one of `partners`.
+fn propose_blocks(
+  edit after: Kerning,
+  before: Kerning,
+  left: Party,
+  rows: [GlyphId],
+  partners: Map<Party, List<GlyphId>>,
+  limit: Size,
+) {
+  proved require rows == after.grouping.glyphs_of(:left, left) and rows.size > 0
+  proved require every right, columns in partners {
+    columns == after.grouping.glyphs_of(:right, right) and columns.size > 0
+  }
+
+  proved require every pair, _ in after.records {
+    block = block_of(after.grouping, pair)
+    not (block.left == left and partners.has(block.right))
+  }
+
+  claim identical(after.grouping, (old after).grouping)
+  claim every pair: Pair {
+    block = block_of(after.grouping, pair)
+    (block.left == left and partners.has(block.right))
+      or after.records.get(pair) == (old after).records.get(pair)
+  }
+
+  claim if succeeds {
+    every right, _ in partners { has_common_value(after, before, Pair { left, right }) }
+  }
+
+  for right, columns in partners {
+    invariant identical(after.grouping, (old after).grouping)
+    invariant every pair: Pair {
+      block = block_of(after.grouping, pair)
+      (block.left == left and partners.has(block.right) and not _rest.has(block.right))
+        or after.records.get(pair) == (old after).records.get(pair)
+    }
+
+    invariant every done, _ in partners {
+      _rest.has(done) or has_common_value(after, before, Pair { left, right: done })
+    }
+
+    // Two glyphs with no class have no value to choose, so `mend` does those.
+    if left is :glyph(_) and right is :glyph(_) { continue }
+    propose_block(edit after, before, Pair { left, right }, rows, columns)
+    refuse_if_over(after.records, limit)
+  }
 }
 
 fn propose_block(
-  edit records: Records,
+  edit after: Kerning,
   before: Kerning,
-  pair: Pair,
+  block: Pair,
   rows: [GlyphId],
   columns: [GlyphId],
-  limit: Size,
 ) {
-  var values = List<Spacing>()
-  values.reserve(rows.size * columns.size)
-  for left in rows {
-    for right in columns { values.push(before.spacing(left, right)) }
+  proved require is_class_value(after.grouping, block)
+  proved require rows == after.grouping.glyphs_of(:left, block.left)
+  proved require columns == after.grouping.glyphs_of(:right, block.right)
+  proved require every pair, _ in after.records { block_of(after.grouping, pair) != block }
+  claim identical(after.grouping, (old after).grouping)
+  claim every pair: Pair {
+    block_of(after.grouping, pair) == block
+      or after.records.get(pair) == (old after).records.get(pair)
   }
 
-  block = Block { height: rows.size, width: columns.size, values }
-  pattern = block.pattern(before.records.get(pair) else 0)
-  if pattern.common != 0 { add_record(edit records, pair, pattern.common, limit) }
+  claim has_common_value(after, before, block)
+
+  pattern = block_between(before, rows, columns).pattern(before.records.get(block) else 0)
+  prove if block.left is :glyph(_) { rows.size == 1 }
+  prove if block.right is :glyph(_) { columns.size == 1 }
+  prove every left in rows { after.grouping.party_of(:left, left) == block.left }
+  prove every right in columns { after.grouping.party_of(:right, right) == block.right }
+  if pattern.common != 0 { after.records[block] = pattern.common }
   for at, exception in pattern.rows {
     value = exception else continue
-    add_record(edit records, Pair { ..pair, left: :glyph(rows[at]) }, value, limit)
+    after.records[Pair { ..block, left: :glyph(rows[at]) }] = value
   }
 
   for at, exception in pattern.columns {
     value = exception else continue
-    add_record(edit records, Pair { ..pair, right: :glyph(columns[at]) }, value, limit)
+    after.records[Pair { ..block, right: :glyph(columns[at]) }] = value
   }
+}
+
+fn block_between(font: Kerning, rows: [GlyphId], columns: [GlyphId]) -> Block {
+  claim result.height == rows.size and result.width == columns.size
+  claim result.values == spacings(font, rows, columns)
+
+  var values = List<Spacing>()
+  values.reserve(rows.size * columns.size)
+  for left in rows {
+    for right in columns { values.push(font.spacing(left, right)) }
+  }
+
+  Block { height: rows.size, width: columns.size, values }
 }
 
 // Gives each of these pairs that has lost its spacing a record of its own.
 fn mend(edit after: Kerning, before: Kerning, lefts: [GlyphId], rights: [GlyphId], limit: Size) {
   claim identical(after.grouping, (old after).grouping)
   claim if keeps_other_records(old after, before) { keeps_other_records(after, before) }
+  claim every pair: Pair {
+    (pair.left is :glyph(_) and pair.right is :glyph(_))
+      or after.records.get(pair) == (old after).records.get(pair)
+  }
+
   claim if succeeds {
     every left: GlyphId, right: GlyphId {
       if agree(old after, before, left, right) or (lefts.has(left) and rights.has(right)) {
@@ -216,6 +357,11 @@ fn mend(edit after: Kerning, before: Kerning, lefts: [GlyphId], rights: [GlyphId
 fn mend_row(edit after: Kerning, before: Kerning, left: GlyphId, rights: [GlyphId], limit: Size) {
   claim identical(after.grouping, (old after).grouping)
   claim if keeps_other_records(old after, before) { keeps_other_records(after, before) }
+  claim every pair: Pair {
+    (pair.left is :glyph(_) and pair.right is :glyph(_))
+      or after.records.get(pair) == (old after).records.get(pair)
+  }
+
   claim if succeeds {
     every first: GlyphId, second: GlyphId {
       if agree(old after, before, first, second) or (first == left and rights.has(second)) {
@@ -234,18 +380,19 @@ fn mend_row(edit after: Kerning, before: Kerning, left: GlyphId, rights: [GlyphI
 
     wanted = before.spacing(left, right)
     if after.spacing(left, right) != wanted {
-      pair = Pair { left: :glyph(left), right: :glyph(right) }
-      add_record(edit after.records, pair, wanted, limit)
+      after.records[Pair { left: :glyph(left), right: :glyph(right) }] = wanted
     }
   }
+
+  refuse_if_over(after.records, limit)
 }
 
 spec fn agree(after: Kerning, before: Kerning, left: GlyphId, right: GlyphId) -> Bool {
   after.spacing(left, right) == before.spacing(left, right)
 }
 
-// The limit is tested at each record, since one merge could need more of them than fit in memory.
-fn add_record(edit records: Records, pair: Pair, value: Spacing, limit: Size) {
-  records[pair] = value
+// The limit is tested after each block and row, since one merge could need more records than fit in
+// memory.
+fn refuse_if_over(records: Records, limit: Size) {
   if records.size > limit { fail TooManyRecords {} }
 }
