@@ -66,6 +66,36 @@ pub fn Kerning.spacing(self, left: GlyphId, right: GlyphId) -> Spacing {
   @records[pair]
 }
 
+// The spacing that these glyphs would have if the record for `missing` were deleted.
+pub spec fn Kerning.spacing_without(self, missing: Pair, left: GlyphId, right: GlyphId) -> Spacing {
+  (row, column) = (@grouping.party_of(:left, left), @grouping.party_of(:right, right))
+  @value_unless(missing, Pair { left: :glyph(left), right: :glyph(right) })
+    else @value_unless(missing, Pair { left: :glyph(left), right: column })
+    else @value_unless(missing, Pair { left: row, right: :glyph(right) })
+    else @value_unless(missing, Pair { left: row, right: column })
+    else 0
+}
+
+spec fn Kerning.value_unless(self, missing: Pair, pair: Pair) -> Spacing? {
+  if pair == missing { none } else { @records.get(pair) }
+}
+
+// `spacing_without` gives just what a lookup would, once the record is gone.
+pub proof fn deleting_a_record(
+  font: Kerning,
+  missing: Pair,
+  smaller: Kerning,
+  left: GlyphId,
+  right: GlyphId,
+) {
+  require identical(smaller.grouping, font.grouping)
+  require every pair: Pair {
+    smaller.records.get(pair) == if pair == missing { none } else { font.records.get(pair) }
+  }
+
+  claim smaller.spacing(left, right) == font.spacing_without(missing, left, right)
+}
+
 pub data Difference { written: Records, discarded: List<Pair> }
 
 // What to write and to delete, to turn the records `before` into those `after`.

@@ -1,6 +1,8 @@
 // Rewrites a font's records for a new grouping, so that every pair keeps its spacing. Merging,
 // splitting, moving and deleting all come here, and differ only in the grouping that they ask for.
-import ./blocks { Block, is_most_common }
+part proofs/reorganize
+
+import ./blocks { Block, Pattern, is_most_common }
 import ./grouping { ClassId, GlyphId, Grouping, Party, Side }
 import ./kerning { Kerning, Pair, Records, Spacing }
 
@@ -29,6 +31,9 @@ pub fn reorganized(before: Kerning, grouping: Grouping, limit: Size) -> Kerning 
       if is_rewritten(before.grouping, grouping, block) { has_common_value(result, before, block) }
     }
   }
+
+  // No exception that's left there does nothing, and no class value is 0.
+  claim if succeeds { has_nothing_idle(result, before) }
 
   change = Change.between(before.grouping, grouping)
   var after = Kerning {
@@ -114,6 +119,40 @@ spec fn has_common_value(after: Kerning, before: Kerning, block: Pair) -> Bool {
     or is_common_value(after.records.get(block) else 0, before, after.grouping, block)
 }
 
+// These glyphs survive and have their old spacing, but wouldn't without the record for `pair`.
+spec fn rely_on(
+  after: Kerning,
+  before: Kerning,
+  pair: Pair,
+  left: GlyphId,
+  right: GlyphId,
+) -> Bool {
+  after.grouping.glyphs.has(left)
+    and after.grouping.glyphs.has(right)
+    and after.spacing(left, right) == before.spacing(left, right)
+    and after.spacing_without(pair, left, right) != before.spacing(left, right)
+}
+
+spec fn is_needed(after: Kerning, before: Kerning, pair: Pair) -> Bool {
+  opaque
+
+  any left: GlyphId, right: GlyphId { rely_on(after, before, pair, left, right) }
+}
+
+spec fn is_called_for(after: Kerning, before: Kerning, pair: Pair) -> Bool {
+  if is_class_value(after.grouping, pair) {
+    after.records.get(pair) != 0
+  } else {
+    is_needed(after, before, pair)
+  }
+}
+
+spec fn has_nothing_idle(after: Kerning, before: Kerning) -> Bool {
+  every pair, _ in after.records {
+    if is_rewritten(before.grouping, after.grouping, pair) { is_called_for(after, before, pair) }
+  }
+}
+
 // ## What a change affects
 
 // `classes` are those that gain or lose a member.
@@ -189,6 +228,7 @@ fn propose(edit after: Kerning, before: Kerning, change: Change, limit: Size) {
   proved require identical(change.from, before.grouping) and identical(change.to, after.grouping)
   proved require every pair, _ in after.records { not change.affects_pair(pair) }
   claim identical(after.grouping, (old after).grouping)
+  claim if has_nothing_idle(old after, before) { has_nothing_idle(after, before) }
   claim every pair: Pair {
     change.affects_pair(pair) or after.records.get(pair) == (old after).records.get(pair)
   }
@@ -203,6 +243,7 @@ fn propose(edit after: Kerning, before: Kerning, change: Change, limit: Size) {
   affected_rights = rights.filter((party, _) => change.affects(:right, party))
   for left, rows in lefts {
     invariant identical(after.grouping, change.to)
+    invariant if has_nothing_idle(old after, before) { has_nothing_idle(after, before) }
     invariant every pair: Pair {
       if _rest.has(block_of(change.to, pair).left) or not change.affects_pair(pair) {
         after.records.get(pair) == (old after).records.get(pair)
@@ -256,6 +297,7 @@ fn propose_blocks(
   }
 
   claim identical(after.grouping, (old after).grouping)
+  claim if has_nothing_idle(old after, before) { has_nothing_idle(after, before) }
   claim every pair: Pair {
     block = block_of(after.grouping, pair)
     (block.left == left and partners.has(block.right))
@@ -268,6 +310,7 @@ fn propose_blocks(
 
   for right, columns in partners {
     invariant identical(after.grouping, (old after).grouping)
+    invariant if has_nothing_idle(old after, before) { has_nothing_idle(after, before) }
     invariant every pair: Pair {
       block = block_of(after.grouping, pair)
       (block.left == left and partners.has(block.right) and not _rest.has(block.right))
@@ -297,6 +340,7 @@ fn propose_block(
   proved require columns == after.grouping.glyphs_of(:right, block.right)
   proved require every pair, _ in after.records { block_of(after.grouping, pair) != block }
   claim identical(after.grouping, (old after).grouping)
+  claim if has_nothing_idle(old after, before) { has_nothing_idle(after, before) }
   claim every pair: Pair {
     block_of(after.grouping, pair) == block
       or after.records.get(pair) == (old after).records.get(pair)
@@ -304,26 +348,73 @@ fn propose_block(
 
   claim has_common_value(after, before, block)
 
-  pattern = block_between(before, rows, columns).pattern(before.records.get(block) else 0)
-  prove if block.left is :glyph(_) { rows.size == 1 }
-  prove if block.right is :glyph(_) { columns.size == 1 }
-  prove every left in rows { after.grouping.party_of(:left, left) == block.left }
-  prove every right in columns { after.grouping.party_of(:right, right) == block.right }
-  if pattern.common != 0 { after.records[block] = pattern.common }
-  for at, exception in pattern.rows {
-    value = exception else continue
-    after.records[Pair { ..block, left: :glyph(rows[at]) }] = value
+  values = block_between(before, rows, columns)
+  pattern = values.pattern(before.records.get(block) else 0)
+  proof block_members(after.grouping, block, rows, columns)
+  write_pattern(edit after.records, block, rows, columns, pattern)
+  proof block_has_nothing_idle(after, before, block, rows, columns, values, pattern)
+  prove every pair: Pair {
+    if block_of(after.grouping, pair) != block and is_called_for(old after, before, pair) {
+      is_called_for(after, before, pair)
+    }
+  } by {
+    other_blocks_are_irrelevant(old after, after, before, pair)
+  }
+}
+
+fn write_pattern(
+  edit records: Records,
+  block: Pair,
+  rows: [GlyphId],
+  columns: [GlyphId],
+  pattern: Pattern,
+) {
+  proved require fits(pattern, block, rows, columns)
+  proved require every pair, _ in records { not is_within(pair, block, rows, columns) }
+  claim every pair: Pair {
+    if is_within(pair, block, rows, columns) {
+      records.get(pair) == pattern_record(pattern, block, rows, columns, pair)
+    } else {
+      records.get(pair) == (old records).get(pair)
+    }
   }
 
-  for at, exception in pattern.columns {
+  if pattern.common != 0 { records[block] = pattern.common }
+  spec valued = records
+  for at, exception in pattern.rows {
+    invariant every pair: Pair {
+      records.get(pair)
+        == ((if pair.right == block.right {
+          exception_for(pair.left, rows[..at], pattern.rows)
+        } else {
+          none
+        }) else valued.get(pair))
+    }
+
     value = exception else continue
-    after.records[Pair { ..block, right: :glyph(columns[at]) }] = value
+    records[Pair { ..block, left: :glyph(rows[at]) }] = value
+  }
+
+  spec with_rows = records
+  for at, exception in pattern.columns {
+    invariant every pair: Pair {
+      records.get(pair)
+        == ((if pair.left == block.left {
+          exception_for(pair.right, columns[..at], pattern.columns)
+        } else {
+          none
+        }) else with_rows.get(pair))
+    }
+
+    value = exception else continue
+    records[Pair { ..block, right: :glyph(columns[at]) }] = value
   }
 }
 
 fn block_between(font: Kerning, rows: [GlyphId], columns: [GlyphId]) -> Block {
   claim result.height == rows.size and result.width == columns.size
   claim result.values == spacings(font, rows, columns)
+  claim lays_out(result, font, rows, columns)
 
   var values = List<Spacing>()
   values.reserve(rows.size * columns.size)
@@ -331,12 +422,21 @@ fn block_between(font: Kerning, rows: [GlyphId], columns: [GlyphId]) -> Block {
     for right in columns { values.push(font.spacing(left, right)) }
   }
 
+  prove every row in 0..rows.size, column in 0..columns.size {
+    values.get(row * columns.size + column) == font.spacing(rows[row], columns[column])
+  } by {
+    spacing_at(font, rows, columns, row, column)
+  }
+
   Block { height: rows.size, width: columns.size, values }
 }
 
 // Gives each of these pairs that has lost its spacing a record of its own.
 fn mend(edit after: Kerning, before: Kerning, lefts: [GlyphId], rights: [GlyphId], limit: Size) {
+  proved require every glyph in lefts { after.grouping.glyphs.has(glyph) }
+  proved require every glyph in rights { after.grouping.glyphs.has(glyph) }
   claim identical(after.grouping, (old after).grouping)
+  claim if has_nothing_idle(old after, before) { has_nothing_idle(after, before) }
   claim if keeps_other_records(old after, before) { keeps_other_records(after, before) }
   claim every pair: Pair {
     (pair.left is :glyph(_) and pair.right is :glyph(_))
@@ -355,7 +455,10 @@ fn mend(edit after: Kerning, before: Kerning, lefts: [GlyphId], rights: [GlyphId
 }
 
 fn mend_row(edit after: Kerning, before: Kerning, left: GlyphId, rights: [GlyphId], limit: Size) {
+  proved require after.grouping.glyphs.has(left)
+  proved require every glyph in rights { after.grouping.glyphs.has(glyph) }
   claim identical(after.grouping, (old after).grouping)
+  claim if has_nothing_idle(old after, before) { has_nothing_idle(after, before) }
   claim if keeps_other_records(old after, before) { keeps_other_records(after, before) }
   claim every pair: Pair {
     (pair.left is :glyph(_) and pair.right is :glyph(_))
@@ -371,6 +474,7 @@ fn mend_row(edit after: Kerning, before: Kerning, left: GlyphId, rights: [GlyphI
   }
 
   for column, right in rights {
+    invariant if has_nothing_idle(old after, before) { has_nothing_idle(after, before) }
     invariant every first: GlyphId, second: GlyphId {
       if agree(old after, before, first, second)
           or (first == left and rights[..column].has(second)) {
@@ -380,7 +484,9 @@ fn mend_row(edit after: Kerning, before: Kerning, left: GlyphId, rights: [GlyphI
 
     wanted = before.spacing(left, right)
     if after.spacing(left, right) != wanted {
+      spec earlier = after
       after.records[Pair { left: :glyph(left), right: :glyph(right) }] = wanted
+      proof mending_leaves_nothing_idle(earlier, after, before, left, right)
     }
   }
 
