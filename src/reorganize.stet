@@ -35,6 +35,14 @@ pub fn reorganized(before: Kerning, grouping: Grouping, limit: Size) -> Kerning 
   // No exception that's left there does nothing, and no class value is 0.
   claim if succeeds { has_nothing_idle(result, before) }
 
+  // It keeps to the limit, and only fails if records that obey those three rules can exceed it.
+  claim if succeeds { result.records.size <= limit }
+  claim if fails {
+    any draft: Kerning {
+      identical(draft.grouping, grouping) and is_too_large(draft, before, limit)
+    }
+  }
+
   change = Change.between(before.grouping, grouping)
   var after = Kerning {
     grouping,
@@ -42,6 +50,7 @@ pub fn reorganized(before: Kerning, grouping: Grouping, limit: Size) -> Kerning 
   }
 
   prove keeps_other_records(after, before)
+  refuse_if_over(after.records, limit)
   propose(edit after, before, change, limit)
   prove keeps_other_records(after, before)
 
@@ -153,6 +162,31 @@ spec fn has_nothing_idle(after: Kerning, before: Kerning) -> Bool {
   }
 }
 
+spec fn owner(grouping: Grouping, side: Side, party: Party) -> Party {
+  if party is :glyph(glyph) { grouping.party_of(side, glyph) } else { party }
+}
+
+// The block that has all the pairs of glyphs that a record for `pair` applies to.
+spec fn block_of(grouping: Grouping, pair: Pair) -> Pair {
+  Pair { left: owner(grouping, :left, pair.left), right: owner(grouping, :right, pair.right) }
+}
+
+spec fn follows_class_values(after: Kerning, before: Kerning) -> Bool {
+  every pair, _ in after.records {
+    if is_rewritten(before.grouping, after.grouping, pair) {
+      has_common_value(after, before, block_of(after.grouping, pair))
+    }
+  }
+}
+
+// The draft may lack records, but has none that it could do without.
+spec fn is_too_large(draft: Kerning, before: Kerning, limit: Size) -> Bool {
+  draft.records.size > limit
+    and keeps_other_records(draft, before)
+    and has_nothing_idle(draft, before)
+    and follows_class_values(draft, before)
+}
+
 // ## What a change affects
 
 // `classes` are those that gain or lose a member.
@@ -214,21 +248,14 @@ fn Change.affects_pair(self, pair: Pair) -> Bool {
 
 // ## Writing the records
 
-spec fn owner(grouping: Grouping, side: Side, party: Party) -> Party {
-  if party is :glyph(glyph) { grouping.party_of(side, glyph) } else { party }
-}
-
-// The block that has all the pairs of glyphs that a record for `pair` applies to.
-spec fn block_of(grouping: Grouping, pair: Pair) -> Pair {
-  Pair { left: owner(grouping, :left, pair.left), right: owner(grouping, :right, pair.right) }
-}
-
 // Writes class values, and exceptions between a glyph and a class. They get most pairs right.
 fn propose(edit after: Kerning, before: Kerning, change: Change, limit: Size) {
   proved require identical(change.from, before.grouping) and identical(change.to, after.grouping)
   proved require every pair, _ in after.records { not change.affects_pair(pair) }
   claim identical(after.grouping, (old after).grouping)
   claim if has_nothing_idle(old after, before) { has_nothing_idle(after, before) }
+  claim if follows_class_values(old after, before) { follows_class_values(after, before) }
+  claim if (old after).records.size <= limit { fails == (after.records.size > limit) }
   claim every pair: Pair {
     change.affects_pair(pair) or after.records.get(pair) == (old after).records.get(pair)
   }
@@ -244,6 +271,8 @@ fn propose(edit after: Kerning, before: Kerning, change: Change, limit: Size) {
   for left, rows in lefts {
     invariant identical(after.grouping, change.to)
     invariant if has_nothing_idle(old after, before) { has_nothing_idle(after, before) }
+    invariant if follows_class_values(old after, before) { follows_class_values(after, before) }
+    invariant if (old after).records.size <= limit { after.records.size <= limit }
     invariant every pair: Pair {
       if _rest.has(block_of(change.to, pair).left) or not change.affects_pair(pair) {
         after.records.get(pair) == (old after).records.get(pair)
@@ -298,6 +327,8 @@ fn propose_blocks(
 
   claim identical(after.grouping, (old after).grouping)
   claim if has_nothing_idle(old after, before) { has_nothing_idle(after, before) }
+  claim if follows_class_values(old after, before) { follows_class_values(after, before) }
+  claim if (old after).records.size <= limit { fails == (after.records.size > limit) }
   claim every pair: Pair {
     block = block_of(after.grouping, pair)
     (block.left == left and partners.has(block.right))
@@ -311,6 +342,8 @@ fn propose_blocks(
   for right, columns in partners {
     invariant identical(after.grouping, (old after).grouping)
     invariant if has_nothing_idle(old after, before) { has_nothing_idle(after, before) }
+    invariant if follows_class_values(old after, before) { follows_class_values(after, before) }
+    invariant if (old after).records.size <= limit { after.records.size <= limit }
     invariant every pair: Pair {
       block = block_of(after.grouping, pair)
       (block.left == left and partners.has(block.right) and not _rest.has(block.right))
@@ -341,6 +374,7 @@ fn propose_block(
   proved require every pair, _ in after.records { block_of(after.grouping, pair) != block }
   claim identical(after.grouping, (old after).grouping)
   claim if has_nothing_idle(old after, before) { has_nothing_idle(after, before) }
+  claim if follows_class_values(old after, before) { follows_class_values(after, before) }
   claim every pair: Pair {
     block_of(after.grouping, pair) == block
       or after.records.get(pair) == (old after).records.get(pair)
@@ -437,6 +471,7 @@ fn mend(edit after: Kerning, before: Kerning, lefts: [GlyphId], rights: [GlyphId
   proved require every glyph in rights { after.grouping.glyphs.has(glyph) }
   claim identical(after.grouping, (old after).grouping)
   claim if has_nothing_idle(old after, before) { has_nothing_idle(after, before) }
+  claim if (old after).records.size <= limit { fails == (after.records.size > limit) }
   claim if keeps_other_records(old after, before) { keeps_other_records(after, before) }
   claim every pair: Pair {
     (pair.left is :glyph(_) and pair.right is :glyph(_))
@@ -459,6 +494,7 @@ fn mend_row(edit after: Kerning, before: Kerning, left: GlyphId, rights: [GlyphI
   proved require every glyph in rights { after.grouping.glyphs.has(glyph) }
   claim identical(after.grouping, (old after).grouping)
   claim if has_nothing_idle(old after, before) { has_nothing_idle(after, before) }
+  claim if (old after).records.size <= limit { fails == (after.records.size > limit) }
   claim if keeps_other_records(old after, before) { keeps_other_records(after, before) }
   claim every pair: Pair {
     (pair.left is :glyph(_) and pair.right is :glyph(_))

@@ -143,7 +143,7 @@ test "a regrouping fails just when its records wouldn't fit" {
     grouping = random_regrouping(edit rng, before.grouping)
     needed = reorganized(before, grouping, 1000).records
     expect reorganized(before, grouping, needed.size).records == needed
-    if needed.size > before.records.size {
+    if needed.size > 0 {
       expect reorganized(before, grouping, needed.size - 1) fails TooManyRecords {}
     }
   }
