@@ -152,8 +152,6 @@ fn Block.row_exception(
 
   var gain = 0
   for column, value in @row(row) {
-    invariant gain <= 0 or @row_is_useful(row, best, columns, common)
-
     if value == best { gain += 1 }
     if value == (columns[column] else common) { gain -= 1 }
   }

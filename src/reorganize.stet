@@ -148,6 +148,7 @@ spec fn is_needed(after: Kerning, before: Kerning, pair: Pair) -> Bool {
   any left: GlyphId, right: GlyphId { rely_on(after, before, pair, left, right) }
 }
 
+// A class's value isn't 0, and some pair relies on an exception.
 spec fn is_called_for(after: Kerning, before: Kerning, pair: Pair) -> Bool {
   if is_class_value(after.grouping, pair) {
     after.records.get(pair) != 0
@@ -171,6 +172,7 @@ spec fn block_of(grouping: Grouping, pair: Pair) -> Pair {
   Pair { left: owner(grouping, :left, pair.left), right: owner(grouping, :right, pair.right) }
 }
 
+// No exception is written until its block has the most common value.
 spec fn follows_class_values(after: Kerning, before: Kerning) -> Bool {
   every pair, _ in after.records {
     if is_rewritten(before.grouping, after.grouping, pair) {
@@ -213,19 +215,6 @@ fn Change.between(from: Grouping, to: Grouping) -> Change {
   }
 
   Change { from, to, classes }
-}
-
-spec fn is_noted(
-  from: Grouping,
-  to: Grouping,
-  side: Side,
-  glyph: GlyphId,
-  classes: Set<ClassId>,
-) -> Bool {
-  (was, now) = (from.class_of(side, glyph), to.class_of(side, glyph))
-  was == now
-    or ((if was is some(class) { classes.has(class) } else { true })
-      and (if now is some(class) { classes.has(class) } else { true }))
 }
 
 fn Change.affects(self, side: Side, party: Party) -> Bool {
@@ -288,6 +277,8 @@ fn propose(edit after: Kerning, before: Kerning, change: Change, limit: Size) {
     partners = if change.affects(:left, left) { rights } else { affected_rights }
     spec earlier = after
     propose_blocks(edit after, before, left, rows, partners, limit)
+
+    // That settles every affected block of `left`, and no other party's.
     prove every block: Pair {
       if is_class_value(change.to, block) { block_of(change.to, block) == block }
     }
@@ -306,7 +297,7 @@ fn propose(edit after: Kerning, before: Kerning, change: Change, limit: Size) {
   }
 }
 
-// Does that for each block between `left` and one of `partners`.
+// Proposes the records of each block between `left` and one of `partners`.
 fn propose_blocks(
   edit after: Kerning,
   before: Kerning,
@@ -340,10 +331,6 @@ fn propose_blocks(
   }
 
   for right, columns in partners {
-    invariant identical(after.grouping, (old after).grouping)
-    invariant if has_nothing_idle(old after, before) { has_nothing_idle(after, before) }
-    invariant if follows_class_values(old after, before) { follows_class_values(after, before) }
-    invariant if (old after).records.size <= limit { after.records.size <= limit }
     invariant every pair: Pair {
       block = block_of(after.grouping, pair)
       (block.left == left and partners.has(block.right) and not _rest.has(block.right))

@@ -1,6 +1,21 @@
-// Why a reorganization leaves no idle exception. Each has a pair of glyphs that relies on it when
-// it's written, and no later record takes that pair over.
+// The steps behind the claims of `reorganized`. Most show that it leaves no idle exception: each
+// has a pair of glyphs that relies on it when it's written, and no later record takes that pair
+// over.
 part of reorganize
+
+// If the glyph changes its class on this side, `classes` has the old one and the new.
+spec fn is_noted(
+  from: Grouping,
+  to: Grouping,
+  side: Side,
+  glyph: GlyphId,
+  classes: Set<ClassId>,
+) -> Bool {
+  (was, now) = (from.class_of(side, glyph), to.class_of(side, glyph))
+  every class: ClassId {
+    if (was == class) != (now == class) { classes.has(class) }
+  }
+}
 
 // ## One block
 
@@ -115,7 +130,6 @@ proof fn row_is_needed(
   require pattern.rows[row] != (pattern.columns[column] else pattern.common)
   claim is_needed(after, before, Pair { ..block, left: :glyph(rows[row]) })
 
-  prove rows.find(rows[row]) == row and columns.find(columns[column]) == column
   prove rely_on(
     after,
     before,
@@ -141,7 +155,6 @@ proof fn column_is_needed(
   require pattern.rows[row] is none and pattern.columns[column] != pattern.common
   claim is_needed(after, before, Pair { ..block, right: :glyph(columns[column]) })
 
-  prove rows.find(rows[row]) == row and columns.find(columns[column]) == column
   prove rely_on(
     after,
     before,
