@@ -12,6 +12,8 @@ pub data Kerning { grouping: Grouping, records: Records }
 // The pairs whose records can apply to these two glyphs, in order of precedence. A place is none if
 // it needs a class that the glyph doesn't have.
 pub fn candidates(grouping: Grouping, left: GlyphId, right: GlyphId) -> [Pair?; 4] {
+  claim every pair: Pair { result.has(pair) == applies(grouping, pair, left, right) }
+
   left_class = grouping.class_of(:left, left)
   right_class = grouping.class_of(:right, right)
   [
@@ -64,6 +66,23 @@ pub fn Kerning.spacing(self, left: GlyphId, right: GlyphId) -> Spacing {
 
   pair = @deciding_record(left, right) else return 0
   @records[pair]
+}
+
+// The deciding record, and then those that it overrides.
+pub fn Kerning.applying_records(self, left: GlyphId, right: GlyphId) -> List<Pair> {
+  claim every pair: Pair {
+    result.has(pair) == (@records.has(pair) and applies(@grouping, pair, left, right))
+  }
+
+  claim every at in 1..result.size { precedence(result[at]) < precedence(result[at - 1]) }
+  claim result.first() == @deciding_record(left, right)
+
+  var pairs = List<Pair>()
+  for candidate in candidates(@grouping, left, right) {
+    if candidate is some(pair) and @records.has(pair) { pairs.push(pair) }
+  }
+
+  pairs
 }
 
 // The spacing that these glyphs would have if the record for `missing` were deleted.

@@ -20,6 +20,10 @@ pub fn add_routes(edit router: http.Router<Text>) {
 data Record is Json { left: PartyName, right: PartyName, value: Spacing }
 
 fn with_names(edit tx: Tx, font: OpenFont, records: [(Pair, Spacing)]) -> List<Record> {
+  claim if succeeds {
+    result.map(record => record.value) == records.map(((_, value)) => value)
+  }
+
   parties = records.map(((pair, _)) => pair.left) + records.map(((pair, _)) => pair.right)
   name_of = names.party_names(edit tx, font, parties)
   records.map(((pair, value)) => Record {
@@ -36,18 +40,17 @@ data Lookup { spacing: Spacing, decided_by: Record?, overridden: List<Record> }
 Lookup is Json { writes_null = true }
 
 fn look_up(font: OpenFont, edit tx: Tx, asked: GlyphPair) -> Lookup {
+  claim if succeeds { result.spacing == (result.decided_by?.value else 0) }
+  claim if succeeds and result.decided_by is none { result.overridden.is_empty() }
+
   ids = names.glyph_ids(edit tx, font, [asked.left, asked.right])
   (left, right) = (ids[asked.left], ids[asked.right])
   found = store.load_pair(edit tx, font, left, right)
   spacing = found.spacing(left, right)
-  winner = found.deciding_record(left, right)
-    else return Lookup { spacing, decided_by: none, overridden: [] }
+  applying = found.applying_records(left, right).map(pair => (pair, found.records[pair]))
+  if applying.is_empty() { return Lookup { spacing, decided_by: none, overridden: [] } }
 
-  losers = kerning.candidates(found.grouping, left, right)
-    .filter_map(candidate => candidate)
-    .filter(pair => pair != winner and found.records.has(pair))
-  var records =
-    with_names(edit tx, font, ([winner] + losers).map(pair => (pair, found.records[pair])))
+  var records = with_names(edit tx, font, applying)
   decided_by = records.remove(0)
   Lookup { spacing, decided_by, overridden: records }
 }
