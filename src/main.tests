@@ -6,7 +6,7 @@ import random
 import sql
 import tasks
 import server/db { Db, Schema }
-import server/scenarios { Reply, TestClient, anonymous, as_user, kill, start }
+import server/scenarios { Reply, TestClient, anonymous, as_user, checkpoint, kill, start }
 import server/test_db
 
 with scenarios
@@ -562,6 +562,57 @@ test "whatever fails, a merge is saved whole or not at all, and a retry makes it
     expect now.keeps_spacing_of(original)
     expect merge(retrying, "left", "V Y", "Diagonal").body
       == `{"written":3,"discarded":4,"records":4}`
+  })
+}
+
+// Every row of every font.
+fn stored_rows() -> List<List<Text?>> {
+  test_db.rows("""
+    select 'glyph', glyph::text from glyph
+    union all select 'component', component::text from component
+    union all select 'class', kerning_class::text from kerning_class
+    union all select 'member', class_member::text from class_member
+    union all select 'record', kerning_record::text from kerning_record
+    order by 1, 2
+    """)
+}
+
+// Each makes one statement of a reorganization do the wrong thing, without an error.
+fn sabotages() -> List<sql.Statement> {
+  [
+    "create trigger bug before insert on kerning_record for each row execute function skip_row()",
+    "create trigger bug before update on kerning_record for each row execute function skip_row()",
+    "create trigger bug before delete on kerning_record for each row execute function skip_row()",
+    "create trigger bug before insert on kerning_record for each row execute function add_one()",
+    "create trigger bug after delete on kerning_record execute function delete_other_record()",
+    "create trigger bug before insert on class_member for each row execute function skip_row()",
+    "create trigger bug before delete on glyph for each row execute function skip_row()",
+  ]
+}
+
+const sabotage_functions: Sql = """
+  create function skip_row() returns trigger language plpgsql as 'begin return null; end';
+  create function add_one() returns trigger language plpgsql
+    as 'begin new.value = new.value + 1; return new; end';
+  create function delete_other_record() returns trigger language plpgsql as
+    'begin if pg_trigger_depth() = 1 then delete from kerning_record where value = 7; end if; return null; end'
+  """
+
+test "a reorganization that isn't saved as it was worked out is rolled back" {
+  at = each(0..sabotages().size)
+  test_db.run(main, database.Migrations.steps, inserts: [sabotage_functions], () => {
+    ann = start_kerned_font()
+    expect kern(ann, "A a 7, V o -40").status() == 200
+    original = stored_rows()
+    with db.Pool = db.new_pool(), Db = test_db.of_scene() { _ = db.execute(sabotages()[at]) }
+
+    // The move adds records, changes @Y @O and deletes V o. It empties no class, or a foreign key
+    // would notice a record that was left behind before the server did.
+    since = checkpoint()
+    is_about_glyphs = at == sabotages().size - 1
+    reply = if is_about_glyphs { remove(ann, "W") } else { move(ann, "left", "W T", "Y") }
+    expect reply.status() == 500 and stored_rows() == original
+    expect since.was_logged("wasn't saved as it was worked out")
   })
 }
 

@@ -80,9 +80,20 @@ fn is_one_of(pairs: [Pair]) -> sql.Fragment<RecordRow> {
 
 fn load(edit tx: Tx, font: OpenFont) -> Kerning {
   Kerning {
-    grouping: grouping_of(tx.all<GlyphRow>("select * from {glyph_rows(font)}")),
+    grouping: load_grouping(edit tx, font),
     records: records_of(tx.all<RecordRow>("select {pair_columns}, value from {font.records()}")),
   }
+}
+
+fn load_grouping(edit tx: Tx, font: OpenFont) -> Grouping {
+  grouping_of(tx.all<GlyphRow>("select * from {glyph_rows(font)}"))
+}
+
+// The records of those of these pairs that have one.
+fn load_records(edit tx: Tx, font: OpenFont, pairs: [Pair]) -> Records {
+  records_of(
+    tx.all<RecordRow>("select {pair_columns}, value from {font.records()} where {is_one_of(pairs)}")
+  )
 }
 
 // Just these two glyphs, and the records that apply to them as a pair.
@@ -90,9 +101,7 @@ pub fn load_pair(edit tx: Tx, font: OpenFont, left: GlyphId, right: GlyphId) -> 
   grouping =
     grouping_of(tx.all<GlyphRow>("select * from {glyph_rows(font)} where id in ({left}, {right})"))
   pairs = kerning.candidates(grouping, left, right).filter_map(candidate => candidate)
-  rows =
-    tx.all<RecordRow>("select {pair_columns}, value from {font.records()} where {is_one_of(pairs)}")
-  Kerning { grouping, records: records_of(rows) }
+  Kerning { grouping, records: load_records(edit tx, font, pairs) }
 }
 
 pub fn page_of_records(
@@ -138,10 +147,30 @@ pub fn regroup(
   font: LockedFont,
   change: pure fn(edit Grouping) fails error.Error,
 ) -> Outcome {
+  claim if succeeds { save returned _ }
+  claim before save(_, _, from, to) {
+    last load returned loaded
+      and identical(loaded, from)
+      and last reorganize.reorganized returned answer
+      and identical(answer, to)
+  }
+
   before = load(edit tx, font.open)
   var grouping = copy before.grouping
   change(edit grouping)
   after = reorganize.reorganized(before, grouping, max_records) catch _ { fail too_many_records() }
+  save(edit tx, font, before, after)
+}
+
+// Replaces the stored font `before` with `after`.
+fn save(edit tx: Tx, font: LockedFont, before: Kerning, after: Kerning) -> Outcome {
+  proved require every left: GlyphId, right: GlyphId {
+    if after.grouping.glyphs.has(left) and after.grouping.glyphs.has(right) {
+      after.spacing(left, right) == before.spacing(left, right)
+    }
+  }
+
+  claim if succeeds { result.records == after.records.size }
 
   difference = kerning.difference(before.records, after.records)
   discarded = delete_records(edit tx, font, difference.discarded)
@@ -156,6 +185,14 @@ pub fn regroup(
     delete from {font.classes()}
     where not exists (select 1 from {font.members()} member where member.class_id = kerning_class.id)
     """)
+
+  // A proof can't see what a statement does, so this reads back what they should have changed. A
+  // failure here is a bug, and rolls the change back.
+  changed = difference.written.keys() + difference.discarded
+  is_saved = records == after.records.size
+    and load_records(edit tx, font.open, changed) == difference.written
+    and load_grouping(edit tx, font.open) == after.grouping
+  if not is_saved { fail error.other("a font wasn't saved as it was worked out") }
 
   Outcome { written: difference.written.size, discarded, records }
 }
