@@ -8,6 +8,7 @@ import tasks
 import server/db { Db, Schema }
 import server/scenarios { Reply, TestClient, anonymous, as_user, checkpoint, kill, start }
 import server/test_db
+import ./store
 
 with scenarios
 
@@ -369,14 +370,17 @@ test "a removal discards the exceptions that it makes redundant" {
 // A font as a client sees it. `classes` has the class of each side and glyph that has one.
 data Export {
   glyphs: List<Text>,
+  components: Set<(Text, Text)>,  // A glyph, and one that it's built from.
   classes: Map<(Text, Text), Text>,
   records: Map<(Text, Text), Int>,
 }
 
 fn export(client: TestClient) -> Export {
-  var font = Export { glyphs: [], classes: Map(), records: Map() }
+  var font = Export { glyphs: [], components: Set(), classes: Map(), records: Map() }
   for glyph in json.parse(client.get("/fonts/1/glyphs").body).at("items").items() {
-    font.glyphs.push(glyph.at("name").text())
+    name = glyph.at("name").text()
+    font.glyphs.push(name)
+    for base in glyph.at("components").decode<List<Text>>() { font.components.add((name, base)) }
   }
 
   for class in json.parse(client.get("/fonts/1/classes").body).at("items").items() {
@@ -399,15 +403,29 @@ fn Export.names_for(self, side: Str, glyph: Str) -> List<Text> {
   [Text(glyph), "@{class}"]
 }
 
+data Entry is json.Json { left: Text, right: Text, value: Int }
+data Explanation is json.Json { spacing: Int, decided_by: Entry?, overridden: List<Entry> }
+
 // NOTES.md's order of precedence, worked out from the names alone.
-fn Export.spacing(self, left: Str, right: Str) -> Int {
+fn Export.explain(self, left: Str, right: Str) -> Explanation {
+  var found = List<Entry>()
   for first in @names_for("left", left) {
     for second in @names_for("right", right) {
-      if @records.get((first, second)) is some(value) { return value }
+      value = @records.get((first, second)) else continue
+      found.push(Entry { left: first, right: second, value })
     }
   }
 
-  0
+  winner = found.first() else return Explanation { spacing: 0, decided_by: none, overridden: [] }
+  Explanation { spacing: winner.value, decided_by: winner, overridden: found[1..] }
+}
+
+fn Export.spacing(self, left: Str, right: Str) -> Int { @explain(left, right).spacing }
+
+fn Export.is_built_from(self, glyph: Str, base: Str) -> Bool {
+  @components.any(
+    ((whole, part)) => whole == glyph and (part == base or @is_built_from(part, base))
+  )
 }
 
 fn Export.keeps_spacing_of(self, original: Export) -> Bool {
@@ -427,60 +445,146 @@ fn Export.assign(edit self, side: Str, moved: [Text], class: Str?) {
 
 fn pick(edit rng: random.Rng, choices: [Text]) -> Text { choices[rng.below(choices.size)] }
 
+// One to `most` of the choices, perhaps with repeats.
+fn pick_some(edit rng: random.Rng, choices: [Text], most: Int) -> List<Text> {
+  List.filled_by(1 + rng.below(most), _ => pick(edit rng, choices))
+}
+
 // Sends one random reorganization, which may be invalid, and makes it in the model if it isn't.
-fn take_random_step(edit rng: random.Rng, client: TestClient, edit model: Export) {
+fn reorganize_at_random(edit rng: random.Rng, client: TestClient, edit model: Export) -> Reply {
   side = pick(edit rng, ["left", "right"])
   class_names = words(if side == "left" { "V Y N" } else { "O A N" })
   [first, second, third] =
     class_names.map(_ => pick(edit rng, class_names)) else panic("three names")
-  glyphs = List.filled_by(1 + rng.below(2), _ => pick(edit rng, model.glyphs))
+  glyphs = pick_some(edit rng, model.glyphs, 3)
   (in_first, in_second) = (model.members(side, first), model.members(side, second))
   (has_first, has_second) = (not in_first.is_empty(), not in_second.is_empty())
 
-  match rng.below(9) {
+  match rng.below(11) {
     0 | 1 => {
       is_valid = not has_first and glyphs.all(glyph => not model.classes.has((side, glyph)))
-      if is_done(create_class(client, side, first, glyphs.join(" ")), is_valid) {
-        model.assign(side, glyphs, first)
-      }
+      if is_valid { model.assign(side, glyphs, first) }
+      checked(create_class(client, side, first, glyphs.join(" ")), is_valid)
     }
     2 | 3 => {
       is_free = third == first or third == second or model.members(side, third).is_empty()
       is_valid = first != second and has_first and has_second and is_free
-      if is_done(merge(client, side, "{first} {second}", third), is_valid) {
-        model.assign(side, in_first + in_second, third)
-      }
+      if is_valid { model.assign(side, in_first + in_second, third) }
+      checked(merge(client, side, "{first} {second}", third), is_valid)
     }
     4 => {
-      leaving = if has_first { [pick(edit rng, in_first)] } else { glyphs }
-      reply = split(client, side, first, leaving.join(" "), second)
-      if is_done(reply, has_first and not has_second) { model.assign(side, leaving, second) }
+      leaving = if has_first { pick_some(edit rng, in_first, 2) } else { glyphs }
+      if has_first and not has_second { model.assign(side, leaving, second) }
+      checked(split(client, side, first, leaving.join(" "), second), has_first and not has_second)
     }
-    5 | 6 => if is_done(move(client, side, glyphs.join(" "), first), has_first) {
-      model.assign(side, glyphs, first)
+    5 | 6 => {
+      if has_first { model.assign(side, glyphs, first) }
+      checked(move(client, side, glyphs.join(" "), first), has_first)
     }
-    7 => if is_done(client.delete("/fonts/1/classes/{side}/{first}"), has_first) {
+    7 => {
+      model.assign(side, glyphs, none)
+      checked(move(client, side, glyphs.join(" "), none), true)
+    }
+    8 => {
       model.assign(side, in_first, none)
+      checked(client.delete("/fonts/1/classes/{side}/{first}"), has_first)
     }
-    else => {
-      glyph = glyphs[0]
-      is_in_use = model.glyphs.has("Aacute") and (glyph == "A" or glyph == "acute")
-      if is_done(remove(client, glyph), not is_in_use) {
-        for each_side in ["left", "right"] { model.assign(each_side, [glyph], none) }
-        model.glyphs.retain(other => other != glyph)
-      }
-    }
+    else => remove_at_random(edit rng, client, edit model)
   }
 }
 
-fn is_done(reply: Reply, is_valid: Bool) -> Bool {
-  expect reply.status() / 100 == if is_valid { 2 } else { 4 }
-  is_valid
+// Half the time, what's built directly from the first glyph goes with it.
+fn remove_at_random(edit rng: random.Rng, client: TestClient, edit model: Export) -> Reply {
+  var removed = pick_some(edit rng, model.glyphs, 2)
+  if rng.below(2) == 0 {
+    removed.append(model.glyphs.filter(glyph => model.components.has((glyph, removed[0]))))
+  }
+
+  reply = remove(client, removed.join(" "))
+  if model.components.any(((glyph, base)) => removed.has(base) and not removed.has(glyph)) {
+    expect refusal(reply) == "409 glyph_in_use"
+    return reply
+  }
+
+  for side in ["left", "right"] { model.assign(side, removed, none) }
+  model.glyphs.retain(glyph => not removed.has(glyph))
+  model.components.retain(((glyph, _)) => not removed.has(glyph))
+  checked(reply, true)
 }
 
-test "through any reorganizations, the classes are as asked and every spacing stays" {
+fn checked(take reply: Reply, is_valid: Bool) -> Reply {
+  expect reply.status() / 100 == if is_valid { 2 } else { 4 }
+  reply
+}
+
+// Adds a glyph, or rebuilds one, from up to two others.
+fn build_at_random(edit rng: random.Rng, client: TestClient, edit model: Export) {
+  name = pick(edit rng, words("A Aacute T V W Y a c e o acute eacute Wacute ring aring"))
+  bases = List.filled_by(min(rng.below(3), model.glyphs.size), _ => pick(edit rng, model.glyphs))
+  body = json.object().put("components", bases)
+  if model.glyphs.has(name) {
+    reply = client.put("/fonts/1/glyphs/{name}/components", body.finish())
+    if bases.any(base => base == name or model.is_built_from(base, name)) {
+      expect refusal(reply) == "409 built_from_itself"
+      return
+    }
+
+    expect reply.status() == 204
+  } else {
+    addition = `{"glyphs":[` + body.text("name", name).finish() + "]}"
+    expect client.post("/fonts/1/glyphs", addition).status() == 201
+    model.glyphs = (model.glyphs + [name]).sorted()
+  }
+
+  model.components.retain(((glyph, _)) => glyph != name)
+  for base in bases { model.components.add((name, base)) }
+}
+
+// Writes or deletes some of the records that can apply to one pair, and then looks that pair up.
+fn kern_at_random(edit rng: random.Rng, client: TestClient, edit model: Export) {
+  (left, right) = (pick(edit rng, model.glyphs), pick(edit rng, model.glyphs))
+  for first in model.names_for("left", left) {
+    for second in model.names_for("right", right) {
+      if rng.below(3) == 0 {
+        was_there = model.records.swap_remove((first, second)) is not none
+        _ = checked(client.delete("/fonts/1/records/{first}/{second}"), was_there)
+      } else {
+        value = rng.below(3) * -40
+        model.records[(first, second)] = value
+        expect kern(client, "{first} {second} {value}").int_at("records") == model.records.size
+      }
+    }
+  }
+
+  check_lookup(client, model, left, right)
+}
+
+fn check_lookup(client: TestClient, font: Export, left: Str, right: Str) {
+  expect json.decode<Explanation>(look_up(client, left, right).body) == font.explain(left, right)
+}
+
+// The model doesn't choose a reorganization's records, so it takes them once they've been checked.
+fn take_random_step(edit rng: random.Rng, client: TestClient, edit model: Export) {
+  before = copy model
+  kind = if model.glyphs.size < 6 { 0 } else { rng.below(6) }
+  if kind == 0 { return build_at_random(edit rng, client, edit model) }
+  if kind == 1 { return kern_at_random(edit rng, client, edit model) }
+
+  reply = reorganize_at_random(edit rng, client, edit model)
+  if reply.status() >= 400 { return }
+
+  model.records = export(client).records
+  expect model.keeps_spacing_of(before)
+  expect json.decode<store.Outcome>(reply.body) == store.Outcome {
+    written: model.records.count((pair, value) => before.records.get(pair) != value),
+    discarded: before.records.count((pair, _) => not model.records.has(pair)),
+    records: model.records.size,
+  }
+}
+
+test "through any changes, the font is as asked, spacing stays and lookups name the right records" {
   set_time_limit(5m)
-  var rng = random.new(u64(each(0..8)))
+  var rng = random.new(u64(each(0..12)))
   with_server(() => {
     ann = start_kerned_font()
     for _ in 0..20 {
@@ -489,16 +593,14 @@ test "through any reorganizations, the classes are as asked and every spacing st
       expect kern(ann, "{left} {right} {rng.below(3) * -40}").status() == 200
     }
 
-    original = export(ann)
-    var model = copy original
-    for _ in 0..25 {
+    var model = export(ann)
+    for _ in 0..40 {
       take_random_step(edit rng, ann, edit model)
-      now = export(ann)
-      expect now.glyphs == model.glyphs and now.classes == model.classes
-      expect now.keeps_spacing_of(original)
-
-      (left, right) = (pick(edit rng, now.glyphs), pick(edit rng, now.glyphs))
-      expect look_up(ann, left, right).int_at("spacing") == original.spacing(left, right)
+      expect export(ann) == model
+      if model.glyphs.is_empty() { continue }
+      for _ in 0..2 {
+        check_lookup(ann, model, pick(edit rng, model.glyphs), pick(edit rng, model.glyphs))
+      }
     }
   })
 }
