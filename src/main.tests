@@ -5,6 +5,7 @@ import keys { FakeKeys }
 import random
 import sql
 import tasks
+import server/access_test { Customer }
 import server/db { Db, Schema }
 import server/scenarios { Reply, TestClient, anonymous, as_user, checkpoint, kill, start }
 import server/test_db
@@ -605,6 +606,38 @@ test "through any changes, the font is as asked, spacing stays and lookups name 
   })
 }
 
+// ## Every kind of change
+
+type Change =
+  | add_glyphs
+  | replace_components
+  | write_records
+  | delete_record
+  | create_class
+  | delete_class
+  | merge
+  | split
+  | move
+  | remove
+
+// Each is valid for the font of `start_kerned_font`, and changes as many tables as its route can.
+fn Change.send(self, client: TestClient) -> Reply {
+  match self {
+    :add_glyphs =>
+      client.post("/fonts/1/glyphs", `{"glyphs":[{"name":"eacute","components":["e","acute"]}]}`)
+    :replace_components =>
+      client.put("/fonts/1/glyphs/Aacute/components", `{"components":["A","T"]}`)
+    :write_records => kern(client, "@V @O -45, Y e -15")
+    :delete_record => client.delete("/fonts/1/records/Y/c")
+    :create_class => create_class(client, "left", "A", "A Aacute")
+    :delete_class => client.delete("/fonts/1/classes/right/O")
+    :merge => merge(client, "left", "V Y", "Diagonal")
+    :split => split(client, "left", "V", "W", "W")
+    :move => move(client, "right", "A Aacute", "O")
+    :remove => remove(client, "A Aacute e o")
+  }
+}
+
 // ## Designers at work together, and failures
 
 test "reorganizations at the same time all take effect, and a reviewer never sees one half done" {
@@ -667,16 +700,22 @@ test "whatever fails, a merge is saved whole or not at all, and a retry makes it
   })
 }
 
-// Every row of every font.
-fn stored_rows() -> List<List<Text?>> {
-  test_db.rows("""
-    select 'glyph', glyph::text from glyph
-    union all select 'component', component::text from component
-    union all select 'class', kerning_class::text from kerning_class
-    union all select 'member', class_member::text from class_member
-    union all select 'record', kerning_record::text from kerning_record
-    order by 1, 2
-    """)
+const every_row: Sql = """
+  select font_id, 'glyph' as kind, glyph::text from glyph
+  union all select font_id, 'component', component::text from component
+  union all select font_id, 'class', kerning_class::text from kerning_class
+  union all select font_id, 'member', class_member::text from class_member
+  union all select font_id, 'record', kerning_record::text from kerning_record
+  union all select id, 'font', font::text from font
+  order by 1, 2, 3
+  """
+
+fn stored_rows(font: Str = "1") -> List<List<Text?>> {
+  test_db.rows(every_row).filter(row => row[0] == font)
+}
+
+fn execute(statement: sql.Statement) {
+  with db.Pool = db.new_pool(), Db = test_db.of_scene() { _ = db.execute(statement) }
 }
 
 // Each makes one statement of a reorganization do the wrong thing, without an error.
@@ -706,7 +745,7 @@ test "a reorganization that isn't saved as it was worked out is rolled back" {
     ann = start_kerned_font()
     expect kern(ann, "A a 7, V o -40").status() == 200
     original = stored_rows()
-    with db.Pool = db.new_pool(), Db = test_db.of_scene() { _ = db.execute(sabotages()[at]) }
+    execute(sabotages()[at])
 
     // The move adds records, changes @Y @O and deletes V o. It empties no class, or a foreign key
     // would notice a record that was left behind before the server did.
@@ -769,6 +808,77 @@ test "fonts that use the same names are kept apart" {
   })
 }
 
+// Font 2 becomes a copy of font 1, even in its ids, so a statement that forgets the font finds
+// both.
+fn add_twin_font() {
+  execute("insert into font (name) values ('Twin')")
+  execute("insert into glyph select 2, id, name from glyph")
+  execute("insert into component select 2, glyph_id, base_id from component")
+  execute("insert into kerning_class select 2, id, side, name from kerning_class")
+  execute("insert into class_member select 2, glyph_id, side, class_id from class_member")
+  execute("""
+    insert into kerning_record (font_id, left_is_class, left_id, right_is_class, right_id, value)
+    select 2, left_is_class, left_id, right_is_class, right_id, value from kerning_record
+    """)
+}
+
+test "no kind of change touches another font, or shows in it" {
+  change = each(Change.all)
+  with_server(() => {
+    ann = start_kerned_font()
+    add_twin_font()
+    paths = words("glyphs classes records spacing?left=Y&right=c spacing?left=W&right=e")
+    shown = paths.map(path => ann.get("/fonts/1/{path}").body)
+    (original, twin) = (stored_rows("1"), stored_rows("2"))
+
+    expect change.send(ann).status() / 100 == 2
+    expect stored_rows("1") != original and stored_rows("2") == twin
+    expect paths.map(path => ann.get("/fonts/2/{path}").body) == shown
+  })
+}
+
+// A designer and a reviewer, with a font that every route can work on.
+fn set_up_foundry(name: Str) -> Customer {
+  (designer, reviewer) =
+    (add_account("{name}-designer", :designer), add_account("{name}-reviewer", :reviewer))
+  font = "/fonts/{designer.post("/fonts", json.object().text("name", name).finish()).int_at("id")}"
+  for (path, body) in [
+    (
+      "glyphs",
+      `{"glyphs":[{"name":"A"},{"name":"T"},{"name":"V"},{"name":"W"},{"name":"Y"},{"name":"o"},{"name":"Aacute","components":["A"]}]}`,
+    ),
+    ("classes", `{"side":"left","name":"V","glyphs":["V","W"]}`),
+    ("classes", `{"side":"left","name":"Y","glyphs":["Y"]}`),
+    (
+      "records",
+      `{"records":[{"left":"@V","right":"o","value":-40},{"left":"T","right":"o","value":-80}]}`,
+    ),
+    ("splits", `{"side":"left","class":"V","glyphs":["W"],"into":"W"}`),
+    ("merges", `{"side":"left","classes":["V","W"],"into":"V"}`),
+    ("moves", `{"side":"left","glyphs":["W"],"to":"Y"}`),
+    ("classes", `{"side":"right","name":"V","glyphs":["V","W","Y"]}`),
+    ("splits", `{"side":"right","class":"V","glyphs":["Y"],"into":"Y"}`),
+    ("moves", `{"side":"right","glyphs":["T"],"to":"Y"}`),
+    ("merges", `{"side":"right","classes":["V","Y"],"into":"V"}`),
+  ] {
+    expect designer.post("{font}/{path}", body).status() / 100 == 2
+  }
+
+  expect designer.get("{font}/spacing?left=V&right=o").int_at("spacing") == -40
+  Customer {
+    people: [designer, reviewer],
+    staff: [admin()],
+    staff_only: ["/accounts/*"],
+    refused: [(reviewer, "POST PUT PATCH DELETE /*")],
+    never_changes: [([reviewer], every_row)],
+  }
+}
+
+test "no route, even one that's added later, lets a reviewer or a stranger change a font" {
+  set_time_limit(5m)
+  access_test.run(with_server, set_up_foundry, [:shared("/*")], read_rows: test_db.rows)
+}
+
 test "the database itself refuses a second class on one side, and the loss of a component" {
   with_server(() => {
     _ = start_kerned_font()
@@ -802,11 +912,9 @@ const two_fonts: Sql = """
 
 // The constraint that refuses the statement.
 fn broken_constraint(statement: sql.Statement) -> Text {
-  with db.Pool = db.new_pool(), Db = test_db.of_scene() {
-    _ = db.execute(statement) catch e {
-      (:foreign_key(name) | :constraint(name)) = e.cause else return "{e}"
-      return Text(name)
-    }
+  execute(statement) catch e {
+    (:foreign_key(name) | :constraint(name)) = e.cause else return "{e}"
+    return Text(name)
   }
 
   "none"
