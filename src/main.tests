@@ -3,6 +3,7 @@ import error
 import json
 import keys { FakeKeys }
 import random
+import sim
 import sql
 import tasks
 import server/access_test { Customer }
@@ -682,21 +683,101 @@ test "of two designers who race for one glyph, just one wins" {
   })
 }
 
-test "whatever fails, a merge is saved whole or not at all, and a retry makes it once" {
-  set_time_limit(5m)
-  with_server(() => {
-    ann = start_kerned_font()
-    original = export(ann)
-    retrying = ann.with_header("idempotency-key", "merge")
-    _ = simulate(() => merge(retrying, "left", "V Y", "Diagonal"))
-    kill()
-    start([])
+// The rows of `start_kerned_font`. A simulation runs hundreds of times, and requests take longer.
+const kerned_font: Sql = """
+  insert into font (name) values ('Alder');
+  insert into glyph (font_id, name)
+    select 1, unnest(array['A', 'Aacute', 'acute', 'T', 'V', 'W', 'Y', 'a', 'c', 'e', 'o']);
+  insert into component values (1, 2, 1), (1, 2, 3);
+  insert into kerning_class (font_id, side, name)
+    values (1, 'left', 'V'), (1, 'left', 'Y'), (1, 'right', 'O'), (1, 'right', 'A');
+  insert into class_member values
+    (1, 5, 'left', 1), (1, 6, 'left', 1), (1, 7, 'left', 2),
+    (1, 9, 'right', 3), (1, 10, 'right', 3), (1, 11, 'right', 3), (1, 1, 'right', 4), (1, 2, 'right', 4);
+  insert into kerning_record (font_id, left_is_class, left_id, right_is_class, right_id, value) values
+    (1, true, 1, true, 3, -40), (1, true, 1, true, 4, -70), (1, true, 2, true, 3, -90),
+    (1, true, 2, true, 4, -70), (1, false, 7, false, 9, -40)
+  """
 
-    now = export(ann)
-    expect now == original or now.members("left", "Diagonal") == words("V W Y")
-    expect now.keeps_spacing_of(original)
-    expect merge(retrying, "left", "V Y", "Diagonal").body
-      == `{"written":3,"discarded":4,"records":4}`
+fn with_kerned_font(scene: fn()) {
+  test_db.run(main, database.Migrations.steps, inserts: [kerned_font], scene)
+}
+
+// One simulation only gets through about 250 faults, so each tries one share of the kinds.
+table share_of(kind: sim.FaultKind) -> Int {
+  :lost_request or :lost_reply or :silence => 0
+  :crash or :process_crash or :power_loss or :torn_power_loss => 1
+  else                                     => 2
+}
+
+// Sends the change under faults, and then again with the same key. Returns the second reply.
+fn send_through_faults(change: Change, share: Int) -> Reply {
+  original = stored_rows()
+  retrying = admin().with_header("idempotency-key", "once")
+  others = sim.FaultKind.all.filter(kind => share_of(kind) != share)
+  first = simulate(except: others, () => change.send(retrying))
+  kill()
+  start([])
+  meanwhile = stored_rows()
+
+  second = change.send(retrying)
+  expect meanwhile == stored_rows() or (meanwhile == original and first.end is not :status(200))
+  second
+}
+
+test "whatever fails, a merge is saved whole or not at all, and a retry makes it once" {
+  set_time_limit(10m)
+  share = each(0..3)
+  with_kerned_font(() => {
+    expect send_through_faults(:merge, share).body == `{"written":3,"discarded":4,"records":4}`
+    expect classes_of(admin()) == "left Diagonal: V W Y, right A: A Aacute, right O: c e o"
+    expect records_of(admin()) == "@Diagonal @A -70, @Diagonal @O -40, Y @O -90, Y c -40"
+  })
+}
+
+test "whatever fails, a removal is saved whole or not at all, and a retry makes it once" {
+  set_time_limit(10m)
+  share = each(0..3)
+  with_kerned_font(() => {
+    expect send_through_faults(:remove, share).body == `{"written":1,"discarded":3,"records":2}`
+    font = export(admin())
+    expect font.glyphs == words("T V W Y a acute c") and font.components.is_empty()
+    expect font.members("right", "O") == words("c")
+    expect records_of(admin()) == "@V @O -40, @Y @O -40"
+  })
+}
+
+// Each statement that writes counts down `writes_left`, and the one that takes it to 0 fails. A
+// sequence isn't rolled back.
+const failing_writes: Sql = """
+  create sequence writes_left increment -1 minvalue -1000 maxvalue 1000 start -1;
+  create function count_down() returns trigger language plpgsql as
+    'begin if nextval(''writes_left'') = 0 then raise ''this write fails''; end if; return null; end';
+  create trigger fault after insert or delete on glyph execute function count_down();
+  create trigger fault after insert or delete on component execute function count_down();
+  create trigger fault after insert or delete on kerning_class execute function count_down();
+  create trigger fault after insert or delete on class_member execute function count_down();
+  create trigger fault after insert or delete on kerning_record execute function count_down()
+  """
+
+test "whichever of its writes fails, a change of any kind leaves nothing behind" {
+  change = each(Change.all)
+  test_db.run(main, database.Migrations.steps, inserts: [kerned_font, failing_writes], () => {
+    original = stored_rows()
+    for failing in 1..20 {
+      execute("select setval('writes_left', {failing})")
+      status = change.send(admin()).status()
+      if status / 100 == 2 {
+        // It only got through because it has fewer writes than that.
+        expect test_db.rows("select last_value from writes_left")[0][0] == "1"
+        expect failing > 1 and stored_rows() != original
+        return
+      }
+
+      expect status == 500 and stored_rows() == original
+    }
+
+    panic("no change has that many writes")
   })
 }
 
