@@ -703,6 +703,54 @@ fn with_kerned_font(scene: fn()) {
   test_db.run(main, database.Migrations.steps, inserts: [kerned_font], scene)
 }
 
+// Runs `work` on a new font, and returns its replies and the font that it leaves.
+fn outcome_of<E>(work: fn() -> List<Reply> fails E) -> (List<Text>, Export?) {
+  var replies = List<Text>(), font: Export? = none
+  with_kerned_font(() => {
+    replies = work().map(reply => "{reply.status()} {reply.body}")
+    font = export(admin())
+  })
+
+  (replies, font)
+}
+
+// What two changes come to if one waits for the other, in either order.
+fn outcomes_in_turn(first: Change, second: Change) -> List<(List<Text>, Export?)> {
+  [
+    outcome_of(() => [first.send(admin()), second.send(admin())]),
+    outcome_of(() => [second.send(admin()), first.send(admin())].reversed()),
+  ]
+}
+
+fn send_together(first: Change, second: Change) -> List<Reply> {
+  tasks.map([first, second], change => change.send(admin()))
+}
+
+test "any two changes at the same time end as if one had waited for the other" {
+  set_time_limit(5m)
+  first = each(Change.all)
+  second = each(Change.all[Int(first)..])
+  expect outcomes_in_turn(first, second).has(outcome_of(() => send_together(first, second)))
+}
+
+test "in whatever order the server's tasks run, a reorganization loses no other designer's work" {
+  set_time_limit(5m)
+  (first, second) = each((Change.write_records, Change.move), (Change.merge, Change.remove))
+  in_turn = outcomes_in_turn(first, second)
+  expect in_turn.has(outcome_of(() => simulate(only: [], () => send_together(first, second))))
+}
+
+test "two designers can't build two glyphs from each other" {
+  with_kerned_font(() => {
+    statuses = simulate(only: [], () => tasks.map([("T", "V"), ("V", "T")], ((glyph, base)) => {
+      body = json.object().put("components", [base]).finish()
+      admin().put("/fonts/1/glyphs/{glyph}/components", body).status()
+    }))
+
+    expect statuses.sorted() == [204, 409]
+  })
+}
+
 // One simulation only gets through about 250 faults, so each tries one share of the kinds.
 table share_of(kind: sim.FaultKind) -> Int {
   :lost_request or :lost_reply or :silence => 0
