@@ -4,7 +4,7 @@
 It needs PROGRAM, PORT, URL, psql and an empty database in DATABASE_URL. Its argument is how many
 glyphs go in the largest class. All 10,000 take over a minute, so slow/largest_class.sh does that.
 """
-import json, os, random, subprocess, sys, time, urllib.error, urllib.request
+import json, os, random, subprocess, sys, time, urllib.error, urllib.parse, urllib.request
 
 GLYPHS, RECORDS = 10_000, 200_000
 TOKEN = "a token for this script alone"
@@ -100,6 +100,56 @@ def widest_font(size):
     check(font, {pair: exceptions.get(pair, -10 if pair[0] in rest else -40) for pair in sample})
 
 
+def all_items(path):
+    page = call("GET", path)
+    items = page["items"]
+    while page.get("next"):
+        page = call("GET", f"{path}?after={urllib.parse.quote(page['next'])}")
+        items += page["items"]
+    return items
+
+
+def every_spacing(font):
+    """The spacing of each pair that has one, worked out from what the server lists."""
+    members = {(each["side"], "@" + each["name"]): each["glyphs"] for each in all_items(f"{font}/classes")}
+    spacing = {}
+    weakest_first = lambda record: (record["left"][0] != "@", record["right"][0] != "@")
+    for record in sorted(all_items(f"{font}/records"), key=weakest_first):
+        for left in members.get(("left", record["left"]), [record["left"]]):
+            for right in members.get(("right", record["right"]), [record["right"]]):
+                spacing[left, right] = record["value"]
+    return {pair: value for pair, value in spacing.items() if value != 0}
+
+
+def ordinary_font():
+    """More glyphs and records than fit on a page. Every pair is compared after each kind of change."""
+    glyphs = [f"g{number}" for number in range(1200)]
+    font = new_font("Ordinary", [{"name": name} for name in glyphs])
+    classes = [f"@C{number}" for number in range(12)]
+    for at, name in enumerate(classes):
+        add_class(font, "left", name[1:], glyphs[at * 25:at * 25 + 25])
+        add_class(font, "right", name[1:], glyphs[at:300:12])
+
+    pick = lambda: rng.choice(rng.choice([classes, glyphs[:300], glyphs]))
+    kern(font, {(pick(), pick()): rng.choice([-40, -10, 0, 15]) for _ in range(4000)})
+    expected = every_spacing(font)
+    for method, path, body in [
+        ("POST", "merges", {"side": "left", "classes": ["C0", "C1", "C2"], "into": "Merged"}),
+        ("POST", "merges", {"side": "right", "classes": ["C3", "C4"], "into": "C4"}),
+        ("POST", "splits", {"side": "left", "class": "Merged", "glyphs": glyphs[10:40], "into": "Split"}),
+        ("POST", "moves", {"side": "right", "glyphs": glyphs[290:320], "to": "C5"}),
+        ("DELETE", "classes/right/C6", None),
+        ("POST", "removals", {"glyphs": glyphs[::7]}),
+    ]:
+        call(method, f"{font}/{path}", body)
+        if path == "removals":
+            removed = set(body["glyphs"])
+            expected = {pair: value for pair, value in expected.items() if removed.isdisjoint(pair)}
+        assert every_spacing(font) == expected, path
+
+    check(font, dict(rng.sample(list(expected.items()), 50)))
+
+
 def take_statistics():
     """A font that's imported after this used to look empty, and took minutes to list."""
     new_font("Earlier", [{"name": name, "components": names[:at][-1:]} for at, name in enumerate(names[:1000])])
@@ -115,6 +165,7 @@ try:
             break
         except OSError:
             time.sleep(0.1)
+    ordinary_font()
     widest_font(int(sys.argv[1]) if len(sys.argv) > 1 else 2000)
     take_statistics()
     fullest_font()
