@@ -295,6 +295,21 @@ test "a merge on the right writes exceptions for the outvoted glyphs" {
   })
 }
 
+test "a merge doesn't turn an outvoted class's exceptions into one for each of its members" {
+  with_server(() => {
+    ann = start_font()
+    expect create_class(ann, "left", "Capital", "A Aacute T V W Y").status() == 201
+    expect create_class(ann, "left", "Small", "a acute c e o").status() == 201
+    expect create_class(ann, "right", "All", "A Aacute T V W Y a acute c e o").status() == 201
+    expect kern(ann, "@Small @All -90, @Capital @All -40").status() == 200
+    for glyph in words("a c e o") { expect kern(ann, "@Capital {glyph} -10").status() == 200 }
+
+    // It takes the class's value, an exception for each small letter, and one for each right glyph.
+    expect merge(ann, "left", "Capital Small", "Any").int_at("records") == 1 + 5 + 11
+    expect record_at(look_up(ann, "T", "o"), "decided_by") == "@Any o -10"
+  })
+}
+
 test "a moved glyph gets no kerning from its new class, and loses none from its old one" {
   with_server(() => {
     ann = start_kerned_font()
