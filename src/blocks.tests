@@ -1,3 +1,5 @@
+import random
+
 expect most_common([5, -9, -9, 0], 5) == -9
 expect most_common([5, -9], -9) == -9
 expect most_common([-9, 5], 0) == 5
@@ -43,5 +45,48 @@ test "in every small block, each exception gives some pair a value that it would
       expect value != common
       expect any row in 0..height { rows[row] is none and values[row * width + column] == value }
     }
+  }
+}
+
+// What a designer gets from a class value and any exceptions between a glyph and a class.
+fn random_block(edit rng: random.Rng, height: Size, width: Size) -> Block {
+  (kinds, share) = (2 + rng.below(4), rng.below(11))
+  columns = List.filled_by(width, _ => Spacing(rng.below(kinds)))
+  rows = List.filled_by(height, _ => {
+    if rng.below(10) < share { List.filled(width, Spacing(rng.below(kinds + 1))) } else { columns }
+  })
+
+  Block { height, width, values: rows.flat_map(row => row) }
+}
+
+fn pairs_left_over(block: Block, pattern: Pattern) -> Int {
+  var count = 0
+  for at, value in block.values {
+    given =
+      pattern.rows[at / block.width] else pattern.columns[at % block.width] else pattern.common
+    if given != value { count += 1 }
+  }
+
+  count
+}
+
+test "no pair gets a record of its own, if exceptions for rows and columns can do without" {
+  for seed in 0..3000 {
+    var rng = random.new(u64(seed))
+    (height, width) = (1 + rng.below(12), 1 + rng.below(12))
+    block = random_block(edit rng, height, width)
+    expect pairs_left_over(block, block.pattern(0)) == 0
+  }
+}
+
+test "a few stray pairs in such a block take no more than a record each" {
+  for seed in 0..1000 {
+    var rng = random.new(u64(seed))
+    (height, width, strays) = (20 + rng.below(20), 20 + rng.below(20), 1 + rng.below(5))
+    var values = random_block(edit rng, height, width).values
+    for _ in 0..strays { values[rng.below(values.size)] = 99 }
+
+    block = Block { height, width, values }
+    expect pairs_left_over(block, block.pattern(0)) <= strays
   }
 }
