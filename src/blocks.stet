@@ -61,18 +61,7 @@ fn is_milder(value: Spacing, other: Spacing) -> Bool {
 // `current` is the value that the block has now, which it keeps in a tie.
 pub fn Block.pattern(self, current: Spacing) -> Pattern {
   claim is_most_common(result.common, @values, current)
-  claim result.rows.size == @height and result.columns.size == @width
-  claim every row in 0..@height {
-    @row_is_useful(row, result.rows[row], result.columns, result.common)
-  }
-
-  claim every column in 0..@width {
-    @column_is_useful(column, result.columns[column], result.rows, result.common)
-  }
-
-  // An only row or column is the whole block, so it has no exception.
-  claim if @height == 1 { result.rows[0] is none }
-  claim if @width == 1 { result.columns[0] is none }
+  claim @is_suited_by(result)
 
   common = most_common(@values, current)
   row_values = List.filled_by(@height, row => most_common(@row(row), common))
@@ -80,12 +69,43 @@ pub fn Block.pattern(self, current: Spacing) -> Pattern {
     prove if @height == 1 { @row(0) == @values[..] }
   }
 
-  var columns = List<Spacing?>.filled(@width, none)
-  var rows = @row_exceptions(row_values, columns, common)
+  no_columns = List<Spacing?>.filled(@width, none)
+  by_rows = @settle(@row_exceptions(row_values, no_columns, common), row_values, common)
+  if @height == 1 or @width == 1 { return by_rows }
+  missed = @pairs_missed(by_rows)
+  if missed == 0 { return by_rows }
 
-  // Rows and columns are each chosen to suit the other, until neither changes. Every exception then
-  // decides some pair. This ends, since a round that changes the rows leaves fewer pairs wrong, or
-  // as many with fewer exceptions.
+  // A row's exception hides the columns' from it, so rows that vary alike may be better without.
+  by_columns = @settle(@even_rows(row_values), row_values, common)
+  if by_columns.exception_count() + @pairs_missed(by_columns) < by_rows.exception_count() + missed {
+    by_columns
+  } else {
+    by_rows
+  }
+}
+
+// Starting from these exceptions for rows, it chooses columns and rows to suit each other, until
+// neither changes. Every exception then decides some pair.
+fn Block.settle(
+  self,
+  take start: List<Spacing?>,
+  row_values: [Spacing],
+  common: Spacing,
+) -> Pattern {
+  proved require start.size == @height and row_values.size == @height
+  proved require if @height == 1 { row_values[0] == common and start[0] is none }
+  proved require if @width == 1 {
+    every row in 0..@height {
+      @at(row, 0) == row_values[row] and (start[row] is not none or @at(row, 0) == common)
+    }
+  }
+
+  claim result.common == common
+  claim @is_suited_by(result)
+
+  // This ends, since a round that changes the rows leaves fewer pairs wrong, or as many with fewer
+  // exceptions.
+  var rows = start
   loop {
     invariant rows.size == @height
     invariant if @height == 1 { rows[0] is none }
@@ -98,6 +118,51 @@ pub fn Block.pattern(self, current: Spacing) -> Pattern {
     if next_rows == rows { return Pattern { common, rows, columns } }
     rows = next_rows
   }
+}
+
+// Gives each row its most common value, apart from the rows that vary most. Between them, those
+// have at least half of the pairs that differ from their row's value.
+fn Block.even_rows(self, row_values: [Spacing]) -> List<Spacing?> {
+  claim result.size == @height
+
+  differing = List.filled_by(@height, row => @row(row).count(value => value != row_values[row]))
+  var cutoff = 0, wanted = differing.sum().ceil_div(2)
+  for count in reverse differing.sorted() {
+    if wanted <= 0 { break }
+    cutoff = count
+    wanted -= count
+  }
+
+  List.filled_by(@height, row => if differing[row] < cutoff { some(row_values[row]) } else { none })
+}
+
+// How many pairs would still need a record of their own.
+fn Block.pairs_missed(self, pattern: Pattern) -> Int {
+  var missed = 0
+  for row, exception in pattern.rows {
+    for column, value in @row(row) {
+      if value != (exception else pattern.columns[column] else pattern.common) { missed += 1 }
+    }
+  }
+
+  missed
+}
+
+fn Pattern.exception_count(self) -> Int {
+  @rows.count(exception => exception is not none)
+    + @columns.count(exception => exception is not none)
+}
+
+// It has a place for each row and column, and all of its exceptions are useful. An only row or
+// column is the whole block, so it has none.
+pub spec fn Block.is_suited_by(self, pattern: Pattern) -> Bool {
+  Pattern { common, rows, columns } = pattern
+  rows.size == @height
+    and columns.size == @width
+    and every row in 0..@height { @row_is_useful(row, rows[row], columns, common) }
+    and every column in 0..@width { @column_is_useful(column, columns[column], rows, common) }
+    and (@height != 1 or rows[0] is none)
+    and (@width != 1 or columns[0] is none)
 }
 
 // If there's an exception, it gives some pair in the row its spacing, which it would otherwise

@@ -48,45 +48,45 @@ test "in every small block, each exception gives some pair a value that it would
   }
 }
 
-// What a designer gets from a class value and any exceptions between a glyph and a class.
-fn random_block(edit rng: random.Rng, height: Size, width: Size) -> Block {
+// What a designer gets from any exceptions between a glyph and a class: a value for each column,
+// and some rows that override them.
+fn random_pattern(edit rng: random.Rng, height: Size, width: Size) -> Pattern {
   (kinds, share) = (2 + rng.below(4), rng.below(11))
-  columns = List.filled_by(width, _ => Spacing(rng.below(kinds)))
+  columns = List.filled_by(width, _ => some(Spacing(rng.below(kinds))))
   rows = List.filled_by(height, _ => {
-    if rng.below(10) < share { List.filled(width, Spacing(rng.below(kinds + 1))) } else { columns }
+    if rng.below(10) < share { some(Spacing(rng.below(kinds + 1))) } else { none }
   })
 
-  Block { height, width, values: rows.flat_map(row => row) }
+  Pattern { common: 0, rows, columns }
 }
 
-fn pairs_left_over(block: Block, pattern: Pattern) -> Int {
-  var count = 0
-  for at, value in block.values {
-    given =
-      pattern.rows[at / block.width] else pattern.columns[at % block.width] else pattern.common
-    if given != value { count += 1 }
+fn Pattern.values(self) -> List<Spacing> {
+  @rows.flat_map(row => @columns.map(column => row else column else @common))
+}
+
+// The pattern's own, and one for each pair that it gets wrong.
+fn exceptions_needed(block: Block, pattern: Pattern) -> Int {
+  var count = (pattern.rows + pattern.columns).count(exception => exception is not none)
+  for at, value in pattern.values() {
+    if value != block.values[at] { count += 1 }
   }
 
   count
 }
 
-test "no pair gets a record of its own, if exceptions for rows and columns can do without" {
-  for seed in 0..3000 {
+test "a block takes no more exceptions than the rows, columns and stray pairs that it's made of" {
+  (least, most_strays) = each((1, 0), (20, 5))
+  for seed in 0..2000 {
     var rng = random.new(u64(seed))
-    (height, width) = (1 + rng.below(12), 1 + rng.below(12))
-    block = random_block(edit rng, height, width)
-    expect pairs_left_over(block, block.pattern(0)) == 0
-  }
-}
+    (height, width) = (least + rng.below(16), least + rng.below(16))
+    drawn = random_pattern(edit rng, height, width)
+    var values = drawn.values()
+    for _ in 0..rng.below(most_strays + 1) { values[rng.below(values.size)] = 99 }
 
-test "a few stray pairs in such a block take no more than a record each" {
-  for seed in 0..1000 {
-    var rng = random.new(u64(seed))
-    (height, width, strays) = (20 + rng.below(20), 20 + rng.below(20), 1 + rng.below(5))
-    var values = random_block(edit rng, height, width).values
-    for _ in 0..strays { values[rng.below(values.size)] = 99 }
-
+    // A column that has the block's value needs no exception.
     block = Block { height, width, values }
-    expect pairs_left_over(block, block.pattern(0)) <= strays
+    chosen = block.pattern(0)
+    spared = drawn.columns.count(value => value == chosen.common)
+    expect exceptions_needed(block, chosen) <= exceptions_needed(block, drawn) - spared
   }
 }
