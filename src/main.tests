@@ -8,7 +8,7 @@ import sql
 import tasks
 import server/access_test { Customer }
 import server/db { Db, Schema }
-import server/scenarios { Reply, TestClient, anonymous, as_user, checkpoint, kill, start }
+import server/scenarios { Reply, TestClient, anonymous, as_user, checkpoint, kill, start, wait }
 import server/test_db
 import ./store
 
@@ -44,6 +44,28 @@ test "only admins hand out tokens, and a new token ends the last one" {
     expect ann.post("/accounts/2/token", "").status() == 403
     expect admin().post("/accounts/2/token", "").status() == 201
     expect ann.get("/fonts").status() == 401
+  })
+}
+
+// Has `send` begin a slow request, and replaces the account's token before its body has arrived.
+fn send_while_revoked(name: Str, role: Role, send: concurrent fn(TestClient) -> Reply) -> Reply {
+  slow = add_account(name, role).with_slow_body(2s)
+  id = test_db.rows("select max(id) from account")[0][0] else panic("an account was added")
+  replies = tasks.map_index(2, task => {
+    if task == 0 { return send(slow) }
+    wait(1s)
+    admin().post("/accounts/{id}/token", "")
+  })
+
+  expect with_token(name, replies[1].text_at("token")).get("/fonts").status() == 200
+  replies[0]
+}
+
+test "whoever stole an admin's token can't get a new one once it's been replaced" {
+  with_server(() => {
+    reply =
+      send_while_revoked("ann", :admin, thief => thief.post("/accounts/2/token", `{        }`))
+    expect reply.status() == 401
   })
 }
 
