@@ -8,6 +8,7 @@ import sql
 import tasks
 import server/access_test { Customer }
 import server/db { Db, Schema }
+import server/owned
 import server/scenarios { Reply, TestClient, anonymous, as_user, checkpoint, kill, start, wait }
 import server/test_db
 import ./store
@@ -66,6 +67,28 @@ test "whoever stole an admin's token can't get a new one once it's been replaced
     reply =
       send_while_revoked("ann", :admin, thief => thief.post("/accounts/2/token", `{        }`))
     expect reply.status() == 401
+  })
+}
+
+test "no route, even one that's added later, serves a token that's replaced as its request arrives" {
+  with_kerned_font(() => {
+    for (method, pattern) in scenarios.served_routes() {
+      if pattern == "/healthz" { continue }
+      path = scenarios.fill_in_path(pattern, ["1"])[0]
+      reply = send_while_revoked("ann", :admin, ann => ann.call(method, path, `{        }`))
+      expect reply.status() == 401
+    }
+  })
+}
+
+test "if two admins replace each other's tokens at once, the second is refused" {
+  with_server(() => {
+    admins = [add_account("ann", :admin), add_account("bo", :admin)]
+    statuses = simulate(only: [], () => tasks.map_index(2, task => {
+      admins[task].with_slow_body(1s).post("/accounts/{3 - task}/token", `{        }`).status()
+    }))
+
+    expect statuses.sorted() == [201, 401]
   })
 }
 
@@ -785,6 +808,43 @@ test "two designers can't build two glyphs from each other" {
     }))
 
     expect statuses.sorted() == [204, 409]
+  })
+}
+
+// Holds font 1's lock, as a long change would. Each of the changes is sent while it's held, and
+// `meanwhile` is run once they're all waiting. Returns their replies.
+fn send_to_busy_font(
+  client: TestClient,
+  changes: [Change],
+  meanwhile: concurrent fn(),
+) -> List<Reply> {
+  (_, replies) = tasks.all(
+    () => with db.Pool = db.new_pool(), Db = test_db.of_scene() {
+      db.transaction_no_retry(tx => {
+        tx.lock(owned.any_tenant<access.Font>("1"))
+        _ = tx.one<Int>("select 1")
+        wait(2s)
+        meanwhile()
+      })
+    },
+    () => {
+      wait(1s)
+      tasks.map(changes, change => change.send(client))
+    },
+  )
+
+  replies
+}
+
+test "a change is refused if its token is replaced while it waits for the font" {
+  with_kerned_font(() => {
+    original = stored_rows()
+    replies = send_to_busy_font(add_account("ann", :designer), Change.all, () => {
+      expect admin().post("/accounts/2/token", "").status() == 201
+    })
+
+    expect replies.map(reply => reply.status()) == Change.all.map(_ => 401)
+    expect stored_rows() == original
   })
 }
 
