@@ -10,5 +10,8 @@ limits src/main.stet
   only src/access may use owned.any_tenant
   nobody may use db.unchecked
 
+  // A route takes one of src/access's callers, which check its token again after any wait.
+  nobody may use http.SignedIn.admit, http.Staff.admit
+
   // A glyph can only change its class through store.regroup, which keeps every pair's spacing.
   only src/store may use src/access.LockedFont.members, src/access.LockedFont.records

@@ -20,36 +20,84 @@ pub type Role = reviewer | designer | admin
 pub Role is Json
 pub Role is Row
 
-// A designer or an admin.
-pub check Designer {}
-
-pub Designer is verbs.Caller<Text> {
-  checks = ["designer"]
-  role = Int(Role.designer)
-  fn admit(take _by: SignedIn<Text>, _given: (), edit _tx: verbs.NoDatabase) -> Designer {
-    Designer {}
-  }
-}
+// Whose token a request came with. ADMIN_TOKEN has no hash, since it's a setting and isn't stored.
+pub type Bearer { account: Int, token_hash: [u8; 32]? }
 
 // The first migration adds this account, which is an admin.
-const admin_id: Str = "1"
+const first_admin = Bearer { account: 1, token_hash: none }
 
 data TokenOwner is Row { id: Int, role: Role }
 
-// The first admin's token is a setting. Every other is stored, as its hash.
-pub fn sign_in(request: http.SignInRequest, admin_token: keys.Key) -> auth.SignIn<Text> {
+pub fn sign_in(request: http.SignInRequest, admin_token: keys.Key) -> auth.SignIn<Bearer> {
   proof = auth.verify_key("ADMIN_TOKEN", request.bearer(), admin_token) catch e {
     return auth.key_unavailable(e)
   }
 
   if proof is not none {
-    return auth.by_proof_lookup(proof, _ => :found(copy admin_id, Int(Role.admin)))
+    return auth.by_proof_lookup_with_id(
+      proof,
+      _ => :found(first_admin, Int(Role.admin)),
+      account_id,
+    )
   }
 
-  auth.by_hash(request.bearer(), hash => {
-    owner = Accounts.whole().find_by_token<TokenOwner>("token_hash", hash) else return :unknown
-    :found("{owner.id}", Int(owner.role))
-  })
+  auth.by_hash_with_id(request.bearer(), find_bearer, account_id)
+}
+
+fn find_bearer(take hash: [u8; 32]) -> auth.LookupResult<Bearer> {
+  owner = Accounts.whole().find_by_token<TokenOwner>("token_hash", hash) else return :unknown
+  :found(Bearer { account: owner.id, token_hash: hash }, Int(owner.role))
+}
+
+fn account_id(bearer: Bearer) -> Text { "{bearer.account}" }
+
+// A token can be replaced while its request waits for a body or a lock. So each kind of caller does
+// this once those waits are over.
+fn check_token(edit tx: Tx, caller: SignedIn<Bearer>) {
+  hash = caller.id.token_hash else return
+  own = Accounts.readable(caller.owner())
+  if tx.one<Int>("select id from {own} where token_hash = {hash}") is none {
+    fail error.new(401, "That token has been replaced.")
+  }
+}
+
+// Anyone who has an account.
+pub check Reader {}
+
+pub Reader is verbs.Caller<Bearer> {
+  checks = ["token"]
+  may_write = false
+  fn admit(take by: SignedIn<Bearer>, _given: (), edit tx: Tx) -> Reader {
+    check_token(edit tx, by)
+    Reader {}
+  }
+}
+
+// A designer or an admin.
+pub check Designer {}
+
+pub Designer is verbs.Caller<Bearer> {
+  checks = ["token", "designer"]
+  role = Int(Role.designer)
+  fn admit(take by: SignedIn<Bearer>, _given: (), edit tx: Tx) -> Designer {
+    check_token(edit tx, by)
+    Designer {}
+  }
+}
+
+type Foundry {}
+Foundry is auth.TenantKind { name = "foundry" }
+
+// Admins take turns, so that one can't make a new token while another is replacing theirs.
+pub check Admin { staff: Staff<Bearer> }
+
+pub Admin is verbs.Caller<Bearer> {
+  checks = ["token"]
+  fn admit(take by: Staff<Bearer>, _given: (), edit tx: Tx) -> Admin {
+    tx.lock(owned.any_tenant<Foundry>("accounts"))
+    check_token(edit tx, http.caller_of_staff(by))
+    Admin { staff: by }
+  }
 }
 
 // ## Tables
@@ -61,8 +109,8 @@ Accounts is tables.OfMember {
   member_column = "id"
 }
 
-pub fn accounts(admin: Staff<Text>) -> sql.Writable<Accounts, sql.Everyone> {
-  Accounts.whole().for_staff(admin)
+pub fn accounts(admin: Admin) -> sql.Writable<Accounts, sql.Everyone> {
+  Accounts.whole().for_staff(admin.staff)
 }
 
 pub type Fonts {}
@@ -73,7 +121,7 @@ pub Fonts is row_ids.Table {
   fn column() -> row_ids.Column { Fonts.whole().ids_in("id") }
 }
 
-pub fn fonts(_: SignedIn<Text>) -> sql.Rows<Fonts> { Fonts.rows().read_only() }
+pub fn fonts(_: Reader) -> sql.Rows<Fonts> { Fonts.rows().read_only() }
 pub fn writable_fonts(_: Designer) -> sql.Writable<Fonts, sql.Everyone> { Fonts.rows() }
 
 // ## One font's rows
@@ -94,10 +142,11 @@ fn find_font(edit tx: Tx, id: Int) -> owned.TenantOf<Font> {
 // A font that the caller may read.
 pub check OpenFont { tenant: owned.TenantOf<Font> }
 
-pub OpenFont is verbs.Caller<Text> {
-  checks = ["font"]
+pub OpenFont is verbs.Caller<Bearer> {
+  checks = ["token", "font"]
   may_write = false
-  fn admit(take _by: SignedIn<Text>, given: InFont, edit tx: Tx) -> OpenFont {
+  fn admit(take by: SignedIn<Bearer>, given: InFont, edit tx: Tx) -> OpenFont {
+    check_token(edit tx, by)
     OpenFont { tenant: find_font(edit tx, given.font_id) }
   }
 }
@@ -106,12 +155,13 @@ pub OpenFont is verbs.Caller<Text> {
 // a handler has read is still true when it commits.
 pub check LockedFont { pub readonly open: OpenFont }
 
-pub LockedFont is verbs.Caller<Text> {
-  checks = ["designer", "font"]
+pub LockedFont is verbs.Caller<Bearer> {
+  checks = ["token", "designer", "font"]
   role = Int(Role.designer)
-  fn admit(take _by: SignedIn<Text>, given: InFont, edit tx: Tx) -> LockedFont {
+  fn admit(take by: SignedIn<Bearer>, given: InFont, edit tx: Tx) -> LockedFont {
     tenant = find_font(edit tx, given.font_id)
     tx.lock(tenant)
+    check_token(edit tx, by)
     LockedFont { open: OpenFont { tenant } }
   }
 }

@@ -13,7 +13,7 @@ import ./names { Name, Names }
 import ./refusals
 import ./store { Outcome }
 
-pub fn add_routes(edit router: http.Router<Text>) {
+pub fn add_routes(edit router: http.Router<access.Bearer>) {
   router.query("GET /fonts/:font_id/classes", list_classes)
   router.change("POST /fonts/:font_id/classes", create_class)
   router.change("DELETE /fonts/:font_id/classes/:side/:name", delete_class)

@@ -3,13 +3,13 @@ import error
 import json { Json }
 import sql { Row }
 import server/db { Page, Tx }
-import server/http { Created, SignedIn }
+import server/http { Created }
 import server/owned
 import server/row_ids { Id }
 import server/verbs { Verbs }
-import ./access { Designer, Fonts }
+import ./access { Designer, Fonts, Reader }
 
-pub fn add_routes(edit router: http.Router<Text>) {
+pub fn add_routes(edit router: http.Router<access.Bearer>) {
   router.read("GET /fonts", list_fonts)
   router.change("POST /fonts", add_font)
 }
@@ -19,7 +19,7 @@ type FontName = Text where 1 <= it.char_count() <= 100
 data NewFont is Json { name: FontName }
 data Font is Json, Row { id: Id<Fonts>, name: Text }
 
-fn list_fonts(caller: SignedIn<Text>, paging: owned.Wanted<1000>) -> Page<Font> {
+fn list_fonts(caller: Reader, paging: owned.Wanted<1000>) -> Page<Font> {
   db.page<Font>(access.fonts(caller), "id", paging.page())
 }
 

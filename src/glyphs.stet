@@ -14,7 +14,7 @@ import ./names { Name, Names, max_glyphs }
 import ./refusals
 import ./store { Outcome }
 
-pub fn add_routes(edit router: http.Router<Text>) {
+pub fn add_routes(edit router: http.Router<access.Bearer>) {
   router.query("GET /fonts/:font_id/glyphs", list_glyphs)
   router.change("POST /fonts/:font_id/glyphs", add_glyphs)
   router.change("PUT /fonts/:font_id/glyphs/:name/components", replace_components)

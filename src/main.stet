@@ -19,7 +19,7 @@ import ./refusals
 
 const longest_computation = 60s
 
-fn add_routes(edit router: http.Router<Text>) {
+fn add_routes(edit router: http.Router<access.Bearer>) {
   accounts.add_routes(edit router)
   fonts.add_routes(edit router)
 

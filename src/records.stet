@@ -10,7 +10,7 @@ import ./kerning { Pair, Records, Spacing }
 import ./names { Name, PartyName }
 import ./store { max_records }
 
-pub fn add_routes(edit router: http.Router<Text>) {
+pub fn add_routes(edit router: http.Router<access.Bearer>) {
   router.query("GET /fonts/:font_id/spacing", look_up)
   router.query("GET /fonts/:font_id/records", list_records)
   router.change("POST /fonts/:font_id/records", write_records)
