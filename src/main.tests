@@ -848,6 +848,14 @@ test "a change is refused if its token is replaced while it waits for the font" 
   })
 }
 
+test "a lookup is answered while twenty changes wait for a font" {
+  with_kerned_font(() => {
+    _ = send_to_busy_font(admin(), List.filled(20, Change.write_records), () => {
+      expect look_up(admin().with_timeout(500ms), "Y", "o").end is :status(200)
+    })
+  })
+}
+
 // One simulation only gets through about 250 faults, so each tries one share of the kinds.
 table share_of(kind: sim.FaultKind) -> Int {
   :lost_request or :lost_reply or :silence => 0
