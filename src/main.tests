@@ -856,6 +856,25 @@ test "a lookup is answered while twenty changes wait for a font" {
   })
 }
 
+test "whichever changes wait for a font, the rest of the service goes on, and they all get a turn" {
+  change = each(Change.all)
+  with_kerned_font(() => {
+    replies = send_to_busy_font(admin(), List.filled(20, change), () => {
+      impatient = admin().with_timeout(500ms)
+      expect impatient.get("/fonts/1/classes").end is :status(200)
+      expect impatient.post("/fonts", `{"name":"Birch"}`).end is :status(201)
+      expect impatient.post("/fonts/2/glyphs", `{"glyphs":[{"name":"A"}]}`).end is :status(201)
+      expect impatient.post("/accounts", `{"name":"rex","role":"reviewer"}`).end is :status(201)
+    })
+
+    // Most can only be made once, and then find a name missing or taken.
+    first = replies.map(reply => reply.status()).min() else panic("there are twenty")
+    again = change.send(admin()).status()
+    expect first / 100 == 2
+    expect replies.map(reply => reply.status()).sorted() == [first] + List.filled(19, again)
+  })
+}
+
 // One simulation only gets through about 250 faults, so each tries one share of the kinds.
 table share_of(kind: sim.FaultKind) -> Int {
   :lost_request or :lost_reply or :silence => 0
