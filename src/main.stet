@@ -16,6 +16,7 @@ import ./fonts
 import ./glyphs
 import ./records
 import ./refusals
+import ./turns
 
 const longest_computation = 60s
 
@@ -28,7 +29,7 @@ fn add_routes(edit router: http.Router<access.Bearer>) {
     max_body: 48 << 20,
     memory: 1 << 30,
     cpu: longest_computation,
-    time_limit: 3m,
+    time_limit: turns.time_limit,
   }
 
   router.with(whole_font, group => {
@@ -73,6 +74,7 @@ fn main() {
         request => access.sign_in(request, admin_token),
         refusals.respond,
         add_routes,
+        order: turns.ByFont {},
       )
     }
   })
