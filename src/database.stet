@@ -146,5 +146,15 @@ pub Migrations is db.Schema {
           drop constraint kerning_record_font_id_right_class_fkey
         """,
     ).ignorable(),
+
+    // If statistics say that fonts are tiny, any index that begins with font_id looks as good as
+    // the primary key. A foreign key that's checked by the wrong one reads the whole font for each
+    // row.
+    db.step(
+      "index_glyph_by_name",
+      "create unique index concurrently if not exists glyph_by_name on glyph (name, font_id)",
+    ).ignorable(),
+    db.step("drop_glyph_name_key", "alter table glyph drop constraint glyph_font_id_name_key")
+      .ignorable(),
   ]
 }
