@@ -15,3 +15,6 @@ limits src/main.stet
 
   // A glyph can only change its class through store.regroup, which keeps every pair's spacing.
   only src/store may use src/access.LockedFont.members, src/access.LockedFont.records
+
+  // A reorganization's handler can't write records of its own, which no proof would cover.
+  only src/records may use src/store.put_records, src/store.delete_records

@@ -155,6 +155,10 @@ pub fn regroup(
       and identical(answer, to)
   }
 
+  claim before reorganize.reorganized(from, _, limit) {
+    last load returned loaded and identical(loaded, from) and limit == max_records
+  }
+
   before = load(edit tx, font.open)
   var grouping = copy before.grouping
   change(edit grouping)
