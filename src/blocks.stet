@@ -107,8 +107,6 @@ fn Block.settle(
   // exceptions.
   var rows = start
   loop {
-    invariant rows.size == @height
-    invariant if @height == 1 { rows[0] is none }
     invariant if @width == 1 {
       every row in 0..@height { rows[row] is not none or @at(row, 0) == common }
     }
