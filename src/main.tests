@@ -1010,6 +1010,32 @@ test "a reorganization that isn't saved as it was worked out is rolled back" {
   })
 }
 
+// ## Revisions
+
+// Returns a designer, whose font 1 is README.md's Alder as it is before the merge.
+fn start_alder() -> TestClient {
+  ann = add_account("ann", :designer)
+  expect ann.post("/fonts", `{"name":"Alder"}`).int_at("id") == 1
+  glyphs = `{"glyphs":[{"name":"V"},{"name":"W"},{"name":"Y"},{"name":"o"}]}`
+  expect ann.post("/fonts/1/glyphs", glyphs).status() == 201
+  expect create_class(ann, "left", "V", "V W").status() == 201
+  expect create_class(ann, "left", "Y", "Y").status() == 201
+  expect kern(ann, "@V o -40, @Y o -90").status() == 200
+  ann
+}
+
+test "a copy can't have the classes from before a merge and the records from after it" {
+  with_server(() => {
+    ann = start_alder()
+    classes = ann.get("/fonts/1/classes")
+    expect merge(ann, "left", "V Y", "Diagonal").status() == 200
+
+    records = ann.get("/fonts/1/records?revision=4")
+    expect records.status() == 409 and records.text_at("code") == "font_changed"
+    expect classes.int_at("revision") == 4
+  })
+}
+
 // ## Access and constraints
 
 test "a reviewer is refused every change, and a stranger everything" {
