@@ -431,14 +431,25 @@ test "a removal discards the exceptions that it makes redundant" {
 
 // A font as a client sees it. `classes` has the class of each side and glyph that has one.
 data Export {
+  revision: Int,
   glyphs: List<Text>,
   components: Set<(Text, Text)>,  // A glyph, and one that it's built from.
   classes: Map<(Text, Text), Text>,
   records: Map<(Text, Text), Int>,
 }
 
+const lists: List<Text> = ["glyphs", "classes", "records"]
+
+// The revision that all of the font's lists show.
+fn revision_of(client: TestClient, font: Int = 1) -> Int {
+  shown = lists.map(list => client.get("/fonts/{font}/{list}").int_at("revision"))
+  expect shown.all(revision => revision == shown[0])
+  shown[0]
+}
+
 fn export(client: TestClient) -> Export {
-  var font = Export { glyphs: [], components: Set(), classes: Map(), records: Map() }
+  revision = revision_of(client)
+  var font = Export { revision, glyphs: [], components: Set(), classes: Map(), records: Map() }
   for glyph in json.parse(client.get("/fonts/1/glyphs").body).at("items").items() {
     name = glyph.at("name").text()
     font.glyphs.push(name)
@@ -598,6 +609,7 @@ fn build_at_random(edit rng: random.Rng, client: TestClient, edit model: Export)
     model.glyphs = (model.glyphs + [name]).sorted()
   }
 
+  model.revision += 1
   model.components.retain(((glyph, _)) => glyph != name)
   for base in bases { model.components.add((name, base)) }
 }
@@ -610,9 +622,11 @@ fn kern_at_random(edit rng: random.Rng, client: TestClient, edit model: Export) 
       if rng.below(3) == 0 {
         was_there = model.records.swap_remove((first, second)) is not none
         _ = checked(client.delete("/fonts/1/records/{first}/{second}"), was_there)
+        if was_there { model.revision += 1 }
       } else {
         value = rng.below(3) * -40
         model.records[(first, second)] = value
+        model.revision += 1
         expect kern(client, "{first} {second} {value}").int_at("records") == model.records.size
       }
     }
@@ -635,6 +649,7 @@ fn take_random_step(edit rng: random.Rng, client: TestClient, edit model: Export
   reply = reorganize_at_random(edit rng, client, edit model)
   if reply.status() >= 400 { return }
 
+  model.revision += 1
   model.records = export(client).records
   expect model.keeps_spacing_of(before)
   expect json.decode<store.Outcome>(reply.body) == store.Outcome {
@@ -904,6 +919,7 @@ test "whatever fails, a merge is saved whole or not at all, and a retry makes it
     expect send_through_faults(:merge, share).body == `{"written":3,"discarded":4,"records":4}`
     expect classes_of(admin()) == "left Diagonal: V W Y, right A: A Aacute, right O: c e o"
     expect records_of(admin()) == "@Diagonal @A -70, @Diagonal @O -40, Y @O -90, Y c -40"
+    expect revision_of(admin()) == 1
   })
 }
 
@@ -916,6 +932,7 @@ test "whatever fails, a removal is saved whole or not at all, and a retry makes 
     expect font.glyphs == words("T V W Y a acute c") and font.components.is_empty()
     expect font.members("right", "O") == words("c")
     expect records_of(admin()) == "@V @O -40, @Y @O -40"
+    expect font.revision == 1
   })
 }
 
@@ -925,6 +942,7 @@ const failing_writes: Sql = """
   create sequence writes_left increment -1 minvalue -1000 maxvalue 1000 start -1;
   create function count_down() returns trigger language plpgsql as
     'begin if nextval(''writes_left'') = 0 then raise ''this write fails''; end if; return null; end';
+  create trigger fault after update on font execute function count_down();
   create trigger fault after insert or delete on glyph execute function count_down();
   create trigger fault after insert or delete on component execute function count_down();
   create trigger fault after insert or delete on kerning_class execute function count_down();
@@ -942,7 +960,7 @@ test "whichever of its writes fails, a change of any kind leaves nothing behind"
       if status / 100 == 2 {
         // It only got through because it has fewer writes than that.
         expect test_db.rows("select last_value from writes_left")[0][0] == "1"
-        expect failing > 1 and stored_rows() != original
+        expect failing > 1 and contents(stored_rows()) != contents(original)
         return
       }
 
@@ -966,6 +984,9 @@ const every_row: Sql = """
 fn stored_rows(font: Str = "1") -> List<List<Text?>> {
   test_db.rows(every_row).filter(row => row[0] == font)
 }
+
+// Leaves out the font's own row, whose revision goes up even if nothing else changes.
+fn contents(rows: [List<Text?>]) -> List<List<Text?>> { rows.filter(row => row[1] != "font") }
 
 fn execute(statement: sql.Statement) {
   with db.Pool = db.new_pool(), Db = test_db.of_scene() { _ = db.execute(statement) }
@@ -1033,6 +1054,122 @@ test "a copy can't have the classes from before a merge and the records from aft
     records = ann.get("/fonts/1/records?revision=4")
     expect records.status() == 409 and records.text_at("code") == "font_changed"
     expect classes.int_at("revision") == 4
+  })
+}
+
+// The body of each page of each list, with one item on a page. Each has to be at this revision.
+fn pages_at(revision: Int, query: Str = "") -> List<Text> {
+  var pages = List<Text>()
+  for list in lists {
+    var after = ""
+    loop {
+      page = admin().with_timeout(500ms).get("/fonts/1/{list}?limit=1&after={after}&{query}")
+      expect page.int_at("revision") == revision
+      pages.push(page.body)
+      after = json.parse(page.body).at("next").opt_text() else break
+    }
+  }
+
+  pages
+}
+
+test "each kind of change raises the revision once, and every list then refuses any other" {
+  change = each(Change.all)
+  with_kerned_font(() => {
+    retrying = admin().with_header("idempotency-key", "once")
+    for _ in 0..2 {
+      expect change.send(retrying).status() / 100 == 2
+      expect revision_of(admin()) == 1
+    }
+
+    expect pages_at(1, "revision=1") == pages_at(1)
+    for list in lists {
+      for other in [0, 2] {
+        expect admin().get("/fonts/1/{list}?revision={other}").body
+          == `{"error":"The font isn't at that revision.","code":"font_changed"}`
+      }
+    }
+  })
+}
+
+test "those are all of the routes that change a font, and all of its lists" {
+  with_server(() => {
+    routes = scenarios.served_routes().filter(((_, path)) => path.starts_with("/fonts/"))
+    expect routes.count(((method, _)) => method != "GET") == Change.all.size
+    reads = routes.filter(((method, _)) => method == "GET").map(((_, path)) => path)
+    expect Set.of(reads) == Set.of((lists + ["spacing"]).map(name => "/fonts/:font_id/{name}"))
+  })
+}
+
+test "a change that alters nothing raises the revision too" {
+  with_kerned_font(() => {
+    original = stored_rows()
+    replies = [
+      admin().post("/fonts/1/glyphs", `{"glyphs":[]}`),
+      admin().put("/fonts/1/glyphs/T/components", `{"components":[]}`),
+      admin().post("/fonts/1/records", `{"records":[]}`),
+      kern(admin(), "Y c -40"),
+      move(admin(), "left", "T", none),
+    ]
+    expect replies.map(reply => reply.status()) == [201, 204, 200, 200, 200]
+    expect contents(stored_rows()) == contents(original) and revision_of(admin()) == 5
+  })
+}
+
+// Runs `held` in a transaction, and commits once `send` is waiting for it and `meanwhile` has run.
+fn send_while_held(
+  held: [sql.Statement],
+  send: concurrent fn() -> Reply,
+  meanwhile: concurrent fn(),
+) -> Reply {
+  (_, reply) = tasks.all(
+    () => with db.Pool = db.new_pool(), Db = test_db.of_scene() {
+      db.transaction_no_retry(tx => {
+        for statement in held { _ = tx.execute_and_count(statement) }
+        wait(2s)
+        meanwhile()
+      })
+    },
+    () => {
+      wait(1s)
+      send()
+    },
+  )
+
+  reply
+}
+
+test "until a change of any kind is saved, pages show the font as it was, and don't wait" {
+  change = each(Change.all)
+  with_kerned_font(() => {
+    original = pages_at(0)
+
+    // The change does all of its work, and then waits to raise the revision.
+    reply = send_while_held(
+      ["update font set name = name"],
+      () => change.send(admin()),
+      () => { expect pages_at(0, "revision=0") == original },
+    )
+
+    expect reply.status() / 100 == 2 and revision_of(admin()) == 1
+  })
+}
+
+test "a page that a change overtakes shows the font as it was, with the revision that it had" {
+  path = "/fonts/1/{each(lists)}{each("", "?revision=0")}"
+  with_kerned_font(() => {
+    original = admin().get(path).body
+
+    // The page can read the font's own row before the change, and the others only after it.
+    change: List<sql.Statement> = [
+      "lock table glyph, kerning_class, kerning_record",
+      "update glyph set name = name || '.alt'",
+      "update kerning_class set name = name || '.alt'",
+      "update kerning_record set value = value + 1",
+      "update font set revision = 1",
+    ]
+    overtaken = send_while_held(change, () => admin().get(path), () => {})
+    expect overtaken.body == original and revision_of(admin()) == 1
   })
 }
 
@@ -1111,7 +1248,7 @@ test "no kind of change touches another font, or shows in it" {
     (original, twin) = (stored_rows("1"), stored_rows("2"))
 
     expect change.send(ann).status() / 100 == 2
-    expect stored_rows("1") != original and stored_rows("2") == twin
+    expect contents(stored_rows("1")) != contents(original) and stored_rows("2") == twin
     expect paths.map(path => ann.get("/fonts/2/{path}").body) == shown
   })
 }
