@@ -8,7 +8,6 @@ SPEC.md is a short brief. These are the readings that the program follows until 
 - **What is an "unused" character?** One that no surviving character is built from. The designer names the characters to remove, and being kerned or in a class doesn't protect one.
 - **Who may do what?** The service is for one foundry, so every account sees every font. Reviewers only read, designers also change fonts, and admins also manage accounts. Accounts can't be listed, demoted or deleted, so the way to shut one out is to replace its token, by its id.
 - **Will a class have thousands of glyphs?** It's assumed not. Reorganizing one holds a core for up to a minute, and as many at once as there are cores stall the server. The alternative is to work the records out before the transaction, and start again if the font has changed.
-- **Does anyone export a font while it's being changed?** It's assumed not. A list's pages aren't one snapshot, so together they could give a spacing that the font never had. The alternative is a revision number, which a later page has to match.
 
 ## Rules that must always hold
 1. Reorganizing classes or removing characters never changes the spacing of a pair that survives.
@@ -18,6 +17,9 @@ SPEC.md is a short brief. These are the readings that the program follows until 
 5. A new class gets its members' most common values, and is left with no exception that does nothing.
 6. A change is saved whole or not at all, and designers who work at the same time don't undo each other's work.
 7. A reviewer can't change a font, and a change to one font never touches another.
+8. Pages of a font that carry the same revision show one and the same state of it, whatever changes are under way.
+9. Each accepted change raises its font's revision by one, and nothing else does.
+10. A read never waits for a change.
 
 ## Other rules
 - A class always has a member. One that loses its last is deleted, with its records.
@@ -31,5 +33,6 @@ SPEC.md is a short brief. These are the readings that the program follows until 
 - A glyph can't be built from itself, even through others. Its components are a set, with no order or repeats.
 - A glyph's or a class's name is 1 to 63 of A-Z, a-z, 0-9, `.`, `_` and `-`, and not dots alone. Case matters. A left class, a right class and a glyph may share a name.
 - Fonts' names are unique, and have 1 to 100 characters. They're compared exactly, so two may look alike.
+- `?revision=` takes digits alone, so an empty value or a sign is 400. A number of any length is a revision, and gets 409 if it isn't the font's.
 - Once a token is replaced, its requests that are still waiting get 401. A change that already has its font's lock is finished.
 - Each copy of the server takes in three changes to a font at a time, so three slow uploads make the others wait.

@@ -18,3 +18,6 @@ limits src/main.stet
 
   // A reorganization's handler can't write records of its own, which no proof would cover.
   only src/records may use src/store.put_records, src/store.delete_records
+
+  // A route can only change a font through revisions.change, which raises its revision.
+  only src/revisions may use src/access.FontChanger.font, src/access.FontChanger.row

@@ -126,6 +126,7 @@ pub fn writable_fonts(_: Designer) -> sql.Writable<Fonts, sql.Everyone> { Fonts.
 
 // ## One font's rows
 // A handler for a path under /fonts/:font_id takes an OpenFont to read, or a LockedFont to write.
+// One that writes is added with revisions.change.
 
 // Each font is a tenant, so the library keeps a statement to one font's rows.
 pub type Font {}
@@ -134,20 +135,20 @@ pub Font is auth.TenantKind { name = "font" }
 data InFont { font_id: Int }
 
 // Every account works for the one foundry, so there's no membership to check.
-fn find_font(edit tx: Tx, id: Int) -> owned.TenantOf<Font> {
+fn find_font(edit tx: Tx, id: Int) -> OpenFont {
   found = error.found(tx.one<Int>("select id from {Fonts.rows()} where id = {id}"))
-  owned.any_tenant<Font>("{found}")
+  OpenFont { id: found, tenant: owned.any_tenant<Font>("{found}") }
 }
 
 // A font that the caller may read.
-pub check OpenFont { tenant: owned.TenantOf<Font> }
+pub check OpenFont { id: Int, tenant: owned.TenantOf<Font> }
 
 pub OpenFont is verbs.Caller<Bearer> {
   checks = ["token", "font"]
   may_write = false
   fn admit(take by: SignedIn<Bearer>, given: InFont, edit tx: Tx) -> OpenFont {
     check_token(edit tx, by)
-    OpenFont { tenant: find_font(edit tx, given.font_id) }
+    find_font(edit tx, given.font_id)
   }
 }
 
@@ -155,15 +156,26 @@ pub OpenFont is verbs.Caller<Bearer> {
 // a handler has read is still true when it commits.
 pub check LockedFont { pub readonly open: OpenFont }
 
-pub LockedFont is verbs.Caller<Bearer> {
+// A designer who has a font's lock. Only revisions.change may turn one into a LockedFont.
+pub check FontChanger { open: OpenFont }
+
+pub FontChanger is verbs.Caller<Bearer> {
   checks = ["token", "designer", "font"]
   role = Int(Role.designer)
-  fn admit(take by: SignedIn<Bearer>, given: InFont, edit tx: Tx) -> LockedFont {
-    tenant = find_font(edit tx, given.font_id)
-    tx.lock(tenant)
+  fn admit(take by: SignedIn<Bearer>, given: InFont, edit tx: Tx) -> FontChanger {
+    open = find_font(edit tx, given.font_id)
+    tx.lock(open.tenant)
     check_token(edit tx, by)
-    LockedFont { open: OpenFont { tenant } }
+    FontChanger { open }
   }
+}
+
+pub fn FontChanger.font(self) -> LockedFont { LockedFont { open: @open } }
+
+pub fn OpenFont.row(self) -> sql.Rows<Fonts> { Fonts.rows().where("id = {@id}").read_only() }
+
+pub fn FontChanger.row(self) -> sql.Writable<Fonts, sql.Everyone> {
+  Fonts.rows().where("id = {@open.id}")
 }
 
 pub type Glyphs {}

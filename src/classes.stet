@@ -3,7 +3,7 @@
 import error
 import json { Json }
 import sql { Row }
-import server/db { Page, Tx }
+import server/db { Tx }
 import server/http { Created }
 import server/owned
 import server/verbs { Verbs }
@@ -11,20 +11,26 @@ import ./access { LockedFont, OpenFont }
 import ./grouping { ClassId, Side }
 import ./names { Name, Names }
 import ./refusals
+import ./revisions { Expected, FontPage }
 import ./store { Outcome }
 
 pub fn add_routes(edit router: http.Router<access.Bearer>) {
   router.query("GET /fonts/:font_id/classes", list_classes)
-  router.change("POST /fonts/:font_id/classes", create_class)
-  router.change("DELETE /fonts/:font_id/classes/:side/:name", delete_class)
-  router.change("POST /fonts/:font_id/merges", merge_classes)
-  router.change("POST /fonts/:font_id/splits", split_class)
-  router.change("POST /fonts/:font_id/moves", move_glyphs)
+  revisions.change(edit router, "POST /fonts/:font_id/classes", create_class)
+  revisions.change(edit router, "DELETE /fonts/:font_id/classes/:side/:name", delete_class)
+  revisions.change(edit router, "POST /fonts/:font_id/merges", merge_classes)
+  revisions.change(edit router, "POST /fonts/:font_id/splits", split_class)
+  revisions.change(edit router, "POST /fonts/:font_id/moves", move_glyphs)
 }
 
 data Class is Json, Row { side: Side, name: Text, glyphs: List<Text> }
 
-fn list_classes(font: OpenFont, edit tx: Tx, paging: owned.Wanted<1000>) -> Page<Class> {
+fn list_classes(
+  font: OpenFont,
+  edit tx: Tx,
+  paging: owned.Wanted<1000>,
+  expected: Expected,
+) -> FontPage<Class> {
   classes: sql.Rows<Class> = """
     select class.side, class.name,
       array(
@@ -33,7 +39,12 @@ fn list_classes(font: OpenFont, edit tx: Tx, paging: owned.Wanted<1000>) -> Page
         where member.class_id = class.id order by glyph.name) as glyphs
     from {font.classes()} class
     """
-  tx.page<Class>(classes, "side, name", paging.page())
+  revisions.page(
+    edit tx,
+    font,
+    expected,
+    same => same.page<Class>(classes, "side, name", paging.page()),
+  )
 }
 
 data NewClass is Json { side: Side, name: Name, glyphs: Names }

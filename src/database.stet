@@ -156,5 +156,9 @@ pub Migrations is db.Schema {
     ).ignorable(),
     db.step("drop_glyph_name_key", "alter table glyph drop constraint glyph_font_id_name_key")
       .ignorable(),
+
+    // An older build would change a font and leave its revision as it was, so it mustn't start.
+    db.step("add_font_revision", "alter table font add revision bigint not null default 0")
+      .block_rollback(),
   ]
 }

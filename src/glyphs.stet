@@ -3,7 +3,7 @@ import error
 import graph
 import json { Json }
 import sql { Row }
-import server/db { Page, Tx }
+import server/db { Tx }
 import server/http { Created }
 import server/owned
 import server/row
@@ -12,18 +12,24 @@ import ./access { LockedFont, OpenFont }
 import ./grouping { GlyphId }
 import ./names { Name, Names, max_glyphs }
 import ./refusals
+import ./revisions { Expected, FontPage }
 import ./store { Outcome }
 
 pub fn add_routes(edit router: http.Router<access.Bearer>) {
   router.query("GET /fonts/:font_id/glyphs", list_glyphs)
-  router.change("POST /fonts/:font_id/glyphs", add_glyphs)
-  router.change("PUT /fonts/:font_id/glyphs/:name/components", replace_components)
-  router.change("POST /fonts/:font_id/removals", remove_glyphs)
+  revisions.change(edit router, "POST /fonts/:font_id/glyphs", add_glyphs)
+  revisions.change(edit router, "PUT /fonts/:font_id/glyphs/:name/components", replace_components)
+  revisions.change(edit router, "POST /fonts/:font_id/removals", remove_glyphs)
 }
 
 data Glyph is Json, Row { name: Text, components: List<Text> }
 
-fn list_glyphs(font: OpenFont, edit tx: Tx, paging: owned.Wanted<1000>) -> Page<Glyph> {
+fn list_glyphs(
+  font: OpenFont,
+  edit tx: Tx,
+  paging: owned.Wanted<1000>,
+  expected: Expected,
+) -> FontPage<Glyph> {
   glyphs: sql.Rows<Glyph> = """
     select glyph.name,
       array(
@@ -32,7 +38,7 @@ fn list_glyphs(font: OpenFont, edit tx: Tx, paging: owned.Wanted<1000>) -> Page<
         where part.glyph_id = glyph.id order by base.name) as components
     from {font.glyphs()} glyph
     """
-  tx.page<Glyph>(glyphs, "name", paging.page())
+  revisions.page(edit tx, font, expected, same => same.page<Glyph>(glyphs, "name", paging.page()))
 }
 
 type Components = List<Name> where it.size <= 16, "must have at most 16 names"

@@ -1122,8 +1122,10 @@ fn send_while_held(
   send: concurrent fn() -> Reply,
   meanwhile: concurrent fn(),
 ) -> Reply {
+  var holder = test_db.of_scene()
+  holder.idle_transaction_timeout = 1m
   (_, reply) = tasks.all(
-    () => with db.Pool = db.new_pool(), Db = test_db.of_scene() {
+    () => with db.Pool = db.new_pool(), Db = holder {
       db.transaction_no_retry(tx => {
         for statement in held { _ = tx.execute_and_count(statement) }
         wait(2s)
@@ -1227,7 +1229,7 @@ test "fonts that use the same names are kept apart" {
 // Font 2 becomes a copy of font 1, even in its ids, so a statement that forgets the font finds
 // both.
 fn add_twin_font() {
-  execute("insert into font (name) values ('Twin')")
+  execute("insert into font (name, revision) select 'Twin', revision from font")
   execute("insert into glyph select 2, id, name from glyph")
   execute("insert into component select 2, glyph_id, base_id from component")
   execute("insert into kerning_class select 2, id, side, name from kerning_class")

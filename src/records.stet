@@ -1,20 +1,21 @@
 // Designers write kerning records, and reviewers ask which of them decides a pair.
 import error
 import json { Json }
-import server/db { Page, Tx }
+import server/db { Tx }
 import server/http
 import server/owned
 import server/verbs { Verbs }
 import ./access { LockedFont, OpenFont }
 import ./kerning { Pair, Records, Spacing }
 import ./names { Name, PartyName }
+import ./revisions { Expected, FontPage }
 import ./store { max_records }
 
 pub fn add_routes(edit router: http.Router<access.Bearer>) {
   router.query("GET /fonts/:font_id/spacing", look_up)
   router.query("GET /fonts/:font_id/records", list_records)
-  router.change("POST /fonts/:font_id/records", write_records)
-  router.change("DELETE /fonts/:font_id/records/:left/:right", delete_record)
+  revisions.change(edit router, "POST /fonts/:font_id/records", write_records)
+  revisions.change(edit router, "DELETE /fonts/:font_id/records/:left/:right", delete_record)
 }
 
 data Record is Json { left: PartyName, right: PartyName, value: Spacing }
@@ -55,9 +56,16 @@ fn look_up(font: OpenFont, edit tx: Tx, asked: GlyphPair) -> Lookup {
   Lookup { spacing, decided_by, overridden: records }
 }
 
-fn list_records(font: OpenFont, edit tx: Tx, paging: owned.Wanted<1000>) -> Page<Record> {
-  page = store.page_of_records(edit tx, font, paging.page())
-  Page { items: with_names(edit tx, font, page.items), next: page.next }
+fn list_records(
+  font: OpenFont,
+  edit tx: Tx,
+  paging: owned.Wanted<1000>,
+  expected: Expected,
+) -> FontPage<Record> {
+  revisions.page(edit tx, font, expected, same => {
+    page = store.page_of_records(edit same, font, paging.page())
+    db.Page { items: with_names(edit same, font, page.items), next: page.next }
+  })
 }
 
 type RecordList = List<Record> where it.size <= max_records, "must have at most 200000 records"
