@@ -1037,6 +1037,10 @@ test "a reorganization that isn't saved as it was worked out is rolled back" {
 fn start_alder() -> TestClient {
   ann = add_account("ann", :designer)
   expect ann.post("/fonts", `{"name":"Alder"}`).int_at("id") == 1
+  for list in lists {
+    expect ann.get("/fonts/1/{list}").body == `{"items":[],"revision":0}`
+  }
+
   glyphs = `{"glyphs":[{"name":"V"},{"name":"W"},{"name":"Y"},{"name":"o"}]}`
   expect ann.post("/fonts/1/glyphs", glyphs).status() == 201
   expect create_class(ann, "left", "V", "V W").status() == 201
@@ -1054,6 +1058,84 @@ test "a copy can't have the classes from before a merge and the records from aft
     records = ann.get("/fonts/1/records?revision=4")
     expect records.status() == 409 and records.text_at("code") == "font_changed"
     expect classes.int_at("revision") == 4
+  })
+}
+
+test "Alder's revision follows its changes, and not refusals, repeats, restarts or other fonts" {
+  with_server(() => {
+    (ann, rex) = (start_alder(), add_account("rex", :reviewer))
+    expect revision_of(rex) == 4
+
+    expect merge(ann, "left", "V Y", "Diagonal").status() == 200
+    for other in [4, 6] {
+      expect refusal(rex.get("/fonts/1/records?revision={other}")) == "409 font_changed"
+    }
+
+    expect rex.get("/fonts/1/records?revision=5").body
+      == `{"items":[{"left":"Y","right":"o","value":-90},{"left":"@Diagonal","right":"o","value":-40}],"revision":5}`
+
+    first = rex.get("/fonts/1/glyphs?limit=2")
+    expect names_in(first) == "V W" and first.int_at("revision") == 5
+    expect ann.put("/fonts/1/glyphs/W/components", `{"components":["V"]}`).status() == 204
+    second = "/fonts/1/glyphs?limit=2&after={first.text_at("next")}"
+    expect refusal(rex.get("{second}&revision=5")) == "409 font_changed"
+    expect names_in(rex.get(second)) == "Y o" and rex.get(second).int_at("revision") == 6
+
+    expect refusal(remove(ann, "V")) == "409 glyph_in_use"
+    expect rex.delete("/fonts/1/records/Y/o").status() == 403
+    expect ann.post("/fonts", `{"name":"Birch"}`).int_at("id") == 2
+    expect ann.post("/fonts/2/glyphs", `{"glyphs":[{"name":"A"}]}`).status() == 201
+    expect revision_of(rex) == 6 and revision_of(rex, 2) == 1
+
+    for _ in 0..2 {
+      expect move(ann.with_header("idempotency-key", "once"), "left", "Y", "Diagonal").status()
+        == 200
+      expect revision_of(rex) == 7
+    }
+
+    kill()
+    start([])
+    expect revision_of(rex) == 7
+
+    simulate(only: [], () => tasks.map_index(11, task => {
+      if task < 10 {
+        expect ann.post("/fonts/1/glyphs", `{"glyphs":[{"name":"g` + "{task}" + `"}]}`).status()
+          == 201
+      } else {
+        for _ in 0..10 {
+          page = rex.get("/fonts/1/glyphs")
+          expect page.int_at("items.size") == page.int_at("revision") - 3
+        }
+      }
+    }))
+
+    expect revision_of(rex) == 17
+  })
+}
+
+fn names_in(page: Reply) -> Text {
+  List.filled_by(page.int_at("items.size"), at => page.text_at("items.{at}.name")).join(" ")
+}
+
+test "a list takes any whole number as a revision, and nothing else" {
+  with_kerned_font(() => {
+    for list in lists {
+      path = "/fonts/1/{list}?revision="
+      for bad in ["-1", "x", "", "0.5", "0x0", "%2B0", "%200", "0&revision=1"] {
+        expect admin().get(path + bad).status() == 400
+      }
+
+      expect admin().get(path + "00").int_at("revision") == 0
+      expect refusal(admin().get(path + "18446744073709551616")) == "409 font_changed"
+      expect admin().get("/fonts/2/{list}?revision=0").status() == 404
+    }
+  })
+}
+
+test "a font that was stored before there were revisions starts at 0" {
+  test_db.run(main, database.Migrations.steps[..13], inserts: [kerned_font], () => {
+    expect revision_of(admin()) == 0
+    expect Change.merge.send(admin()).status() == 200 and revision_of(admin()) == 1
   })
 }
 
