@@ -1,14 +1,5 @@
 # Notes
 
-## Open questions
-SPEC.md is a short brief. These are the readings that the program follows until the owner says otherwise.
-
-- **Which record decides a pair?** The brief doesn't say, so it's the order of UFO font sources: letter with letter, then left letter with right class, then left class with right letter, then class with class. With no record, the spacing is 0.
-- **What does "most common" count?** Pairs of letters, with an unkerned pair counting as 0. In a tie, a class keeps the value it has. Otherwise the value nearest 0 wins, and then the negative one.
-- **What is an "unused" character?** One that no surviving character is built from. The designer names the characters to remove, and being kerned or in a class doesn't protect one.
-- **Who may do what?** The service is for one foundry, so every account sees every font. Reviewers only read, designers also change fonts, and admins also manage accounts. Accounts can't be listed, demoted or deleted, so the way to shut one out is to replace its token, by its id.
-- **Will a class have thousands of glyphs?** It's assumed not. Reorganizing one holds a core for up to a minute, and as many at once as there are cores stall the server. The alternative is to work the records out before the transaction, and start again if the font has changed.
-
 ## Rules that must always hold
 1. Reorganizing classes or removing characters never changes the spacing of a pair that survives.
 2. A character is in at most one class on each side.
@@ -20,8 +11,16 @@ SPEC.md is a short brief. These are the readings that the program follows until 
 8. Pages of a font that carry the same revision show one and the same state of it, whatever changes are under way.
 9. Each accepted change raises its font's revision by one, and nothing else does.
 10. A read never waits for a change.
+11. Only an admin can list accounts, and the list never gives away a token or its hash.
 
 ## Other rules
+- The record that decides a pair is the first of: letter with letter, left letter with right class, left class with right letter, class with class. With no record, the spacing is 0.
+- "Most common" counts pairs of letters, with an unkerned pair counting as 0. In a tie, a class keeps the value it has. Otherwise the value nearest 0 wins, and then the negative one.
+- An "unused" character is one that no surviving character is built from. The designer names the characters to remove, and being kerned or in a class doesn't protect one.
+- There's one foundry, so every account sees every font. Reviewers only read, designers also change fonts, and admins also manage accounts.
+- Accounts can't be demoted or deleted. To shut one out, an admin finds its id in the list of accounts and replaces its token.
+- ADMIN_TOKEN works until that setting changes.
+- Classes don't have thousands of glyphs, so a reorganization may hold a core while it works. README.md gives that limit.
 - A class always has a member. One that loses its last is deleted, with its records.
 - Any class that gains or loses a member counts as new, so its values and its members' exceptions on that side are chosen afresh. That includes an exception that a designer wrote. No other record is touched.
 - A reorganization stores no class value of 0, but it writes an exception of 0 where one has to cancel a class's value.
