@@ -1,18 +1,27 @@
-// Admins add accounts, and hand out their tokens.
+// Admins list and add accounts, and hand out their tokens.
 import json { Json }
 import sql { Row }
 import server/auth
-import server/db { Tx }
+import server/db { Page, Tx }
 import server/http { Created }
+import server/owned
 import server/row
 import server/verbs { Verbs }
 import ./access { Admin, Role }
 
 pub fn add_routes(edit router: http.Router<access.Bearer>) {
+  router.query("GET /accounts", list_accounts)
   router.change("POST /accounts", add_account)
 
   // A token is never stored, so a retry can't be sent the same one. It gets a new one.
   router.change("POST /accounts/:id/token", replace_token, key: :ignored)
+}
+
+// All that a caller is shown of an account. Its row also has its token's hash.
+data Account is Json, Row { id: Int, name: Text, role: Role }
+
+fn list_accounts(admin: Admin, edit tx: Tx, paging: owned.Wanted<1000>) -> Page<Account> {
+  tx.page<Account>(access.accounts(admin), "id", paging.page())
 }
 
 type Name = Text where 1 <= it.char_count() <= 100

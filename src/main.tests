@@ -35,6 +35,10 @@ fn add_account(name: Str, role: Role) -> TestClient {
   with_token(name, admin().post("/accounts/{id}/token", "").text_at("token"))
 }
 
+fn names_in(page: Reply) -> Text {
+  List.filled_by(page.int_at("items.size"), at => page.text_at("items.{at}.name")).join(" ")
+}
+
 // ## Accounts and fonts
 
 test "only admins hand out tokens, and a new token ends the last one" {
@@ -45,6 +49,52 @@ test "only admins hand out tokens, and a new token ends the last one" {
     expect ann.post("/accounts/2/token", "").status() == 403
     expect admin().post("/accounts/2/token", "").status() == 201
     expect ann.get("/fonts").status() == 401
+  })
+}
+
+test "only admins list accounts, by id and a page at a time, with just their ids, names and roles" {
+  with_server(() => {
+    (ann, bo) = (add_account("Ann", :designer), add_account("Bo", :reviewer))
+    expect admin().get("/accounts").body
+      == `{"items":[{"id":1,"name":"admin","role":"admin"},{"id":2,"name":"Ann","role":"designer"},{"id":3,"name":"Bo","role":"reviewer"}]}`
+
+    first = admin().get("/accounts?limit=2")
+    expect names_in(first) == "admin Ann"
+    expect admin().get("/accounts?limit=2&after={first.text_at("next")}").body
+      == `{"items":[{"id":3,"name":"Bo","role":"reviewer"}]}`
+
+    expect ann.get("/accounts").status() == 403 and bo.get("/accounts").status() == 403
+    expect anonymous().get("/accounts").status() == 401
+  })
+}
+
+test "no page of accounts, nor its `next`, depends on anyone's token" {
+  with_server(() => {
+    for role in Role.all { _ = add_account(role.name, role) }
+    paths = List.filled_by(4, at => "/accounts?limit={at + 1}")
+    original = paths.map(path => admin().get(path).body)
+
+    for id in 1..=4 {
+      expect admin().post("/accounts/{id}/token", "").status() == 201
+    }
+
+    expect paths.map(path => admin().get(path).body) == original
+  })
+}
+
+test "an admin can find an account that a stolen token made, and shut it out" {
+  with_server(() => {
+    (thief, bo) = (add_account("ann", :admin), add_account("bo", :admin))
+    id = thief.post("/accounts", `{"name":"ann","role":"admin"}`).int_at("id")
+    spare = with_token("thief", thief.post("/accounts/{id}/token", "").text_at("token"))
+    expect spare.get("/accounts").status() == 200
+
+    for account in json.parse(bo.get("/accounts").body).at("items").items() {
+      if account.at("name").text() != "ann" { continue }
+      expect bo.post("/accounts/{account.at("id").int()}/token", "").status() == 201
+    }
+
+    expect thief.get("/accounts").status() == 401 and spare.get("/accounts").status() == 401
   })
 }
 
@@ -1111,10 +1161,6 @@ test "Alder's revision follows its changes, and not refusals, repeats, restarts 
 
     expect revision_of(rex) == 17
   })
-}
-
-fn names_in(page: Reply) -> Text {
-  List.filled_by(page.int_at("items.size"), at => page.text_at("items.{at}.name")).join(" ")
 }
 
 test "a list takes any whole number as a revision, and nothing else" {
