@@ -104,7 +104,7 @@ def all_items(path):
     page = call("GET", path)
     items = page["items"]
     while page.get("next"):
-        page = call("GET", f"{path}?after={urllib.parse.quote(page['next'])}")
+        page = call("GET", f"{path}?revision={page['revision']}&after={urllib.parse.quote(page['next'])}")
         items += page["items"]
     return items
 
