@@ -10,7 +10,7 @@
 7. A reviewer can't change a font, and a change to one font never touches another.
 8. Pages of a font that carry the same revision show one and the same state of it, whatever changes are under way.
 9. Each accepted change raises its font's revision by one, and nothing else does.
-10. A read never waits for a change.
+10. A read never waits for a change's locks.
 11. Only an admin can list accounts, and the list never gives away a token or its hash.
 
 ## Other rules
