@@ -10,8 +10,11 @@
 7. A reviewer can't change a font, and a change to one font never touches another.
 8. Pages of a font that carry the same revision show one and the same state of it, whatever changes are under way.
 9. Each accepted change raises its font's revision by one, and nothing else does.
-10. A read never waits for a change's locks.
+10. A read never waits for a change's locks. A preview is a read, and no change waits its turn behind one.
 11. Only an admin can list accounts, and the list never gives away a token or its hash.
+12. A preview changes nothing, and a plan that's made at the preview's revision does exactly what the preview showed.
+13. A plan is one change: it's saved whole or not at all, and every pair that survives it keeps its spacing.
+14. A change that names a revision is only ever made to the font at that revision, whoever else is working.
 
 ## Other rules
 - The record that decides a pair is the first of: letter with letter, left letter with right class, left class with right letter, class with class. With no record, the spacing is 0.
@@ -25,7 +28,9 @@
 - Any class that gains or loses a member counts as new, so its values and its members' exceptions on that side are chosen afresh. That includes an exception that a designer wrote. No other record is touched.
 - A reorganization stores no class value of 0, but it writes an exception of 0 where one has to cancel a class's value.
 - It prefers one exception between a glyph and a class to several between glyphs, but doesn't promise the fewest records possible.
-- A reorganization that would pass the limit on records is refused whole.
+- A reorganization that would pass the limit on records is refused whole. In a plan, only the result counts.
+- A plan's steps are tried in order, each by its own route's rules. A class that loses its last member is gone at once, so a later step can use its name.
+- A plan's records are worked out once, from the font before it to the classes after its last step. A class is known by its side and name, so one that ends with the members it began with is unchanged, and in a tie one keeps the value that it had before the plan.
 - Records that a designer sends are saved as they are, even redundant ones. A batch can't name a pair twice.
 - Splitting off all of a class's glyphs renames it. Moving a glyph to the class that it's in changes nothing.
 - A letter and the accented characters built from it can be removed in one request.
@@ -33,5 +38,6 @@
 - A glyph's or a class's name is 1 to 63 of A-Z, a-z, 0-9, `.`, `_` and `-`, and not dots alone. Case matters. A left class, a right class and a glyph may share a name.
 - Fonts' names are unique, and have 1 to 100 characters. They're compared exactly, so two may look alike.
 - `?revision=` takes digits alone, so an empty value or a sign is 400. A number of any length is a revision, and gets 409 if it isn't the font's.
+- A change or a preview refuses any query parameter but `revision` with 400. It checks the revision before it looks up any glyph or class, and a repeat under the same Idempotency-Key gets its first reply whatever the revision is by then.
 - Once a token is replaced, its requests that are still waiting get 401. A change that already has its font's lock is finished.
 - Each copy of the server takes in three changes to a font at a time, so three slow uploads make the others wait.
