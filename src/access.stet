@@ -12,6 +12,7 @@ import server/owned
 import server/row_ids { Id }
 import server/tables
 import server/verbs
+import ./revisions { Expected }
 
 // ## Callers
 
@@ -156,17 +157,21 @@ pub OpenFont is verbs.Caller<Bearer> {
 // a handler has read is still true when it commits.
 pub check LockedFont { pub readonly open: OpenFont }
 
+data ToChange { font_id: Int, request: http.Request, expected: http.Later<Expected> }
+
 // A designer who has a font's lock. Only revisions.change may turn one into a LockedFont.
-pub check FontChanger { open: OpenFont }
+pub check FontChanger { open: OpenFont, pub readonly expected: Expected }
 
 pub FontChanger is verbs.Caller<Bearer> {
   checks = ["token", "designer", "font"]
   role = Int(Role.designer)
-  fn admit(take by: SignedIn<Bearer>, given: InFont, edit tx: Tx) -> FontChanger {
+  fn admit(take by: SignedIn<Bearer>, given: ToChange, edit tx: Tx) -> FontChanger {
     open = find_font(edit tx, given.font_id)
+    revisions.refuse_other_parameters(given.request)
+    expected = given.expected.read()
     tx.lock(open.tenant)
     check_token(edit tx, by)
-    FontChanger { open }
+    FontChanger { open, expected }
   }
 }
 

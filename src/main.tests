@@ -212,13 +212,13 @@ test "components can be replaced, unless that builds a glyph from itself" {
 // ## Records and lookups
 
 // Records are written as in "@T o -80, V A -60".
-fn kern(client: TestClient, records: Str) -> Reply {
+fn kern(client: TestClient, records: Str, query: Str = "") -> Reply {
   items = records.split(',').map(record => {
     [left, right, value] = record.words().list() else panic("a record has three words")
     `{"left":"` + left + `","right":"` + right + `","value":` + value + "}"
   })
 
-  client.post("/fonts/1/records", `{"records":[` + items.join(",") + "]}")
+  client.post("/fonts/1/records{query}", `{"records":[` + items.join(",") + "]}")
 }
 
 fn record_at(reply: Reply, path: Str) -> Text {
@@ -747,21 +747,21 @@ type Change =
   | remove
 
 // Each is valid for the font of `start_kerned_font`, and changes as many tables as its route can.
-fn Change.send(self, client: TestClient) -> Reply {
-  match self {
-    :add_glyphs =>
-      client.post("/fonts/1/glyphs", `{"glyphs":[{"name":"eacute","components":["e","acute"]}]}`)
-    :replace_components =>
-      client.put("/fonts/1/glyphs/Aacute/components", `{"components":["A","T"]}`)
-    :write_records => kern(client, "@V @O -45, Y e -15")
-    :delete_record => client.delete("/fonts/1/records/Y/c")
-    :create_class => create_class(client, "left", "A", "A Aacute")
-    :delete_class => client.delete("/fonts/1/classes/right/O")
-    :merge => merge(client, "left", "V Y", "Diagonal")
-    :split => split(client, "left", "V", "W", "W")
-    :move => move(client, "right", "A Aacute", "O")
-    :remove => remove(client, "A Aacute e o")
+fn Change.send(self, client: TestClient, query: Str = "") -> Reply {
+  (method, path, body) = match self {
+    :add_glyphs => ("POST", "glyphs", `{"glyphs":[{"name":"eacute","components":["e","acute"]}]}`)
+    :replace_components => ("PUT", "glyphs/Aacute/components", `{"components":["A","T"]}`)
+    :write_records => return kern(client, "@V @O -45, Y e -15", query)
+    :delete_record => return client.delete("/fonts/1/records/Y/c{query}")
+    :create_class => ("POST", "classes", `{"side":"left","name":"A","glyphs":["A","Aacute"]}`)
+    :delete_class => return client.delete("/fonts/1/classes/right/O{query}")
+    :merge => ("POST", "merges", `{"side":"left","classes":["V","Y"],"into":"Diagonal"}`)
+    :split => ("POST", "splits", `{"side":"left","class":"V","glyphs":["W"],"into":"W"}`)
+    :move => ("POST", "moves", `{"side":"right","glyphs":["A","Aacute"],"to":"O"}`)
+    :remove => ("POST", "removals", `{"glyphs":["A","Aacute","e","o"]}`)
   }
+
+  client.call(method, "/fonts/1/{path}{query}", body)
 }
 
 // ## Designers at work together, and failures
@@ -1303,6 +1303,81 @@ test "a page that a change overtakes shows the font as it was, with the revision
   })
 }
 
+// ## Insisting on a revision
+
+test "each kind of change is only made at the revision that it names, and its repeat is answered" {
+  change = each(Change.all)
+  with_kerned_font(() => {
+    execute("update font set revision = 4")
+    original = stored_rows()
+    for other in words("0 3 5 18446744073709551620") {
+      expect refusal(change.send(admin(), "?revision={other}")) == "409 font_changed"
+    }
+
+    expect stored_rows() == original
+    retrying = admin().with_header("idempotency-key", "once")
+    first = change.send(retrying, "?revision=4")
+    again = change.send(retrying, "?revision=4")
+    expect first.status() / 100 == 2
+      and (again.status(), again.body) == (first.status(), first.body)
+
+    // Most would now find a name missing or taken, but the revision comes first.
+    expect refusal(change.send(admin(), "?revision=4")) == "409 font_changed"
+    expect revision_of(admin()) == 5
+  })
+}
+
+const bad_queries: Str = """
+  revision=x revision= revision revision=-1 revision=%2B0 revision=0&revision=0 Revision=0
+  preview=true dry_run preview= =true revision=0&limit=1 after=&revision=0 revision=0;preview=true
+  """
+
+test "each kind of change refuses any query but one revision" {
+  change = each(Change.all)
+  with_kerned_font(() => {
+    original = stored_rows()
+    for query in bad_queries.words() { expect change.send(admin(), "?{query}").status() == 400 }
+    expect stored_rows() == original
+    expect change.send(admin(), each("?", "?%72evision=00&")).status() / 100 == 2
+  })
+}
+
+test "a change that names a revision is refused if the font moves on while it waits for the lock" {
+  change = each(Change.all)
+  with_kerned_font(() => {
+    // The first does all of its work, and then waits to raise the revision. The second waits for
+    // it.
+    second = send_while_held(
+      ["update font set name = name"],
+      () => tasks.map_index(2, task => {
+        if task == 0 { return kern(admin(), "T o -80", "?revision=0") }
+        wait(500ms)
+        change.send(admin(), "?revision=0")
+      })[1],
+      () => {},
+    )
+
+    expect refusal(second) == "409 font_changed" and revision_of(admin()) == 1
+  })
+}
+
+test "of ten designers who name the same revision at once, one is accepted" {
+  with_server(() => {
+    ann = start_alder()
+    expect refusal(ann.delete("/fonts/1/records/@V/o?revision=3")) == "409 font_changed"
+    expect refusal(ann.post("/fonts/1/removals?revision=3", `{"glyphs":["Z"]}`))
+      == "409 font_changed"
+
+    replies = simulate(only: [], () => tasks.map_index(10, task => {
+      ann.post("/fonts/1/glyphs?revision=4", `{"glyphs":[{"name":"g` + "{task}" + `"}]}`)
+    }))
+
+    refused = replies.filter(reply => reply.status() != 201)
+    expect refused.map(reply => refusal(reply)) == List.filled(9, Text("409 font_changed"))
+    expect export(ann).glyphs.size == 5 and revision_of(ann) == 5
+  })
+}
+
 // ## Access and constraints
 
 test "a reviewer is refused every change, and a stranger everything" {
@@ -1408,6 +1483,19 @@ fn set_up_foundry(name: Str) -> Customer {
     ("merges", `{"side":"right","classes":["V","Y"],"into":"V"}`),
   ] {
     expect designer.post("{font}/{path}", body).status() / 100 == 2
+  }
+
+  // The search seldom finds these by itself, since it makes up a revision to send with them.
+  for (method, path, body) in [
+    ("PUT", "glyphs/Aacute/components", `{"components":["A","T"]}`),
+    ("POST", "glyphs", `{"glyphs":[{"name":"B"},{"name":"C"}]}`),
+    ("POST", "classes", `{"side":"left","name":"B","glyphs":["B","C"]}`),
+    ("POST", "records", `{"records":[{"left":"@B","right":"o","value":-5}]}`),
+    ("DELETE", "records/@B/o", ""),
+    ("DELETE", "classes/left/B", ""),
+    ("POST", "removals", `{"glyphs":["B","C"]}`),
+  ] {
+    expect designer.call(method, "{font}/{path}", body).status() / 100 == 2
   }
 
   expect designer.get("{font}/spacing?left=V&right=o").int_at("spacing") == -40

@@ -1,6 +1,8 @@
-// A font's revision counts its accepted changes, so that a client can tell if pages fit together.
+// A font's revision counts its accepted changes, so that a client can tell if pages fit together,
+// and have a change made only to the font that it has seen.
 import error
 import json { Json }
+import url
 import server/db { Page, Tx }
 import server/http
 import server/marks
@@ -23,7 +25,11 @@ pub inline fn change<A: record of http.Input, R: Owned + row_ids.Searchable + ve
   from handler
 
   router.change(route, (changer: FontChanger, edit tx: Tx, ..inputs) => {
-    reply = handler(changer.font(), edit tx, ..inputs)
+    font = changer.font()
+
+    // The lock keeps the font at this revision. `admit` can't do this, since it runs for repeats.
+    if changer.expected.revision is not none { _ = current(edit tx, font.open, changer.expected) }
+    reply = handler(font, edit tx, ..inputs)
 
     // This comes last, since a request to add a font of the same name has to wait for the row.
     tx.must_change("update {changer.row()} set revision = revision + 1")
@@ -39,6 +45,25 @@ type WholeNumber = Text
 pub data Expected { revision: WholeNumber? }
 pub Expected is http.Query { null_is_none = false }
 
+// A change that ignored `?preview=true` would be made by mistake.
+pub fn refuse_other_parameters(request: http.Request) {
+  (_, query) = request.target().cut('?')
+  error.check(
+    url.parse_query(query else "").all(parameter => parameter.name == "revision"),
+    "The only query parameter that a change takes is revision.",
+  )
+}
+
+// Returns the font's revision, or fails with 409 if the client expects another.
+pub fn current(edit tx: Tx, font: OpenFont, expected: Expected) -> Int {
+  revision = row.required(tx.one<Int>("select revision from {font.row()}"))
+  if expected.revision is some(number) and number.to_int() != revision {
+    fail error.conflict("The font isn't at that revision.", code: "font_changed")
+  }
+
+  revision
+}
+
 pub data FontPage<T> { items: List<T>, next: Text?, revision: Int }
 pub FontPage<T: Json> is Json
 
@@ -50,11 +75,7 @@ pub fn page<T>(
   expected: Expected,
   read_page: fn(edit Tx) -> Page<T> fails error.Error,
 ) -> FontPage<T> {
-  revision = row.required(tx.one<Int>("select revision from {font.row()}"))
-  if expected.revision is some(number) and number.to_int() != revision {
-    fail error.conflict("The font isn't at that revision.", code: "font_changed")
-  }
-
+  revision = current(edit tx, font, expected)
   Page { items, next } = read_page(edit tx)
   FontPage { items, next, revision }
 }
