@@ -1,6 +1,5 @@
-// Designers create, merge, split and delete classes, and move glyphs between them. Each handler
-// only says who goes where, and store.regroup keeps the spacing.
-import error
+// Designers create, merge, split and delete classes, and move glyphs between them. Each of those is
+// a step, whose rules are in steps.stet.
 import json { Json }
 import sql { Row }
 import server/db { Tx }
@@ -8,10 +7,11 @@ import server/http { Created }
 import server/owned
 import server/verbs { Verbs }
 import ./access { LockedFont, OpenFont }
-import ./grouping { ClassId, Side }
-import ./names { Name, Names }
-import ./refusals
+import ./catalog { ClassName }
+import ./grouping { Side }
+import ./names { Name }
 import ./revisions { Expected, FontPage }
+import ./steps { Merge, Move, NewClass, Split }
 import ./store { Outcome }
 
 pub fn add_routes(edit router: http.Router<access.Bearer>) {
@@ -47,82 +47,24 @@ fn list_classes(
   )
 }
 
-data NewClass is Json { side: Side, name: Name, glyphs: Names }
-
 // The class takes over the most common values of its members' own records.
 fn create_class(font: LockedFont, edit tx: Tx, new: NewClass) -> Created<Outcome> {
-  glyphs = names.glyph_ids(edit tx, font.open, new.glyphs)
-  class = add_class(edit tx, font, new.side, new.name)
-  Created(store.regroup(edit tx, font, grouping => {
-    for name, glyph in glyphs {
-      if grouping.class_of(new.side, glyph) is not none {
-        fail refusals.conflict(
-          "already_in_class",
-          `{name} is already in a class on that side.`,
-          name,
-        )
-      }
-    }
-
-    grouping.assign(new.side, glyphs.values(), class)
-  }))
-}
-
-fn add_class(edit tx: Tx, font: LockedFont, side: Side, name: Str) -> ClassId {
-  added = tx.execute_one<ClassId>("""
-    insert into {font.classes()} (side, name) values ({side}, {name})
-    on conflict (font_id, side, name) do nothing returning id
-    """)
-  added
-    else fail refusals.conflict("name_taken", `There's already a class {name} on that side.`, name)
+  Created(steps.make(edit tx, font, :create(new)))
 }
 
 // Its members stay in the font, and get records of their own.
 fn delete_class(font: LockedFont, edit tx: Tx, side: Side, name: Name) -> Outcome {
-  class = names.class_id(edit tx, font.open, side, name)
-  store.regroup(
-    edit tx,
-    font,
-    grouping => grouping.assign(side, grouping.members(side, [class]), none),
-  )
+  steps.make(edit tx, font, :delete(ClassName { side, name }))
 }
 
-data Merge is Json { side: Side, classes: Names, into: Name }
-
-// `into` is one of the merged classes, or else a new name.
 fn merge_classes(font: LockedFont, edit tx: Tx, merge: Merge) -> Outcome {
-  merged = names.class_ids(edit tx, font.open, merge.side, merge.classes)
-  error.check(merged.size >= 2, "A merge needs two or more classes.", code: "too_few_classes")
-  into = merged.get(merge.into) else add_class(edit tx, font, merge.side, merge.into)
-  store.regroup(edit tx, font, grouping => {
-    grouping.assign(merge.side, grouping.members(merge.side, merged.values()), into)
-  })
+  steps.make(edit tx, font, :merge(merge))
 }
 
-data Split is Json { side: Side, class: Name, glyphs: Names, into: Name }
-
-// The glyphs leave their class for a new one. If they're all of its members, that renames it.
 fn split_class(font: LockedFont, edit tx: Tx, split: Split) -> Outcome {
-  from = names.class_id(edit tx, font.open, split.side, split.class)
-  glyphs = names.glyph_ids(edit tx, font.open, split.glyphs)
-  into = add_class(edit tx, font, split.side, split.into)
-  store.regroup(edit tx, font, grouping => {
-    for name, glyph in glyphs {
-      if grouping.class_of(split.side, glyph) != from {
-        fail refusals.conflict("not_in_class", `{name} isn't in that class.`, name)
-      }
-    }
-
-    grouping.assign(split.side, glyphs.values(), into)
-  })
+  steps.make(edit tx, font, :split(split))
 }
-
-// A null `to` means no class. It has to be sent, so that a slip doesn't empty a class.
-data Move is Json { side: Side, glyphs: Names, to: Name?? }
 
 fn move_glyphs(font: LockedFont, edit tx: Tx, move: Move) -> Outcome {
-  to = error.check_field("to", move.to, "must be a class's name, or null")
-  class = to.map(name => names.class_id(edit tx, font.open, move.side, name))
-  glyphs = names.glyph_ids(edit tx, font.open, move.glyphs)
-  store.regroup(edit tx, font, grouping => grouping.assign(move.side, glyphs.values(), class))
+  steps.make(edit tx, font, :move(move))
 }

@@ -10,9 +10,10 @@ import server/row
 import server/verbs { Verbs }
 import ./access { LockedFont, OpenFont }
 import ./grouping { GlyphId }
-import ./names { Name, Names, max_glyphs }
+import ./names { Name, max_glyphs }
 import ./refusals
 import ./revisions { Expected, FontPage }
+import ./steps { Removal }
 import ./store { Outcome }
 
 pub fn add_routes(edit router: http.Router<access.Bearer>) {
@@ -109,31 +110,6 @@ fn refuse_cycles(edit tx: Tx, font: OpenFont) {
   }
 }
 
-data Removal is Json { glyphs: Names }
-
-// A letter can go along with the accented characters that are built from it.
 fn remove_glyphs(font: LockedFont, edit tx: Tx, removal: Removal) -> Outcome {
-  ids = names.glyph_ids(edit tx, font.open, removal.glyphs).values()
-  refuse_if_in_use(edit tx, font.open, ids)
-  tx.execute("delete from {font.components()} where glyph_id = any({ids})")
-  store.regroup(edit tx, font, grouping => {
-    for id in ids { grouping.glyphs.swap_remove(id) }
-  })
-}
-
-// The foreign key base_is_kept would refuse these too, but couldn't say which glyphs are at fault.
-fn refuse_if_in_use(edit tx: Tx, font: OpenFont, removed: [GlyphId]) {
-  link = tx.one<ComponentRow>("""
-    select glyph_id, base_id from {font.components()}
-    where base_id = any({removed}) and glyph_id <> all({removed})
-    order by base_id, glyph_id limit 1
-    """)
-    else return
-
-  name_of = names.party_names(edit tx, font, [:glyph(link.glyph_id), :glyph(link.base_id)])
-  fail error.with_sentence(
-    error.conflict(code: "glyph_in_use"),
-    `{accented} is still built from {base}.`,
-    [("accented", name_of[:glyph(link.glyph_id)]), ("base", name_of[:glyph(link.base_id)])],
-  )
+  steps.make(edit tx, font, :remove(removal))
 }

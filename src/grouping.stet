@@ -19,14 +19,18 @@ pub type Party = glyph(GlyphId) | class(ClassId)
 // One glyph's classes. There's only room for one on each side.
 pub data Membership { left: ClassId? = none, right: ClassId? = none }
 
+fn Membership.class_on(self, side: Side) -> ClassId? {
+  match side {
+    :left => @left
+    :right => @right
+  }
+}
+
 pub data Grouping { glyphs: Map<GlyphId, Membership> }
 
 pub fn Grouping.class_of(self, side: Side, glyph: GlyphId) -> ClassId? {
   membership = try @glyphs.get(glyph)
-  match side {
-    :left => membership.left
-    :right => membership.right
-  }
+  membership.class_on(side)
 }
 
 // The glyph's class on this side, or the glyph itself if it has none there.
@@ -46,6 +50,11 @@ pub fn Grouping.parties(self, side: Side) -> Map<Party, List<GlyphId>> {
   @glyphs.keys().group_by(glyph => {
     if @class_of(side, glyph) is some(class) { Party.class(class) } else { Party.glyph(glyph) }
   })
+}
+
+// The classes that have a member on this side.
+pub fn Grouping.classes(self, side: Side) -> Set<ClassId> {
+  Set.of(@glyphs.filter_map((_, membership) => membership.class_on(side)))
 }
 
 // The glyphs that are in any of these classes.

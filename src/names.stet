@@ -30,7 +30,7 @@ pub fn glyph_ids(edit tx: Tx, font: OpenFont, names: [Text]) -> Map<Text, GlyphI
   rows = tx.all<NamedGlyph>("select id, name from {font.glyphs()} where name = any({wanted})")
   ids = Map.of(rows, row => (copy row.name, row.id))
   if names.first_where(name => not ids.has(name)) is some(name) {
-    fail refusals.unknown("unknown_glyph", `There's no glyph {name}.`, name)
+    fail refusals.unknown_glyph(name)
   }
 
   ids
@@ -41,20 +41,16 @@ pub fn glyph_id(edit tx: Tx, font: OpenFont, name: Str) -> GlyphId {
 }
 
 // Has an id for each of `names`, or fails with 404.
-pub fn class_ids(edit tx: Tx, font: OpenFont, side: Side, names: [Text]) -> Map<Text, ClassId> {
+fn class_ids(edit tx: Tx, font: OpenFont, side: Side, names: [Text]) -> Map<Text, ClassId> {
   rows = tx.all<NamedClass>("""
     select id, name from {font.classes()} where side = {side} and name = any({Set.of(names)})
     """)
   ids = Map.of(rows, row => (copy row.name, row.id))
   if names.first_where(name => not ids.has(name)) is some(name) {
-    fail refusals.unknown("unknown_class", `There's no class {name} on that side.`, name)
+    fail refusals.unknown_class(name)
   }
 
   ids
-}
-
-pub fn class_id(edit tx: Tx, font: OpenFont, side: Side, name: Str) -> ClassId {
-  class_ids(edit tx, font, side, [copy name])[name]
 }
 
 // The party for each of `names`, in the same order. Fails with 404 if one is unknown.

@@ -3,7 +3,15 @@ import error { Error, Sentence }
 import json
 import server/http
 
-pub fn unknown(code: Sentence, message: Literal, name: Str) -> Error {
+pub fn unknown_glyph(name: Str) -> Error {
+  unknown("unknown_glyph", `There's no glyph {name}.`, name)
+}
+
+pub fn unknown_class(name: Str) -> Error {
+  unknown("unknown_class", `There's no class {name} on that side.`, name)
+}
+
+fn unknown(code: Sentence, message: Literal, name: Str) -> Error {
   error.with_sentence(error.new(404, code: code), message, [("name", copy name)])
 }
 

@@ -78,11 +78,8 @@ fn is_one_of(pairs: [Pair]) -> sql.Fragment<RecordRow> {
 
 // ## Reading
 
-fn load(edit tx: Tx, font: OpenFont) -> Kerning {
-  Kerning {
-    grouping: load_grouping(edit tx, font),
-    records: records_of(tx.all<RecordRow>("select {pair_columns}, value from {font.records()}")),
-  }
+fn load_all_records(edit tx: Tx, font: OpenFont) -> Records {
+  records_of(tx.all<RecordRow>("select {pair_columns}, value from {font.records()}"))
 }
 
 fn load_grouping(edit tx: Tx, font: OpenFont) -> Grouping {
@@ -149,19 +146,27 @@ pub fn regroup(
 ) -> Outcome {
   claim if succeeds { save returned _ }
   claim before save(_, _, from, to) {
-    last load returned loaded
-      and identical(loaded, from)
+    last load_grouping returned grouping
+      and identical(grouping, from.grouping)
+      and last load_all_records returned records
+      and identical(records, from.records)
       and last reorganize.reorganized returned answer
       and identical(answer, to)
   }
 
   claim before reorganize.reorganized(from, _, limit) {
-    last load returned loaded and identical(loaded, from) and limit == max_records
+    last load_grouping returned grouping
+      and identical(grouping, from.grouping)
+      and last load_all_records returned records
+      and identical(records, from.records)
+      and limit == max_records
   }
 
-  before = load(edit tx, font.open)
-  var grouping = copy before.grouping
+  // The records come last, so that a refusal doesn't wait for them.
+  original = load_grouping(edit tx, font.open)
+  var grouping = copy original
   change(edit grouping)
+  before = Kerning { grouping: original, records: load_all_records(edit tx, font.open) }
   after = reorganize.reorganized(before, grouping, max_records) catch _ { fail too_many_records() }
   save(edit tx, font, before, after)
 }
@@ -184,7 +189,11 @@ fn save(edit tx: Tx, font: LockedFont, before: Kerning, after: Kerning) -> Outco
   }
 
   removed = before.grouping.glyphs.keys().filter(glyph => not after.grouping.glyphs.has(glyph))
-  tx.execute("delete from {font.glyphs()} where id = any({removed})")
+  if not removed.is_empty() {
+    tx.execute("delete from {font.components()} where glyph_id = any({removed})")
+    tx.execute("delete from {font.glyphs()} where id = any({removed})")
+  }
+
   tx.execute("""
     delete from {font.classes()}
     where not exists (select 1 from {font.members()} member where member.class_id = kerning_class.id)

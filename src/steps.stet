@@ -1,0 +1,130 @@
+// The six kinds of reorganization, and when each is refused. A step only says which glyph goes
+// where, and store.regroup keeps the spacing.
+import error
+import json { Json }
+import server/db { Tx }
+import ./access { LockedFont }
+import ./catalog { Catalog, ClassName }
+import ./grouping { ClassId, GlyphId, Grouping, Side }
+import ./names { Name, Names }
+import ./refusals
+import ./store { Outcome }
+
+pub type Step =
+  | create(NewClass)
+  | delete(ClassName)
+  | merge(Merge)
+  | split(Split)
+  | move(Move)
+  | remove(Removal)
+
+pub data NewClass is Json { side: Side, name: Name, glyphs: Names }
+
+// `into` is one of the merged classes, or else a new name.
+pub data Merge is Json { side: Side, classes: Names, into: Name }
+
+// The glyphs leave their class for a new one. If they're all of its members, that renames it.
+pub data Split is Json { side: Side, class: Name, glyphs: Names, into: Name }
+
+// A null `to` means no class. It has to be sent, so that a slip doesn't empty a class.
+pub data Move is Json { side: Side, glyphs: Names, to: Name?? }
+
+// A letter can go along with the accented characters that are built from it.
+pub data Removal is Json { glyphs: Names }
+
+// Takes one step, and saves the font that it leaves.
+pub fn make(edit tx: Tx, font: LockedFont, step: Step) -> Outcome {
+  known = catalog.for_change(edit tx, font, needs_of([step]))
+  store.regroup(edit tx, font, grouping => step.apply(edit grouping, known))
+}
+
+pub fn needs_of(steps: [Step]) -> catalog.Needs {
+  var needs = catalog.Needs {}
+  for step in steps {
+    match step {
+      :create(new) => needs.classes.push(ClassName { side: new.side, name: new.name })
+      :merge(merge) => needs.classes.push(ClassName { side: merge.side, name: merge.into })
+      :split(split) => needs.classes.push(ClassName { side: split.side, name: split.into })
+      :remove(removal) => for name in removal.glyphs { needs.removed.add(name) }
+      :delete(_) | :move(_) => {}
+    }
+  }
+
+  needs
+}
+
+// `known` has to have been loaded with this step's needs.
+pub fn Step.apply(self, edit grouping: Grouping, known: Catalog) {
+  match self {
+    :create(new) => new.apply(edit grouping, known)
+    :delete(class) => {
+      deleted = known.class_ids(grouping, class.side, [class.name])
+      grouping.assign(class.side, grouping.members(class.side, deleted), none)
+    }
+    :merge(merge) => merge.apply(edit grouping, known)
+    :split(split) => split.apply(edit grouping, known)
+    :move(move) => move.apply(edit grouping, known)
+    :remove(removal) => removal.apply(edit grouping, known)
+  }
+}
+
+fn NewClass.apply(self, edit grouping: Grouping, known: Catalog) {
+  glyphs = known.glyph_ids(grouping, @glyphs)
+  class = known.free_class_id(grouping, @side, @name)
+  if glyphs.find_where(glyph => grouping.class_of(@side, glyph) is not none) is some(at) {
+    fail refusals.conflict(
+      "already_in_class",
+      `{name} is already in a class on that side.`,
+      @glyphs[at],
+    )
+  }
+
+  grouping.assign(@side, glyphs, class)
+}
+
+fn Merge.apply(self, edit grouping: Grouping, known: Catalog) {
+  merged = known.class_ids(grouping, @side, @classes)
+  error.check(
+    Set.of(merged).size >= 2,
+    "A merge needs two or more classes.",
+    code: "too_few_classes",
+  )
+  into = if @classes.find(@into) is some(at) {
+    merged[at]
+  } else {
+    known.free_class_id(grouping, @side, @into)
+  }
+
+  grouping.assign(@side, grouping.members(@side, merged), into)
+}
+
+fn Split.apply(self, edit grouping: Grouping, known: Catalog) {
+  from = known.class_ids(grouping, @side, [@class])[0]
+  glyphs = known.glyph_ids(grouping, @glyphs)
+  into = known.free_class_id(grouping, @side, @into)
+  if glyphs.find_where(glyph => grouping.class_of(@side, glyph) != from) is some(at) {
+    fail refusals.conflict("not_in_class", `{name} isn't in that class.`, @glyphs[at])
+  }
+
+  grouping.assign(@side, glyphs, into)
+}
+
+fn Move.apply(self, edit grouping: Grouping, known: Catalog) {
+  to = error.check_field("to", @to, "must be a class's name, or null")
+  class = to.map(name => known.class_ids(grouping, @side, [name])[0])
+  grouping.assign(@side, known.glyph_ids(grouping, @glyphs), class)
+}
+
+// The foreign key base_is_kept would refuse a letter that's in use too, but couldn't say which.
+fn Removal.apply(self, edit grouping: Grouping, known: Catalog) {
+  removed = known.glyph_ids(grouping, @glyphs)
+  for glyph in removed { grouping.glyphs.swap_remove(glyph) }
+  for base in Set.of(removed).keys().sorted_by(glyph => Int(glyph)) {
+    accented = known.built_from(base).first_where(glyph => grouping.glyphs.has(glyph)) else continue
+    fail error.with_sentence(
+      error.conflict(code: "glyph_in_use"),
+      `{accented} is still built from {base}.`,
+      [("accented", known.name_of(:glyph(accented))), ("base", known.name_of(:glyph(base)))],
+    )
+  }
+}
