@@ -61,7 +61,7 @@ fn Catalog.add_class(edit self, class: ClassName, id: ClassId) {
 }
 
 // What a record calls this glyph or class.
-pub fn Catalog.name_of(self, party: Party) -> Text { @names[party] }
+pub fn Catalog.name_of(self, party: Party) -> Str { @names[party] }
 
 // The glyphs that were built directly from one that may be removed. Some may have gone since.
 pub fn Catalog.built_from(self, base: GlyphId) -> [GlyphId] { @accented.get(base) else return [] }

@@ -1,5 +1,6 @@
 // Designers create, merge, split and delete classes, and move glyphs between them. Each of those is
 // a step, whose rules are in steps.stet.
+import error
 import json { Json }
 import sql { Row }
 import server/db { Tx }
@@ -66,5 +67,6 @@ fn split_class(font: LockedFont, edit tx: Tx, split: Split) -> Outcome {
 }
 
 fn move_glyphs(font: LockedFont, edit tx: Tx, move: Move) -> Outcome {
+  _ = error.check_field("to", move.to, "must be a class's name, or null")
   steps.make(edit tx, font, :move(move))
 }

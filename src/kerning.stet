@@ -117,12 +117,16 @@ pub proof fn deleting_a_record(
 
 pub data Difference { written: Records, discarded: List<Pair> }
 
+pub spec fn Difference.turns(self, before: Records, after: Records) -> Bool {
+  every pair: Pair {
+    kept = if @discarded.has(pair) { none } else { before.get(pair) }
+    after.get(pair) == (@written.get(pair) else kept)
+  }
+}
+
 // What to write and to delete, to turn the records `before` into those `after`.
 pub fn difference(before: Records, after: Records) -> Difference {
-  claim every pair: Pair {
-    kept = if result.discarded.has(pair) { none } else { before.get(pair) }
-    after.get(pair) == (result.written.get(pair) else kept)
-  }
+  claim result.turns(before, after)
 
   Difference {
     written: after.filter((pair, value) => before.get(pair) != value),

@@ -14,8 +14,10 @@ import ./classes
 import ./database
 import ./fonts
 import ./glyphs
+import ./plans
 import ./records
 import ./refusals
+import ./reports
 import ./turns
 
 const longest_computation = 60s
@@ -36,6 +38,7 @@ fn add_routes(edit router: http.Router<access.Bearer>) {
     glyphs.add_routes(edit group)
     records.add_routes(edit group)
     classes.add_routes(edit group)
+    plans.add_routes(edit group)
   })
 
   router.health("/healthz", () => true)
@@ -51,7 +54,11 @@ fn main() {
     fail config.invalid("ADMIN_TOKEN", "it's under 16 bytes, so it could be guessed")
   }
 
-  http_config = http.Config { max_body: 65_536, staff_role: Int(Role.admin) }
+  http_config = http.Config {
+    max_body: 65_536,
+    max_kept_response: reports.max_bytes,
+    staff_role: Int(Role.admin),
+  }
 
   // Check the settings first, since a migration can't be undone.
   http_config.validate(host)

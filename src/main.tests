@@ -11,6 +11,7 @@ import server/db { Db, Schema }
 import server/owned
 import server/scenarios { Reply, TestClient, anonymous, as_user, checkpoint, kill, start, wait }
 import server/test_db
+import ./reports
 import ./store
 
 with scenarios
@@ -745,6 +746,10 @@ type Change =
   | split
   | move
   | remove
+  | plan
+
+// It has every kind of step, and makes a class that's gone by the end.
+const release_plan: Str = `{"steps":[{"merge":{"side":"left","classes":["V","Y"],"into":"Diagonal"}},{"split":{"side":"left","class":"Diagonal","glyphs":["W"],"into":"W"}},{"create":{"side":"left","name":"V","glyphs":["T"]}},{"move":{"side":"left","glyphs":["W"],"to":"V"}},{"delete":{"side":"right","name":"O"}},{"remove":{"glyphs":["Aacute"]}}]}`
 
 // Each is valid for the font of `start_kerned_font`, and changes as many tables as its route can.
 fn Change.send(self, client: TestClient, query: Str = "") -> Reply {
@@ -759,6 +764,7 @@ fn Change.send(self, client: TestClient, query: Str = "") -> Reply {
     :split => ("POST", "splits", `{"side":"left","class":"V","glyphs":["W"],"into":"W"}`)
     :move => ("POST", "moves", `{"side":"right","glyphs":["A","Aacute"],"to":"O"}`)
     :remove => ("POST", "removals", `{"glyphs":["A","Aacute","e","o"]}`)
+    :plan => ("POST", "plans", release_plan)
   }
 
   client.call(method, "/fonts/1/{path}{query}", body)
@@ -984,6 +990,13 @@ test "whatever fails, a removal is saved whole or not at all, and a retry makes 
     expect records_of(admin()) == "@V @O -40, @Y @O -40"
     expect font.revision == 1
   })
+}
+
+test "whatever fails, a plan is saved whole or not at all, and a retry gets its reply" {
+  set_time_limit(10m)
+  share = each(0..3)
+  undisturbed = outcome_of(() => [Change.plan.send(admin())])
+  expect outcome_of(() => [send_through_faults(:plan, share)]) == undisturbed
 }
 
 // Each statement that writes counts down `writes_left`, and the one that takes it to 0 fails. A
@@ -1378,6 +1391,204 @@ test "of ten designers who name the same revision at once, one is accepted" {
   })
 }
 
+// ## Plans
+
+// Steps are written as in "merge left Into V Y; split left From Into W; remove a e". A move's class
+// comes before its glyphs, and - is none.
+fn plan_of(steps: Str) -> Text {
+  objects = steps.split(';').map(step => {
+    parts = words(step)
+    body = json.object().text("side", parts[1])
+    value = match parts[0] {
+      "create" => body.text("name", parts[2]).put("glyphs", parts[3..])
+      "delete" => body.text("name", parts[2])
+      "merge" => body.text("into", parts[2]).put("classes", parts[3..])
+      "split" => body.text("class", parts[2]).text("into", parts[3]).put("glyphs", parts[4..])
+      "move" => body.text("to", parts[2]).put("glyphs", parts[3..])
+      else => json.object().put("glyphs", parts[1..])
+    }
+
+    json.object().object(parts[0], value).finish().replace(`"to":"-"`, `"to":null`)
+  })
+
+  `{"steps":[` + objects.join(",") + "]}"
+}
+
+fn plan(client: TestClient, steps: Str) -> Reply { client.post("/fonts/1/plans", plan_of(steps)) }
+
+fn step_refusal(reply: Reply) -> Text { "{refusal(reply)} at {reply.int_at("step")}" }
+
+// As in "revision 5: +1 -1 = 2, and 0 more".
+fn counts_in(reply: Reply) -> Text {
+  report = json.decode<reports.Report>(reply.body)
+  "revision {report.revision}: +{report.written} -{report.discarded} = {report.records}, and {report.more} more"
+}
+
+fn classes_in(reply: Reply) -> List<Text> {
+  json.decode<reports.Report>(reply.body).classes
+    .map(class => "{class.side} {class.name}: {class.glyphs.join(" ")}")
+}
+
+fn changes_in(reply: Reply) -> List<Text> {
+  json.parse(reply.body).at("changes").items().map(change => {
+    (left, right) = (change.at("left").text(), change.at("right").text())
+    "{left} {right} {change.at("from").json()} {change.at("to").json()}"
+  })
+}
+
+const diagonal_report: Str = `"written":2,"discarded":2,"records":2,"classes":[{"side":"left","name":"Diagonal","glyphs":["V","W","Y"]},{"side":"left","name":"V","glyphs":[]},{"side":"left","name":"Y","glyphs":[]}],"changes":[{"left":"@Diagonal","right":"o","from":null,"to":-40},{"left":"@V","right":"o","from":-40,"to":null},{"left":"@Y","right":"o","from":-90,"to":null},{"left":"Y","right":"o","from":null,"to":-90}],"more":0}`
+
+test "a plan reports what it changed, and so does its repeat, even once those names have gone" {
+  with_server(() => {
+    ann = start_alder()
+    retrying = ann.with_header("idempotency-key", "once")
+    body = plan_of("merge left Diagonal V Y")
+    expect refusal(ann.post("/fonts/1/plans?revision=3", body)) == "409 font_changed"
+    for _ in 0..2 {
+      reply = retrying.post("/fonts/1/plans?revision=4", body)
+      expect reply.status() == 200 and reply.body == `{"revision":5,` + diagonal_report
+      expect revision_of(ann) == 5
+    }
+
+    expect remove(ann, "V W Y o").status() == 200
+    expect retrying.post("/fonts/1/plans?revision=4", body).body
+      == `{"revision":5,` + diagonal_report
+  })
+}
+
+test "a plan has 1 to 1,000 steps, and one that's malformed is refused before any is tried" {
+  with_server(() => {
+    ann = start_alder()
+    original = stored_rows()
+    idle = List.filled(1000, Text("move left V W")).join(";")
+    for body in [`{}`, `{"steps":null}`, `{"steps":[]}`, plan_of(idle + "; remove o")] {
+      reply = ann.post("/fonts/1/plans", body)
+      expect reply.status() == 400 and not reply.contains(`"step":`)
+    }
+
+    for bad in [
+      `{}`,
+      `null`,
+      `"merge"`,
+      `{"rename":{}}`,
+      `{"remove":{"glyphs":["o"]},"delete":{"side":"left","name":"V"}}`,
+      `{"remove":{"glyphs":["o"]},"delete":null}`,
+      `{"remove":{"glyphs":[]}}`,
+      `{"remove":{"glyphs":["o"],"side":"left"}}`,
+      `{"move":{"side":"left","glyphs":["V"]}}`,
+      `{"delete":{"side":"up","name":"V"}}`,
+      `{"delete":{"side":"left","name":"@V"}}`,
+    ] {
+      reply = ann.post("/fonts/1/plans", `{"steps":[{"remove":{"glyphs":["Z"]}},` + bad + "]}")
+      expect reply.status() == 400 and reply.int_at("step") == 2
+    }
+
+    expect stored_rows() == original
+    expect counts_in(plan(ann, idle)) == "revision 5: +0 -0 = 2, and 0 more"
+  })
+}
+
+test "in a tie a class keeps the value that it had before the plan, even if it was gone meanwhile" {
+  steps =
+    each("merge left Y V Y; remove W", "delete left Y; remove W; split left V Y V; move left Y Y")
+  with_server(() => {
+    reply = plan(start_alder(), steps)
+    expect counts_in(reply) == "revision 5: +1 -1 = 2, and 0 more"
+    expect classes_in(reply) == ["left V: ", "left Y: V Y"]
+    expect changes_in(reply) == ["@V o -40 null", "V o null -40"]
+  })
+}
+
+test "a class that ends with the members that it began with is left alone" {
+  with_server(() => {
+    ann = start_alder()
+    expect kern(ann, "W o -40").status() == 200
+    original = stored_rows()
+    reply = plan(ann, "merge left Diagonal V Y; split left Diagonal Y Y; split left Diagonal V V W")
+    expect reply.body
+      == `{"revision":6,"written":0,"discarded":0,"records":3,"classes":[],"changes":[],"more":0}`
+    expect contents(stored_rows()) == contents(original)
+  })
+}
+
+test "the first step that's refused stops a plan, and nothing is saved" {
+  with_server(() => {
+    ann = start_alder()
+    original = stored_rows()
+    for (steps, expected) in [
+      ("merge left Diagonal V Y; move left V o", "404 unknown_class at 2"),
+      ("move left - Y; delete left Y; remove Z", "404 unknown_class at 2"),
+      ("remove Y; merge left V V Y", "404 unknown_class at 2"),
+      ("move left N o; create left N o", "404 unknown_class at 1"),
+      ("create right N o; delete left N", "404 unknown_class at 2"),
+      ("remove o; remove V; create right O o", "404 unknown_glyph at 3"),
+      ("remove o; remove o", "404 unknown_glyph at 2"),
+      ("create left O o; split left V O W", "409 name_taken at 2"),
+      ("split left V V V W", "409 name_taken at 1"),
+      ("move left V o; create left O o", "409 already_in_class at 2"),
+      ("move left Y W; split left V N W", "409 not_in_class at 2"),
+      ("remove o; merge left N V V", "400 too_few_classes at 2"),
+    ] {
+      expect step_refusal(plan(ann, steps)) == expected
+    }
+
+    expect stored_rows() == original
+    expect plan(ann, "remove Z").body
+      == `{"error":"There's no glyph Z.","code":"unknown_glyph","step":1}`
+    expect remove(ann, "Z").body == `{"error":"There's no glyph Z.","code":"unknown_glyph"}`
+  })
+}
+
+test "a plan can only remove a letter once what's built from it has gone" {
+  with_server(() => {
+    ann = start_alder()
+    expect ann.put("/fonts/1/glyphs/W/components", `{"components":["V"]}`).status() == 204
+    expect step_refusal(plan(ann, "remove V; remove W")) == "409 glyph_in_use at 1"
+
+    reply = plan(ann, "remove W; remove V")
+    expect counts_in(reply) == "revision 6: +0 -1 = 1, and 0 more"
+    expect classes_in(reply) == ["left V: "] and changes_in(reply) == ["@V o -40 null"]
+    expect export(ann).glyphs == words("Y o")
+  })
+}
+
+// Adds font 1, with the glyphs a01, a02 and so on, and returns their names.
+fn start_numbered_font(size: Int) -> List<Text> {
+  glyphs = List.filled_by(size, at => "a{(at + 1).zero_pad(2)}")
+  expect admin().post("/fonts", `{"name":"Birch"}`).int_at("id") == 1
+  items = glyphs.map(name => json.object().text("name", name).finish()).join(",")
+  expect admin().post("/fonts/1/glyphs", `{"glyphs":[` + items + "]}").status() == 201
+  glyphs
+}
+
+test "a plan gives its first 1,000 changes, and counts the rest" {
+  with_server(() => {
+    glyphs = start_numbered_font(40)
+    pairs = glyphs.flat_map(left => glyphs.map(right => "{left} {right} -10"))
+    expect kern(admin(), pairs.join(",")).int_at("records") == 1600
+
+    all = glyphs.join(" ")
+    reply = plan(admin(), "create left A {all}; create right A {all}")
+    expect counts_in(reply) == "revision 3: +1 -1600 = 1, and 601 more"
+    expect classes_in(reply) == ["left A: {all}", "right A: {all}"]
+    changes = changes_in(reply)
+    expect changes[..2] == ["@A @A null -10", "a01 a01 -10 null"]
+    expect changes[999..] == ["a25 a39 -10 null"]
+  })
+}
+
+test "only a plan's result has to keep to the limit on records" {
+  with_server(() => {
+    all = start_numbered_font(500).join(" ")
+    (create, delete) =
+      ("create left A {all}; create right A {all}", "delete left A; delete right A")
+    expect plan(admin(), create).status() == 200 and kern(admin(), "@A @A -10").status() == 200
+    expect plan(admin(), delete).body
+      == `{"error":"A font can have at most 200000 records.","code":"too_many_records"}`
+    expect counts_in(plan(admin(), "{delete}; {create}")) == "revision 4: +0 -0 = 1, and 0 more"
+  })
+}
+
 // ## Access and constraints
 
 test "a reviewer is refused every change, and a stranger everything" {
@@ -1396,6 +1607,7 @@ test "a reviewer is refused every change, and a stranger everything" {
         merge(client, "left", "V Y", "V"),
         split(client, "left", "V", "W", "W"),
         move(client, "left", "T", "V"),
+        Change.plan.send(client),
       ]
       expect replies.all(reply => reply.status() == status)
     }
@@ -1491,6 +1703,7 @@ fn set_up_foundry(name: Str) -> Customer {
     ("POST", "glyphs", `{"glyphs":[{"name":"B"},{"name":"C"}]}`),
     ("POST", "classes", `{"side":"left","name":"B","glyphs":["B","C"]}`),
     ("POST", "records", `{"records":[{"left":"@B","right":"o","value":-5}]}`),
+    ("POST", "plans", `{"steps":[{"move":{"side":"left","glyphs":["C"],"to":"B"}}]}`),
     ("DELETE", "records/@B/o", ""),
     ("DELETE", "classes/left/B", ""),
     ("POST", "removals", `{"glyphs":["B","C"]}`),

@@ -15,8 +15,10 @@ pub type Step =
   | delete(ClassName)
   | merge(Merge)
   | split(Split)
-  | move(Move)
+  | move(WholeMove)
   | remove(Removal)
+
+pub Step is Json
 
 pub data NewClass is Json { side: Side, name: Name, glyphs: Names }
 
@@ -28,6 +30,7 @@ pub data Split is Json { side: Side, class: Name, glyphs: Names, into: Name }
 
 // A null `to` means no class. It has to be sent, so that a slip doesn't empty a class.
 pub data Move is Json { side: Side, glyphs: Names, to: Name?? }
+type WholeMove = Move where it.to is not none, "must have `to`, which is a class's name or null"
 
 // A letter can go along with the accented characters that are built from it.
 pub data Removal is Json { glyphs: Names }
@@ -35,7 +38,7 @@ pub data Removal is Json { glyphs: Names }
 // Takes one step, and saves the font that it leaves.
 pub fn make(edit tx: Tx, font: LockedFont, step: Step) -> Outcome {
   known = catalog.for_change(edit tx, font, needs_of([step]))
-  store.regroup(edit tx, font, grouping => step.apply(edit grouping, known))
+  store.regroup(edit tx, font, grouping => step.apply(edit grouping, known)).outcome()
 }
 
 pub fn needs_of(steps: [Step]) -> catalog.Needs {
@@ -110,7 +113,7 @@ fn Split.apply(self, edit grouping: Grouping, known: Catalog) {
 }
 
 fn Move.apply(self, edit grouping: Grouping, known: Catalog) {
-  to = error.check_field("to", @to, "must be a class's name, or null")
+  to = @to else panic("a step has a WholeMove")
   class = to.map(name => known.class_ids(grouping, @side, [name])[0])
   grouping.assign(@side, known.glyph_ids(grouping, @glyphs), class)
 }

@@ -6,7 +6,7 @@ import server/db { Page, Tx }
 import server/row
 import ./access { LockedFont, OpenFont }
 import ./grouping { ClassId, GlyphId, Grouping, Membership, Party, Side }
-import ./kerning { Kerning, Pair, Records, Spacing }
+import ./kerning { Difference, Kerning, Pair, Records, Spacing }
 import ./reorganize
 
 pub const max_records = 200_000
@@ -137,21 +137,40 @@ pub fn delete_records(edit tx: Tx, font: LockedFont, pairs: [Pair]) -> Int {
 // How many records were added or given a new value, how many were deleted, and how many are left.
 pub data Outcome is Json { written: Int, discarded: Int, records: Int }
 
+pub data Regrouped { before: Kerning, after: Kerning, difference: Difference }
+
+pub fn Regrouped.outcome(self) -> Outcome {
+  claim result.records == @after.records.size
+
+  Outcome {
+    written: @difference.written.size,
+    discarded: @difference.discarded.size,
+    records: @after.records.size,
+  }
+}
+
+// Works out the records that keep every pair's spacing under a new grouping, and saves nothing.
+pub fn work_out(take before: Kerning, grouping: Grouping) -> Regrouped {
+  after = reorganize.reorganized(before, grouping, max_records) catch _ { fail too_many_records() }
+  difference = kerning.difference(before.records, after.records)
+  Regrouped { before, after, difference }
+}
+
 // Lets `change` edit the font's grouping, and saves that with the records that keep every pair's
 // spacing. A glyph that it takes out is deleted, and so is a class that's left with no members.
 pub fn regroup(
   edit tx: Tx,
   font: LockedFont,
   change: pure fn(edit Grouping) fails error.Error,
-) -> Outcome {
+) -> Regrouped {
   claim if succeeds { save returned _ }
-  claim before save(_, _, from, to) {
+  claim before save(_, _, saved) {
     last load_grouping returned grouping
-      and identical(grouping, from.grouping)
+      and identical(grouping, saved.before.grouping)
       and last load_all_records returned records
-      and identical(records, from.records)
+      and identical(records, saved.before.records)
       and last reorganize.reorganized returned answer
-      and identical(answer, to)
+      and identical(answer, saved.after)
   }
 
   claim before reorganize.reorganized(from, _, limit) {
@@ -167,22 +186,23 @@ pub fn regroup(
   var grouping = copy original
   change(edit grouping)
   before = Kerning { grouping: original, records: load_all_records(edit tx, font.open) }
-  after = reorganize.reorganized(before, grouping, max_records) catch _ { fail too_many_records() }
-  save(edit tx, font, before, after)
+  regrouped = work_out(before, grouping)
+  save(edit tx, font, regrouped)
+  regrouped
 }
 
 // Replaces the stored font `before` with `after`.
-fn save(edit tx: Tx, font: LockedFont, before: Kerning, after: Kerning) -> Outcome {
+fn save(edit tx: Tx, font: LockedFont, regrouped: Regrouped) {
   proved require every left: GlyphId, right: GlyphId {
-    if after.grouping.glyphs.has(left) and after.grouping.glyphs.has(right) {
-      after.spacing(left, right) == before.spacing(left, right)
+    if regrouped.after.grouping.glyphs.has(left) and regrouped.after.grouping.glyphs.has(right) {
+      regrouped.after.spacing(left, right) == regrouped.before.spacing(left, right)
     }
   }
 
-  claim if succeeds { result.records == after.records.size }
+  proved require regrouped.difference.turns(regrouped.before.records, regrouped.after.records)
 
-  difference = kerning.difference(before.records, after.records)
-  discarded = delete_records(edit tx, font, difference.discarded)
+  Regrouped { before, after, difference } = regrouped
+  _ = delete_records(edit tx, font, difference.discarded)
   records = put_records(edit tx, font, difference.written)
   for side in Side.all {
     save_members(edit tx, font, side, before.grouping, after.grouping)
@@ -206,8 +226,6 @@ fn save(edit tx: Tx, font: LockedFont, before: Kerning, after: Kerning) -> Outco
     and load_records(edit tx, font.open, changed) == difference.written
     and load_grouping(edit tx, font.open) == after.grouping
   if not is_saved { fail error.other("a font wasn't saved as it was worked out") }
-
-  Outcome { written: difference.written.size, discarded, records }
 }
 
 data MemberRow is Row { glyph_id: GlyphId, side: Side, class_id: ClassId }
