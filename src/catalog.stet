@@ -27,6 +27,16 @@ pub fn for_change(edit tx: Tx, font: LockedFont, needs: Needs) -> Catalog {
   load(edit tx, font.open, needs.removed)
 }
 
+// Each class that may be created gets an id that no row has, and nothing is written.
+pub fn for_preview(edit tx: Tx, font: OpenFont, needs: Needs) -> Catalog {
+  var known = load(edit tx, font, needs.removed)
+  for at, class in needs.classes {
+    if not known.classes.has(class) { known.add_class(class, ClassId(-1 - at)) }
+  }
+
+  known
+}
+
 data GlyphRow is Row { id: GlyphId, name: Text }
 data ClassRow is Row { id: ClassId, class: ClassName }
 data ComponentRow is Row { glyph_id: GlyphId, base_id: GlyphId }

@@ -1236,7 +1236,8 @@ test "each kind of change raises the revision once, and every list then refuses 
 test "those are all of the routes that change a font, and all of its lists" {
   with_server(() => {
     routes = scenarios.served_routes().filter(((_, path)) => path.starts_with("/fonts/"))
-    expect routes.count(((method, _)) => method != "GET") == Change.all.size
+    changes = routes.filter(((method, path)) => method != "GET" and not path.ends_with("/previews"))
+    expect changes.size == Change.all.size
     reads = routes.filter(((method, _)) => method == "GET").map(((_, path)) => path)
     expect Set.of(reads) == Set.of((lists + ["spacing"]).map(name => "/fonts/:font_id/{name}"))
   })
@@ -1414,7 +1415,25 @@ fn plan_of(steps: Str) -> Text {
   `{"steps":[` + objects.join(",") + "]}"
 }
 
-fn plan(client: TestClient, steps: Str) -> Reply { client.post("/fonts/1/plans", plan_of(steps)) }
+fn plan(client: TestClient, steps: Str) -> Reply { send_plan(client, plan_of(steps)) }
+
+// Previews the plan first. That has to change nothing, and show just what the plan then does.
+fn send_plan(client: TestClient, body: Str, query: Str = "") -> Reply {
+  original = stored_rows()
+  preview = client.post("/fonts/1/previews{query}", body)
+  expect stored_rows() == original
+
+  reply = client.post("/fonts/1/plans{query}", body)
+  expect reply.status() == preview.status()
+  if reply.status() == 200 {
+    report = json.decode<reports.Report>(reply.body)
+    expect preview.body == json.encode(reports.Report { ..report, revision: report.revision - 1 })
+  } else {
+    expect preview.body == reply.body and stored_rows() == original
+  }
+
+  reply
+}
 
 fn step_refusal(reply: Reply) -> Text { "{refusal(reply)} at {reply.int_at("step")}" }
 
@@ -1443,7 +1462,7 @@ test "a plan reports what it changed, and so does its repeat, even once those na
     ann = start_alder()
     retrying = ann.with_header("idempotency-key", "once")
     body = plan_of("merge left Diagonal V Y")
-    expect refusal(ann.post("/fonts/1/plans?revision=3", body)) == "409 font_changed"
+    expect refusal(send_plan(ann, body, "?revision=3")) == "409 font_changed"
     for _ in 0..2 {
       reply = retrying.post("/fonts/1/plans?revision=4", body)
       expect reply.status() == 200 and reply.body == `{"revision":5,` + diagonal_report
@@ -1462,7 +1481,7 @@ test "a plan has 1 to 1,000 steps, and one that's malformed is refused before an
     original = stored_rows()
     idle = List.filled(1000, Text("move left V W")).join(";")
     for body in [`{}`, `{"steps":null}`, `{"steps":[]}`, plan_of(idle + "; remove o")] {
-      reply = ann.post("/fonts/1/plans", body)
+      reply = send_plan(ann, body)
       expect reply.status() == 400 and not reply.contains(`"step":`)
     }
 
@@ -1479,7 +1498,7 @@ test "a plan has 1 to 1,000 steps, and one that's malformed is refused before an
       `{"delete":{"side":"up","name":"V"}}`,
       `{"delete":{"side":"left","name":"@V"}}`,
     ] {
-      reply = ann.post("/fonts/1/plans", `{"steps":[{"remove":{"glyphs":["Z"]}},` + bad + "]}")
+      reply = send_plan(ann, `{"steps":[{"remove":{"glyphs":["Z"]}},` + bad + "]}")
       expect reply.status() == 400 and reply.int_at("step") == 2
     }
 
@@ -1586,6 +1605,92 @@ test "only a plan's result has to keep to the limit on records" {
     expect plan(admin(), delete).body
       == `{"error":"A font can have at most 200000 records.","code":"too_many_records"}`
     expect counts_in(plan(admin(), "{delete}; {create}")) == "revision 4: +0 -0 = 1, and 0 more"
+  })
+}
+
+// ## Previews
+
+test "a reviewer can preview a plan, and only a designer can make it" {
+  with_server(() => {
+    (ann, rex) = (start_alder(), add_account("rex", :reviewer))
+    (body, original) = (plan_of("merge left Diagonal V Y"), pages_at(4))
+    expect rex.post("/fonts/1/previews", body).body == `{"revision":4,` + diagonal_report
+    expect rex.post("/fonts/1/plans", body).status() == 403
+    expect anonymous().post("/fonts/1/previews", body).status() == 401
+    expect rex.post("/fonts/2/previews", body).status() == 404
+    for query in bad_queries.words() { expect send_plan(ann, body, "?{query}").status() == 400 }
+    expect refusal(
+      ann.post(
+        "/fonts/1/merges?revision=3",
+        `{"side":"left","classes":["V","Y"],"into":"Diagonal"}`,
+      )
+    ) == "409 font_changed"
+    expect refusal(send_plan(ann, plan_of("remove Z"), "?revision=3")) == "409 font_changed"
+    expect pages_at(4) == original
+
+    // A preview doesn't use up a key, and isn't answered from one.
+    retrying = ann.with_header("idempotency-key", "once")
+    expect send_plan(retrying, body, "?revision=4").body == `{"revision":5,` + diagonal_report
+    expect refusal(retrying.post("/fonts/1/previews?revision=4", body)) == "409 font_changed"
+  })
+}
+
+fn preview_release(query: Str = "") -> Reply {
+  admin().with_timeout(5s).post("/fonts/1/previews{query}", release_plan)
+}
+
+test "a preview doesn't wait for a change that's being saved, nor for those behind it" {
+  with_kerned_font(() => {
+    original = preview_release().body
+
+    // The first plan has written its classes, and the other changes fill the font's places.
+    reply = send_while_held(
+      ["update font set name = name"],
+      () => tasks.map_index(6, _ => Change.plan.send(admin())).min_by(each => each.status())
+        else panic("there are six"),
+      () => {
+        expect admin().with_timeout(500ms).post("/fonts/1/previews", release_plan).body == original
+      },
+    )
+
+    expect reply.body == original.replace(`"revision":0`, `"revision":1`)
+  })
+}
+
+test "a change doesn't wait its turn behind previews" {
+  with_kerned_font(() => {
+    // The previews stop as they load the records, which adding a glyph doesn't need.
+    reply = send_while_held(
+      ["lock table kerning_record"],
+      () => tasks.map_index(6, _ => preview_release())[0],
+      () => {
+        expect Change.add_glyphs.send(admin().with_timeout(500ms)).end is :status(201)
+      },
+    )
+
+    expect reply.int_at("revision") == 0 and revision_of(admin()) == 1
+  })
+}
+
+test "a preview that a change overtakes is worked out from the revision that it gives" {
+  query = each("", "?revision=0")
+  locked: sql.Statement = match each(0..3) {
+    0 => "lock table glyph"
+    1 => "lock table class_member"
+    else => "lock table kerning_record"
+  }
+
+  with_kerned_font(() => {
+    original = preview_release().body
+    change: List<sql.Statement> = [
+      locked,
+      "update glyph set name = 'c.alt' where name = 'c'",
+      "update class_member set class_id = 4 where glyph_id = 10",
+      "update kerning_record set value = value + 1",
+      "update font set revision = 1",
+    ]
+    expect send_while_held(change, () => preview_release(query), () => {}).body == original
+    expect preview_release().int_at("revision") == 1
   })
 }
 
@@ -1703,6 +1808,7 @@ fn set_up_foundry(name: Str) -> Customer {
     ("POST", "glyphs", `{"glyphs":[{"name":"B"},{"name":"C"}]}`),
     ("POST", "classes", `{"side":"left","name":"B","glyphs":["B","C"]}`),
     ("POST", "records", `{"records":[{"left":"@B","right":"o","value":-5}]}`),
+    ("POST", "previews", `{"steps":[{"create":{"side":"right","name":"O","glyphs":["o"]}}]}`),
     ("POST", "plans", `{"steps":[{"move":{"side":"left","glyphs":["C"],"to":"B"}}]}`),
     ("DELETE", "records/@B/o", ""),
     ("DELETE", "classes/left/B", ""),
@@ -1716,7 +1822,7 @@ fn set_up_foundry(name: Str) -> Customer {
     people: [designer, reviewer],
     staff: [admin()],
     staff_only: ["/accounts/*"],
-    refused: [(reviewer, "POST PUT PATCH DELETE /*")],
+    refused: [(reviewer, "POST PUT PATCH DELETE /* except /fonts/:font_id/previews")],
     never_changes: [([reviewer], every_row)],
   }
 }

@@ -1,8 +1,10 @@
-// A plan takes many steps as one change, and its records are only worked out after the last.
+// A plan takes many steps as one change, and its records are only worked out after the last. A
+// preview is the same work, with nothing saved.
 import json { Json }
 import server/db { Tx }
 import server/http
-import ./access { LockedFont }
+import server/verbs { Verbs }
+import ./access { LockedFont, OpenFont }
 import ./catalog { Catalog }
 import ./grouping { Grouping }
 import ./refusals
@@ -13,6 +15,7 @@ import ./store
 
 pub fn add_routes(edit router: http.Router<access.Bearer>) {
   revisions.change(edit router, "POST /fonts/:font_id/plans", make_plan)
+  router.read("POST /fonts/:font_id/previews", preview_plan)
 }
 
 type Steps = List<Step> where 1 <= it.size <= 1000, "must have 1 to 1000 steps"
@@ -35,4 +38,23 @@ fn make_plan(font: LockedFont, edit tx: Tx, plan: Plan) -> Report {
     known,
     revisions.current(edit tx, font.open, Expected { revision: none }) + 1,
   )
+}
+
+// It only holds a connection while it loads, and works on another thread, so that a reviewer's long
+// preview holds up nobody.
+fn preview_plan(font: OpenFont, request: http.Request, expected: Expected, plan: Plan) -> Report {
+  revisions.refuse_other_parameters(request)
+  (revision, known, before) = db.snapshot(
+    tx => (
+      revisions.current(edit tx, font, expected),
+      catalog.for_preview(edit tx, font, steps.needs_of(plan.steps)),
+      store.load(edit tx, font),
+    )
+  )
+
+  request.compute(() => {
+    var grouping = copy before.grouping
+    plan.apply(edit grouping, known)
+    Report.of(store.work_out(before, grouping), known, revision)
+  })
 }

@@ -78,6 +78,10 @@ fn is_one_of(pairs: [Pair]) -> sql.Fragment<RecordRow> {
 
 // ## Reading
 
+pub fn load(edit tx: Tx, font: OpenFont) -> Kerning {
+  Kerning { grouping: load_grouping(edit tx, font), records: load_all_records(edit tx, font) }
+}
+
 fn load_all_records(edit tx: Tx, font: OpenFont) -> Records {
   records_of(tx.all<RecordRow>("select {pair_columns}, value from {font.records()}"))
 }

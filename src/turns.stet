@@ -33,7 +33,9 @@ pub ByFont is http.Order<Bearer> {
 }
 
 fn changed_font(arrived: http.Arrived<Bearer>, route: http.Match) -> Int? {
-  if arrived.request().method is "GET" | "HEAD" { return none }
+  is_read = arrived.request().method is "GET" | "HEAD"
+    or arrived.pattern(route) == "/fonts/:font_id/previews"
+  if is_read { return none }
   values = arrived.values(route)
   (_, id) = try values.first_where(((name, _)) => name == "font_id")
   id.to_int()
