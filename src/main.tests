@@ -11,6 +11,9 @@ import server/db { Db, Schema }
 import server/owned
 import server/scenarios { Reply, TestClient, anonymous, as_user, checkpoint, kill, start, wait }
 import server/test_db
+import ./grouping { ClassId, GlyphId, Grouping, Membership, Party, Side }
+import ./kerning { Kerning, Pair, Spacing }
+import ./reorganize
 import ./reports
 import ./store
 
@@ -1605,6 +1608,183 @@ test "only a plan's result has to keep to the limit on records" {
     expect plan(admin(), delete).body
       == `{"error":"A font can have at most 200000 records.","code":"too_many_records"}`
     expect counts_in(plan(admin(), "{delete}; {create}")) == "revision 4: +0 -0 = 1, and 0 more"
+  })
+}
+
+test "a plan of one step leaves the same font as that step's own route" {
+  (change, step) = each(
+    (Change.create_class, "create left A A Aacute"),
+    (Change.delete_class, "delete right O"),
+    (Change.merge, "merge left Diagonal V Y"),
+    (Change.split, "split left V W W"),
+    (Change.move, "move right O A Aacute"),
+    (Change.remove, "remove A Aacute e o"),
+  )
+
+  expect outcome_of(() => [plan(admin(), step)]).1 == outcome_of(() => [change.send(admin())]).1
+}
+
+// ## Plans against a model
+
+// Takes a step that's written as for `plan_of`, or else returns its refusal.
+fn Export.take_step(edit self, step: Str) -> Text? {
+  parts = words(step)
+  (kind, side) = (parts[0], parts[1])
+  (needed, glyphs, new): (List<Text>, List<Text>, Text?) = match kind {
+    "create" => ([], parts[3..], parts[2])
+    "delete" => ([parts[2]], [], none)
+    "merge" => (parts[3..], [], if parts[3..].has(parts[2]) { none } else { parts[2] })
+    "split" => ([parts[2]], parts[4..], parts[3])
+    "move" => (parts[2..3].filter(class => class != "-"), parts[3..], none)
+    else => ([], parts[1..], none)
+  }
+
+  if needed.any(class => @members(side, class).is_empty()) { return "404 unknown_class" }
+  if not glyphs.all(glyph => @glyphs.has(glyph)) { return "404 unknown_glyph" }
+  if kind == "merge" and Set.of(needed).size < 2 { return "400 too_few_classes" }
+  if new is some(class) and not @members(side, class).is_empty() { return "409 name_taken" }
+
+  members = needed.flat_map(class => @members(side, class))
+  match kind {
+    "create" => {
+      if glyphs.any(glyph => @classes.has((side, glyph))) { return "409 already_in_class" }
+      @assign(side, glyphs, parts[2])
+    }
+    "delete" => @assign(side, members, none)
+    "merge" => @assign(side, members, parts[2])
+    "split" => {
+      if not glyphs.all(glyph => members.has(glyph)) { return "409 not_in_class" }
+      @assign(side, glyphs, parts[3])
+    }
+    "move" => @assign(side, glyphs, if needed.is_empty() { none } else { parts[2] })
+    else => {
+      if @components.any(((glyph, base)) => glyphs.has(base) and not glyphs.has(glyph)) {
+        return "409 glyph_in_use"
+      }
+
+      for place in ["left", "right"] { @assign(place, glyphs, none) }
+      @glyphs.retain(glyph => not glyphs.has(glyph))
+      @components.retain(((glyph, _)) => not glyphs.has(glyph))
+    }
+  }
+
+  none
+}
+
+// Few names, so that they're often used again. They sort differently in ASCII and in English.
+const planned_classes: List<Text> = ["A", "O", "V", "Y", "_n", "b"]
+
+fn random_step(edit rng: random.Rng, glyphs: [Text]) -> Text {
+  side = pick(edit rng, ["left", "right"])
+  (first, second) = (pick(edit rng, planned_classes), pick(edit rng, planned_classes))
+  named = pick_some(edit rng, glyphs, 3).join(" ")
+  match rng.below(16) {
+    0..=2 => "create {side} {first} {named}"
+    3 => "delete {side} {first}"
+    4..=7 => "merge {side} {first} {second} {pick(edit rng, planned_classes)}"
+    8..=12 => "split {side} {first} {second} {named}"
+    13 | 14 => "move {side} {pick(edit rng, [first, second, "-"])} {named}"
+    else => "remove {pick(edit rng, glyphs)}"
+  }
+}
+
+// An id is a name's position, so it has nothing to do with the server's.
+fn party_for(name: Str, side: Side, glyphs: [Text]) -> Party {
+  if name.strip_prefix("@") is some(class) { return :class(class_for(class, side)) }
+  :glyph(GlyphId(glyphs.find(Text(name)) else panic("it's one of the font's glyphs")))
+}
+
+fn class_for(name: Str, side: Side) -> ClassId {
+  ClassId(
+    Int(side) * 10 + (planned_classes.find(Text(name)) else panic("it's one of planned_classes"))
+  )
+}
+
+fn Export.kerning(self, glyphs: [Text]) -> Kerning {
+  var font = Kerning { grouping: Grouping { glyphs: Map() }, records: Map() }
+  for id, glyph in glyphs {
+    if not @glyphs.has(glyph) { continue }
+    font.grouping.glyphs[GlyphId(id)] = Membership {
+      left: @classes.get(("left", glyph)).map(class => class_for(class, :left)),
+      right: @classes.get(("right", glyph)).map(class => class_for(class, :right)),
+    }
+  }
+
+  for (left, right), value in @records {
+    pair = Pair { left: party_for(left, :left, glyphs), right: party_for(right, :right, glyphs) }
+    font.records[pair] = Spacing(value)
+  }
+
+  font
+}
+
+fn Export.value_text(self, pair: (Text, Text)) -> Text {
+  @records.get(pair).map(value => "{value}") else "null"
+}
+
+fn check_report(reply: Reply, before: Export, after: Export) {
+  var classes = List<Text>()
+  for side in ["left", "right"] {
+    for class in planned_classes {
+      members = after.members(side, class)
+      if members != before.members(side, class) {
+        classes.push("{side} {class}: {members.join(" ")}")
+      }
+    }
+  }
+
+  pairs = Set.of(before.records.keys() + after.records.keys())
+    .keys()
+    .sorted()
+    .filter(pair => before.records.get(pair) != after.records.get(pair))
+  written = pairs.count(pair => after.records.has(pair))
+  expect counts_in(reply)
+    == "revision {after.revision}: +{written} -{pairs.size - written} = {after.records.size}, and 0 more"
+  expect classes_in(reply) == classes
+  expect changes_in(reply)
+    == pairs.map(pair => "{pair.0} {pair.1} {before.value_text(pair)} {after.value_text(pair)}")
+}
+
+// Most steps that would be refused are left out, or few plans would get far.
+fn plan_at_random(edit rng: random.Rng, client: TestClient, edit model: Export) {
+  var after = copy model, steps = List<Text>(), refused: Text? = none
+  size = 1 + rng.below(8)
+  while steps.size < size {
+    step = random_step(edit rng, model.glyphs)
+    if after.take_step(step) is some(reason) {
+      if rng.below(25) > 0 { continue }
+      if refused is none { refused = "{reason} at {steps.size + 1}" }
+    }
+
+    steps.push(step)
+  }
+
+  reply = plan(client, steps.join(";"))
+  if refused is some(expected) {
+    expect step_refusal(reply) == expected
+    return
+  }
+
+  grouping = after.kerning(model.glyphs).grouping
+  expected = reorganize.reorganized(model.kerning(model.glyphs), grouping, 1000).records
+  after.revision += 1
+  after.records = export(client).records
+  expect after.kerning(model.glyphs).records == expected and after.keeps_spacing_of(model)
+  check_report(reply, model, after)
+  model = after
+}
+
+test "any plan does what its preview and its reply say, keeps spacing, and knows classes by name" {
+  set_time_limit(5m)
+  var rng = random.new(u64(each(0..10)))
+  with_kerned_font(() => {
+    var model = export(admin())
+    for _ in 0..20 {
+      while model.glyphs.size < 9 { build_at_random(edit rng, admin(), edit model) }
+      kern_at_random(edit rng, admin(), edit model)
+      plan_at_random(edit rng, admin(), edit model)
+      expect export(admin()) == model
+    }
   })
 }
 
