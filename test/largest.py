@@ -4,7 +4,7 @@
 It needs PROGRAM, PORT, URL, psql and an empty database in DATABASE_URL. Its argument is how many
 glyphs go in the largest class. All 10,000 take over a minute, so slow/largest_class.sh does that.
 """
-import json, os, random, subprocess, sys, time, urllib.error, urllib.parse, urllib.request
+import contextlib, json, os, random, subprocess, sys, time, urllib.error, urllib.parse, urllib.request
 
 GLYPHS, RECORDS = 10_000, 200_000
 TOKEN = "a token for this script alone"
@@ -12,12 +12,12 @@ rng = random.Random(1)
 names = [f"g{number}".ljust(63, "_") for number in range(GLYPHS)]
 
 
-def call(method, path, body=None, status=200):
+def call(method, path, body=None, status=200, headers={}):
     request = urllib.request.Request(
         os.environ["URL"] + path,
         method=method,
         data=None if body is None else json.dumps(body).encode(),
-        headers={"authorization": f"Bearer {TOKEN}", "content-type": "application/json"},
+        headers={"authorization": f"Bearer {TOKEN}", "content-type": "application/json", **headers},
     )
     began = time.monotonic()
     try:
@@ -157,18 +157,25 @@ def take_statistics():
     subprocess.run(["psql", os.environ["DATABASE_URL"], "-qc", f"analyze {tables}"], check=True)
 
 
-server = subprocess.Popen([os.environ["PROGRAM"]], env={**os.environ, "ADMIN_TOKEN": TOKEN})
-try:
-    for _ in range(300):
-        try:
-            urllib.request.urlopen(os.environ["URL"] + "/healthz")
-            break
-        except OSError:
-            time.sleep(0.1)
-    ordinary_font()
-    widest_font(int(sys.argv[1]) if len(sys.argv) > 1 else 2000)
-    take_statistics()
-    fullest_font()
-finally:
-    server.terminate()
-    server.wait()
+@contextlib.contextmanager
+def running_server():
+    server = subprocess.Popen([os.environ["PROGRAM"]], env={**os.environ, "ADMIN_TOKEN": TOKEN})
+    try:
+        for _ in range(300):
+            try:
+                urllib.request.urlopen(os.environ["URL"] + "/healthz")
+                break
+            except OSError:
+                time.sleep(0.1)
+        yield
+    finally:
+        server.terminate()
+        server.wait()
+
+
+if __name__ == "__main__":
+    with running_server():
+        ordinary_font()
+        widest_font(int(sys.argv[1]) if len(sys.argv) > 1 else 2000)
+        take_statistics()
+        fullest_font()

@@ -1,5 +1,6 @@
 #!/usr/bin/env python3
 """Copies a font from two servers that share a database, while every kind of change is made to it.
+Then has plans that name one revision race on both.
 
 It needs PROGRAM, PORT and an empty database in DATABASE_URL, and uses the next port too.
 """
@@ -33,6 +34,11 @@ def changes(designer):
         ("POST", "splits", {"side": "left", "class": a, "glyphs": [b], "into": b}),
         ("POST", "moves", {"side": "left", "glyphs": [c], "to": b}),
         ("POST", "merges", {"side": "left", "classes": [a, b], "into": c}),
+        ("POST", "plans", {"steps": [
+            {"split": {"side": "left", "class": c, "glyphs": [a], "into": a}},
+            {"move": {"side": "left", "glyphs": [b], "to": None}},
+            {"delete": {"side": "left", "name": a}},
+        ]}),
         ("DELETE", f"classes/left/{c}", None),
         ("POST", "removals", {"glyphs": [a, b, c]}),
     ]
@@ -56,6 +62,26 @@ def review(designers, seen):
             assert query in ("", f"?revision={page['revision']}")
             query = f"?revision={page['revision']}"
             assert seen.setdefault((name, page["revision"]), page) == page, (name, page)
+
+
+def race_plans(revision):
+    """Eight designers preview a plan each, and send it at that revision. Only one can be made."""
+    call("POST", "/fonts/1/glyphs", {"glyphs": [{"name": "a"}]})
+    plans = [{"steps": [{"create": {"side": "left", "name": f"C{n}", "glyphs": ["a"]}}]} for n in range(8)]
+    previews = [call("POST", f"/fonts/1/previews?revision={revision + 1}", plan) for plan in plans]
+
+    def send(number):
+        try:
+            reply = call("POST", f"/fonts/1/plans?revision={revision + 1}", plans[number], PORTS[number % 2])
+        except urllib.error.HTTPError as refusal:
+            assert (refusal.status, json.load(refusal)["code"]) == (409, "font_changed")
+            return False
+        assert reply == {**previews[number], "revision": revision + 2}
+        return True
+
+    with ThreadPoolExecutor(len(plans)) as pool:
+        assert sum(pool.map(send, range(len(plans)))) == 1
+    call("POST", f"/fonts/1/removals?revision={revision + 2}", {"glyphs": ["a"]})
 
 
 servers = [
@@ -82,6 +108,8 @@ try:
     for port in PORTS:
         assert call("GET", "/fonts/1/glyphs", port=port) == {"items": [], "revision": made}
     print(f"{made} changes, and pages of {len({revision for _, revision in seen})} revisions")
+    for race in range(ROUNDS):
+        race_plans(made + race * 3)
 finally:
     for server in servers:
         server.terminate()
