@@ -160,5 +160,30 @@ pub Migrations is db.Schema {
     // An older build would change a font and leave its revision as it was, so it mustn't start.
     db.step("add_font_revision", "alter table font add revision bigint not null default 0")
       .block_rollback(),
+
+    // One plan can delete thousands of classes. Without font_id in these, the check that a class
+    // has no record left also reads the primary key's entries for the whole font.
+    db.step(
+      "index_record_by_left_class",
+      """
+        create index concurrently if not exists record_by_left_class
+        on kerning_record (left_class, font_id) where left_class is not null
+        """,
+    ).ignorable(),
+    db.step(
+      "index_record_by_right_class",
+      """
+        create index concurrently if not exists record_by_right_class
+        on kerning_record (right_class, font_id) where right_class is not null
+        """,
+    ).ignorable(),
+    db.step(
+      "drop_left_class_index",
+      "drop index concurrently if exists kerning_record_left_class_idx",
+    ).ignorable(),
+    db.step(
+      "drop_right_class_index",
+      "drop index concurrently if exists kerning_record_right_class_idx",
+    ).ignorable(),
   ]
 }
