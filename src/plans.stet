@@ -29,6 +29,10 @@ fn Plan.apply(self, edit grouping: Grouping, known: Catalog) {
 }
 
 fn make_plan(font: LockedFont, edit tx: Tx, plan: Plan) -> Report {
+  claim before Report.of(reported, _, _) {
+    last store.regroup returned saved and identical(saved, reported)
+  }
+
   known = catalog.for_change(edit tx, font, steps.needs_of(plan.steps))
   regrouped = store.regroup(edit tx, font, grouping => plan.apply(edit grouping, known))
 

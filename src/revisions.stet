@@ -56,6 +56,8 @@ pub fn refuse_other_parameters(request: http.Request) {
 
 // Returns the font's revision, or fails with 409 if the client expects another.
 pub fn current(edit tx: Tx, font: OpenFont, expected: Expected) -> Int {
+  claim if succeeds and expected.revision is some(number) { number.to_int() == result }
+
   revision = row.required(tx.one<Int>("select revision from {font.row()}"))
   if expected.revision is some(number) and number.to_int() != revision {
     fail error.conflict("The font isn't at that revision.", code: "font_changed")

@@ -155,6 +155,18 @@ pub fn Regrouped.outcome(self) -> Outcome {
 
 // Works out the records that keep every pair's spacing under a new grouping, and saves nothing.
 pub fn work_out(take before: Kerning, grouping: Grouping) -> Regrouped {
+  claim if succeeds {
+    every left: GlyphId, right: GlyphId {
+      if grouping.glyphs.has(left) and grouping.glyphs.has(right) {
+        result.after.spacing(left, right) == before.spacing(left, right)
+      }
+    }
+  }
+
+  claim if succeeds {
+    result.difference.turns(before.records, result.after.records)
+  }
+
   after = reorganize.reorganized(before, grouping, max_records) catch _ { fail too_many_records() }
   difference = kerning.difference(before.records, after.records)
   Regrouped { before, after, difference }
@@ -168,6 +180,10 @@ pub fn regroup(
   change: pure fn(edit Grouping) fails error.Error,
 ) -> Regrouped {
   claim if succeeds { save returned _ }
+  claim if succeeds {
+    last save(_, _, saved) returned _ and identical(saved, result)
+  }
+
   claim before save(_, _, saved) {
     last load_grouping returned grouping
       and identical(grouping, saved.before.grouping)
