@@ -30,6 +30,7 @@
 - It prefers one exception between a glyph and a class to several between glyphs, but doesn't promise the fewest records possible.
 - A reorganization that would pass the limit on records is refused whole. In a plan, only the result counts.
 - A plan's steps are tried in order, each by its own route's rules. A class that loses its last member is gone at once, so a later step can use its name.
+- A step that's malformed is 400, with its number in `step`, before the revision is checked or any step is tried. A merge that names too few classes is refused in its turn.
 - A plan's records are worked out once, from the font before it to the classes after its last step. A class is known by its side and name, so one that ends with the members it began with is unchanged, and in a tie one keeps the value that it had before the plan.
 - Records that a designer sends are saved as they are, even redundant ones. A batch can't name a pair twice.
 - Splitting off all of a class's glyphs renames it. Moving a glyph to the class that it's in changes nothing.
