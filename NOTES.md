@@ -15,11 +15,13 @@
 12. A preview changes nothing, and a plan that's made at the preview's revision does exactly what the preview showed.
 13. A plan is one change: it's saved whole or not at all, and every pair that survives it keeps its spacing.
 14. A change that names a revision is only ever made to the font at that revision, whoever else is working.
+15. Once a removal is accepted, no member of a class that it named is left in the font.
+16. A removal deletes only the glyphs that it named, by their own names or by their class.
 
 ## Other rules
 - The record that decides a pair is the first of: letter with letter, left letter with right class, left class with right letter, class with class. With no record, the spacing is 0.
 - "Most common" counts pairs of letters, with an unkerned pair counting as 0. In a tie, a class keeps the value it has. Otherwise the value nearest 0 wins, and then the negative one.
-- An "unused" character is one that no surviving character is built from. The designer names the characters to remove, and being kerned or in a class doesn't protect one.
+- An "unused" character is one that no surviving character is built from. The designer names the characters to remove, or their classes, and being kerned or in a class doesn't protect one.
 - There's one foundry, so every account sees every font. Reviewers only read, designers also change fonts, and admins also manage accounts.
 - Accounts can't be demoted or deleted. To shut one out, an admin finds its id in the list of accounts and replaces its token.
 - ADMIN_TOKEN works until that setting changes.
@@ -34,7 +36,8 @@
 - A plan's records are worked out once, from the font before it to the classes after its last step. A class is known by its side and name, so one that ends with the members it began with is unchanged, and in a tie one keeps the value that it had before the plan.
 - Records that a designer sends are saved as they are, even redundant ones. A batch can't name a pair twice.
 - Splitting off all of a class's glyphs renames it. Moving a glyph to the class that it's in changes nothing.
-- A letter and the accented characters built from it can be removed in one request.
+- A letter and the accented characters built from it can be removed in one request, whichever of them are named by a class. If a character that would stay is built from a named class's member, the whole removal is refused with `glyph_in_use`.
+- A removal looks up its left classes, then its right classes and then its glyphs, all before it deletes any. A refusal gives the first name that's unknown.
 - A glyph can't be built from itself, even through others. Its components are a set, with no order or repeats.
 - A glyph's or a class's name is 1 to 63 of A-Z, a-z, 0-9, `.`, `_` and `-`, and not dots alone. Case matters. A left class, a right class and a glyph may share a name.
 - Fonts' names are unique, and have 1 to 100 characters. They're compared exactly, so two may look alike.
