@@ -9,8 +9,13 @@ import ./refusals
 
 pub data ClassName is Json, Row { side: Side, name: Name }
 
-// The classes that some steps may create, and the glyphs that they may remove.
-pub data Needs { classes: List<ClassName> = [], removed: Set<Text> = Set() }
+// The classes that some steps may create, and the glyphs that they may remove. A removal that names
+// a class may remove any glyph, since its members aren't known until that step is reached.
+pub data Needs {
+  classes: List<ClassName> = [],
+  removed: Set<Text> = Set(),
+  may_remove_any: Bool = false,
+}
 
 // It doesn't change as steps are taken, so a name has one id whatever happens to its class. It's
 // the grouping that says what exists: a glyph that's still in it, and a class that has a member.
@@ -24,12 +29,12 @@ pub type Catalog {
 // Each class that may be created gets a row. store.regroup deletes those that end with no members.
 pub fn for_change(edit tx: Tx, font: LockedFont, needs: Needs) -> Catalog {
   _ = tx.insert_all(font.classes(), needs.classes, on_conflict: "(font_id, side, name) do nothing")
-  load(edit tx, font.open, needs.removed)
+  load(edit tx, font.open, needs)
 }
 
 // Each class that may be created gets an id that no row has, and nothing is written.
 pub fn for_preview(edit tx: Tx, font: OpenFont, needs: Needs) -> Catalog {
-  var known = load(edit tx, font, needs.removed)
+  var known = load(edit tx, font, needs)
   for at, class in needs.classes {
     if not known.classes.has(class) { known.add_class(class, ClassId(-1 - at)) }
   }
@@ -41,7 +46,7 @@ data GlyphRow is Row { id: GlyphId, name: Text }
 data ClassRow is Row { id: ClassId, class: ClassName }
 data ComponentRow is Row { glyph_id: GlyphId, base_id: GlyphId }
 
-fn load(edit tx: Tx, font: OpenFont, removed: Set<Text>) -> Catalog {
+fn load(edit tx: Tx, font: OpenFont, needs: Needs) -> Catalog {
   var known = Catalog {}
   for row in tx.all<GlyphRow>("select id, name from {font.glyphs()}") {
     known.glyphs[row.name] = row.id
@@ -52,7 +57,12 @@ fn load(edit tx: Tx, font: OpenFont, removed: Set<Text>) -> Catalog {
     known.add_class(row.class, row.id)
   }
 
-  bases = removed.filter_map(name => known.glyphs.get(name))
+  bases = if needs.may_remove_any {
+    known.glyphs.values()
+  } else {
+    needs.removed.filter_map(name => known.glyphs.get(name))
+  }
+
   if bases.is_empty() { return known }
 
   links = tx.all<ComponentRow>("""

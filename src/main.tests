@@ -444,8 +444,28 @@ test "a reorganization that's refused changes nothing" {
 
 // ## Removing glyphs
 
-fn remove(client: TestClient, glyphs: Str) -> Reply {
-  client.post("/fonts/1/removals", json.object().put("glyphs", words(glyphs)).finish())
+data NamedClass is json.Json { side: Text, name: Text }
+
+// A removal is written as in "left/V o", which names the left class V and the glyph o.
+fn classes_and_glyphs(named: [Text]) -> (List<NamedClass>, List<Text>) {
+  classes = named.filter_map(word => {
+    (side, name) = word.cut('/')
+    NamedClass { side, name: try name }
+  })
+
+  (classes, named.filter(word => not word.has('/')))
+}
+
+fn removal_of(named: [Text]) -> Text {
+  (classes, glyphs) = classes_and_glyphs(named)
+  var body = json.object()
+  if not glyphs.is_empty() { body = body.put("glyphs", glyphs) }
+  if not classes.is_empty() { body = body.put("classes", classes) }
+  body.finish()
+}
+
+fn remove(client: TestClient, named: Str) -> Reply {
+  client.post("/fonts/1/removals", removal_of(words(named)))
 }
 
 test "a letter can't be removed while an accented character is built from it" {
@@ -1409,7 +1429,7 @@ fn plan_of(steps: Str) -> Text {
       "merge" => body.text("into", parts[2]).put("classes", parts[3..])
       "split" => body.text("class", parts[2]).text("into", parts[3]).put("glyphs", parts[4..])
       "move" => body.text("to", parts[2]).put("glyphs", parts[3..])
-      else => json.object().put("glyphs", parts[1..])
+      else => return `{"remove":` + removal_of(parts[1..]) + "}"
     }
 
     json.object().object(parts[0], value).finish().replace(`"to":"-"`, `"to":null`)
@@ -1622,6 +1642,149 @@ test "a plan of one step leaves the same font as that step's own route" {
   )
 
   expect outcome_of(() => [plan(admin(), step)]).1 == outcome_of(() => [change.send(admin())]).1
+}
+
+// ## Removing glyphs by their class
+
+test "a removal deletes the members of a class that it names, and frees that name" {
+  with_server(() => {
+    ann = start_alder()
+    reply = ann.post("/fonts/1/removals", `{"classes": [{"side": "left", "name": "V"}]}`)
+    expect reply.status() == 200 and reply.body == `{"written":0,"discarded":1,"records":1}`
+    expect revision_of(ann) == 5
+    expect export(ann).glyphs == words("Y o") and classes_of(ann) == "left Y: Y"
+    expect look_up(ann, "Y", "o").int_at("spacing") == -90
+    expect refusal(look_up(ann, "W", "o")) == "404 unknown_glyph"
+    expect create_class(ann, "left", "V", "o").status() == 201
+  })
+}
+
+test "a removal can name a class twice, and one of its members too" {
+  with_server(() => {
+    ann = start_alder()
+    expect remove(ann, "left/V left/V W Y").body == `{"written":0,"discarded":2,"records":0}`
+    expect export(ann).glyphs == words("o") and classes_of(ann) == ""
+  })
+}
+
+test "a class of the same name on the other side only loses the members that the two share" {
+  with_server(() => {
+    ann = start_alder()
+    expect create_class(ann, "right", "V", "W Y").status() == 201
+    expect kern(ann, "o @V -10, o Y -30").status() == 200
+    expect remove(ann, "left/V").body == `{"written":1,"discarded":2,"records":2}`
+    expect classes_of(ann) == "left Y: Y, right V: Y"
+    expect records_of(ann) == "@Y o -90, o @V -30"
+  })
+}
+
+test "a removal can name a class whose members are all in another that it names" {
+  with_server(() => {
+    ann = start_alder()
+    expect create_class(ann, "right", "W", "W").status() == 201
+    expect remove(ann, "left/V right/W").status() == 200
+    expect export(ann).glyphs == words("Y o") and classes_of(ann) == "left Y: Y"
+  })
+}
+
+test "a plan removes the members that a class has when that step is reached" {
+  with_server(() => {
+    (ann, rex) = (start_alder(), add_account("rex", :reviewer))
+    body = plan_of("move left V Y; split left V W W; remove left/V")
+    preview = rex.post("/fonts/1/previews", body)
+    reply = send_plan(ann, body)
+    expect counts_in(reply) == "revision 5: +1 -2 = 1, and 0 more"
+    expect classes_in(reply) == ["left V: ", "left W: W", "left Y: "]
+    expect changes_in(reply) == ["@V o -40 null", "@W o null -40", "@Y o -90 null"]
+    expect export(ann).glyphs == words("W o")
+    expect preview.body == reply.body.replace(`"revision":5`, `"revision":4`)
+  })
+}
+
+test "a later step can use a removed class's name, and gets none of its kerning" {
+  with_server(() => {
+    reply = plan(start_alder(), "remove left/V; create left V o")
+    expect classes_in(reply) == ["left V: o"] and changes_in(reply) == ["@V o -40 null"]
+  })
+}
+
+test "a removal's classes have to exist on their sides, and are looked up before its glyphs" {
+  with_server(() => {
+    ann = start_alder()
+    original = stored_rows()
+    for named in ["right/V", "zz left/Z", "zz right/Z", "left/V right/V"] {
+      expect refusal(remove(ann, named)) == "404 unknown_class"
+    }
+
+    expect refusal(remove(ann, "left/V zz")) == "404 unknown_glyph"
+    for (steps, expected) in [
+      ("merge left Diagonal V Y; remove left/V", "404 unknown_class at 2"),
+      ("remove left/V; remove left/V", "404 unknown_class at 2"),
+      ("remove left/N; create left N o", "404 unknown_class at 1"),
+      ("remove left/V; remove W", "404 unknown_glyph at 2"),
+    ] {
+      expect step_refusal(plan(ann, steps)) == expected
+    }
+
+    expect stored_rows() == original and revision_of(ann) == 4
+  })
+}
+
+test "a class's member can't be removed while an accented character that stays is built from it" {
+  with_server(() => {
+    ann = start_kerned_font()
+    expect create_class(ann, "left", "A", "A T").status() == 201
+    original = stored_rows()
+    refused = remove(ann, "left/A")
+    expect refusal(refused) == "409 glyph_in_use"
+    expect refused.text_at("error") == "Aacute is still built from A."
+    for (steps, number) in [
+      ("remove left/A; remove Aacute", 1),
+      ("move left V acute; remove left/V", 2),
+      ("create right N acute; remove right/N; remove o", 2),
+      ("move right - Aacute; remove right/A", 2),
+    ] {
+      expect step_refusal(plan(ann, steps)) == "409 glyph_in_use at {number}"
+    }
+
+    expect stored_rows() == original
+  })
+}
+
+test "a letter can go with what's built from it, whichever of them is named by its class" {
+  named = each("right/A", "left/A Aacute", "A left/Accented", "left/A left/Accented")
+  with_kerned_font(() => {
+    expect plan(admin(), "create left A A; create left Accented Aacute").status() == 200
+    expect remove(admin(), named).status() == 200
+    expect export(admin()).glyphs == words("T V W Y a acute c e o")
+  })
+}
+
+test "a removal needs glyphs or 1 to 10,000 classes, and neither list can be empty or null" {
+  with_server(() => {
+    ann = start_alder()
+    original = stored_rows()
+    for bad in [
+      `{}`,
+      `{"classes": []}`,
+      `{"classes": ["V"]}`,
+      `{"classes": [{"name": "V"}]}`,
+      `{"classes": null, "glyphs": ["W"]}`,
+      `{"classes": [{"side": "left", "name": "V"}], "glyphs": []}`,
+      `{"classes": [{"side": "left", "name": "V"}], "glyphs": null}`,
+      `{"classes": [], "glyphs": ["W"]}`,
+      `{"classes": [{"side": "left", "name": "@V"}]}`,
+      `{"classes": [{"side": "left", "name": "V", "glyphs": ["W"]}]}`,
+      removal_of(words("left/V ".repeat(10_001))),
+    ] {
+      expect ann.post("/fonts/1/removals", bad).status() == 400
+      reply = send_plan(ann, `{"steps":[{"remove":{"glyphs":["Z"]}},{"remove":` + bad + "}]}")
+      expect reply.status() == 400 and reply.int_at("step") == 2
+    }
+
+    expect stored_rows() == original and revision_of(ann) == 4
+    expect remove(ann, "left/V ".repeat(10_000)).status() == 200
+  })
 }
 
 // ## Plans against a model

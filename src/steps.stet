@@ -32,8 +32,14 @@ pub data Split is Json { side: Side, class: Name, glyphs: Names, into: Name }
 pub data Move is Json { side: Side, glyphs: Names, to: Name?? }
 type WholeMove = Move where it.to is not none, "must have `to`, which is a class's name or null"
 
-// A letter can go along with the accented characters that are built from it.
-pub data Removal is Json { glyphs: Names }
+// Deletes `glyphs` and every member of `classes` at once, so a letter can go along with the
+// accented characters that are built from it.
+pub data Removal { glyphs: Names?, classes: ClassNames? }
+  where glyphs is not none or classes is not none, "must have `glyphs` or `classes`"
+
+pub Removal is Json { null_is_none = false }
+
+pub type ClassNames = List<ClassName> where 1 <= it.size <= 10_000, "must have 1 to 10000 classes"
 
 // Takes one step, and saves the font that it leaves.
 pub fn make(edit tx: Tx, font: LockedFont, step: Step) -> Outcome {
@@ -48,7 +54,10 @@ pub fn needs_of(steps: [Step]) -> catalog.Needs {
       :create(new) => needs.classes.push(ClassName { side: new.side, name: new.name })
       :merge(merge) => needs.classes.push(ClassName { side: merge.side, name: merge.into })
       :split(split) => needs.classes.push(ClassName { side: split.side, name: split.into })
-      :remove(removal) => for name in removal.glyphs { needs.removed.add(name) }
+      :remove(removal) => {
+        for name in (removal.glyphs else []) { needs.removed.add(name) }
+        if removal.classes is not none { needs.may_remove_any = true }
+      }
       :delete(_) | :move(_) => {}
     }
   }
@@ -120,7 +129,9 @@ fn Move.apply(self, edit grouping: Grouping, known: Catalog) {
 
 // The foreign key base_is_kept would refuse a letter that's in use too, but couldn't say which.
 fn Removal.apply(self, edit grouping: Grouping, known: Catalog) {
-  removed = known.glyph_ids(grouping, @glyphs)
+  removed = @members(:left, grouping, known)
+    + @members(:right, grouping, known)
+    + known.glyph_ids(grouping, @glyphs else [])
   for glyph in removed { grouping.glyphs.swap_remove(glyph) }
   for base in Set.of(removed).keys().sorted_by(glyph => Int(glyph)) {
     accented = known.built_from(base).first_where(glyph => grouping.glyphs.has(glyph)) else continue
@@ -130,4 +141,12 @@ fn Removal.apply(self, edit grouping: Grouping, known: Catalog) {
       [("accented", known.name_of(:glyph(accented))), ("base", known.name_of(:glyph(base)))],
     )
   }
+}
+
+// The members of the classes that it names on this side. Finding them reads the whole grouping, so
+// it's done once for all of those classes, and not at all if there are none.
+fn Removal.members(self, side: Side, grouping: Grouping, known: Catalog) -> List<GlyphId> {
+  named = (@classes else []).filter(class => class.side == side).map(class => class.name)
+  if named.is_empty() { return [] }
+  grouping.members(side, known.class_ids(grouping, side, named))
 }
