@@ -769,6 +769,7 @@ type Change =
   | split
   | move
   | remove
+  | remove_by_class
   | plan
 
 // It has every kind of step, and makes a class that's gone by the end.
@@ -787,6 +788,7 @@ fn Change.send(self, client: TestClient, query: Str = "") -> Reply {
     :split => ("POST", "splits", `{"side":"left","class":"V","glyphs":["W"],"into":"W"}`)
     :move => ("POST", "moves", `{"side":"right","glyphs":["A","Aacute"],"to":"O"}`)
     :remove => ("POST", "removals", `{"glyphs":["A","Aacute","e","o"]}`)
+    :remove_by_class => ("POST", "removals", removal_of(words("left/V right/A e o")))
     :plan => ("POST", "plans", release_plan)
   }
 
@@ -1260,7 +1262,7 @@ test "those are all of the routes that change a font, and all of its lists" {
   with_server(() => {
     routes = scenarios.served_routes().filter(((_, path)) => path.starts_with("/fonts/"))
     changes = routes.filter(((method, path)) => method != "GET" and not path.ends_with("/previews"))
-    expect changes.size == Change.all.size
+    expect changes.size == Change.all.size - 1  // The two kinds of removal share a route.
     reads = routes.filter(((method, _)) => method == "GET").map(((_, path)) => path)
     expect Set.of(reads) == Set.of((lists + ["spacing"]).map(name => "/fonts/:font_id/{name}"))
   })
@@ -1639,6 +1641,7 @@ test "a plan of one step leaves the same font as that step's own route" {
     (Change.split, "split left V W W"),
     (Change.move, "move right O A Aacute"),
     (Change.remove, "remove A Aacute e o"),
+    (Change.remove_by_class, "remove left/V right/A e o"),
   )
 
   expect outcome_of(() => [plan(admin(), step)]).1 == outcome_of(() => [change.send(admin())]).1
@@ -1799,7 +1802,7 @@ fn Export.take_step(edit self, step: Str) -> Text? {
     "merge" => (parts[3..], [], if parts[3..].has(parts[2]) { none } else { parts[2] })
     "split" => ([parts[2]], parts[4..], parts[3])
     "move" => (parts[2..3].filter(class => class != "-"), parts[3..], none)
-    else => ([], parts[1..], none)
+    else => return @take_removal(parts[1..])
   }
 
   if needed.any(class => @members(side, class).is_empty()) { return "404 unknown_class" }
@@ -1819,18 +1822,28 @@ fn Export.take_step(edit self, step: Str) -> Text? {
       if not glyphs.all(glyph => members.has(glyph)) { return "409 not_in_class" }
       @assign(side, glyphs, parts[3])
     }
-    "move" => @assign(side, glyphs, if needed.is_empty() { none } else { parts[2] })
-    else => {
-      if @components.any(((glyph, base)) => glyphs.has(base) and not glyphs.has(glyph)) {
-        return "409 glyph_in_use"
-      }
-
-      for place in ["left", "right"] { @assign(place, glyphs, none) }
-      @glyphs.retain(glyph => not glyphs.has(glyph))
-      @components.retain(((glyph, _)) => not glyphs.has(glyph))
-    }
+    else => @assign(side, glyphs, if needed.is_empty() { none } else { parts[2] })
   }
 
+  none
+}
+
+fn Export.take_removal(edit self, named: [Text]) -> Text? {
+  (classes, glyphs) = classes_and_glyphs(named)
+  if classes.any(class => @members(class.side, class.name).is_empty()) {
+    return "404 unknown_class"
+  }
+
+  if not glyphs.all(glyph => @glyphs.has(glyph)) { return "404 unknown_glyph" }
+
+  removed = glyphs + classes.flat_map(class => @members(class.side, class.name))
+  if @components.any(((glyph, base)) => removed.has(base) and not removed.has(glyph)) {
+    return "409 glyph_in_use"
+  }
+
+  for side in ["left", "right"] { @assign(side, removed, none) }
+  @glyphs.retain(glyph => not removed.has(glyph))
+  @components.retain(((glyph, _)) => not removed.has(glyph))
   none
 }
 
@@ -1841,13 +1854,16 @@ fn random_step(edit rng: random.Rng, glyphs: [Text]) -> Text {
   side = pick(edit rng, ["left", "right"])
   (first, second) = (pick(edit rng, planned_classes), pick(edit rng, planned_classes))
   named = pick_some(edit rng, glyphs, 3).join(" ")
-  match rng.below(16) {
+  match rng.below(20) {
     0..=2 => "create {side} {first} {named}"
     3 => "delete {side} {first}"
     4..=7 => "merge {side} {first} {second} {pick(edit rng, planned_classes)}"
     8..=12 => "split {side} {first} {second} {named}"
     13 | 14 => "move {side} {pick(edit rng, [first, second, "-"])} {named}"
-    else => "remove {pick(edit rng, glyphs)}"
+    15 => "remove {pick(edit rng, glyphs)}"
+    16 => "remove {side}/{first}"
+    17 => "remove {side}/{first} {pick(edit rng, glyphs)}"
+    else => "remove {side}/{first} {pick(edit rng, ["left", "right"])}/{second}"
   }
 }
 
