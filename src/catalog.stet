@@ -86,8 +86,18 @@ pub fn Catalog.name_of(self, party: Party) -> Str { @names[party] }
 // The glyphs that were built directly from one that may be removed. Some may have gone since.
 pub fn Catalog.built_from(self, base: GlyphId) -> [GlyphId] { @accented.get(base) else return [] }
 
+// The id that was loaded for a name, whether or not that glyph or class still exists.
+pub spec fn Catalog.glyph_named(self, name: Text) -> GlyphId? { @glyphs.get(name) }
+pub spec fn Catalog.class_named(self, name: ClassName) -> ClassId? { @classes.get(name) }
+
 // The id for each of `wanted`, in the same order. Fails with 404 if one doesn't exist.
 pub fn Catalog.glyph_ids(self, grouping: Grouping, wanted: [Name]) -> List<GlyphId> {
+  claim if succeeds {
+    every id: GlyphId {
+      result.has(id) == any name in wanted { @glyph_named(name) == id }
+    }
+  }
+
   wanted.map(name => {
     if @glyphs.get(name) is some(id) and grouping.glyphs.has(id) { return id }
     fail refusals.unknown_glyph(name)
@@ -96,6 +106,12 @@ pub fn Catalog.glyph_ids(self, grouping: Grouping, wanted: [Name]) -> List<Glyph
 
 // The same for classes.
 pub fn Catalog.class_ids(self, grouping: Grouping, side: Side, wanted: [Name]) -> List<ClassId> {
+  claim if succeeds {
+    every id: ClassId {
+      result.has(id) == any name in wanted { @class_named(ClassName { side, name }) == id }
+    }
+  }
+
   existing = grouping.classes(side)
   wanted.map(name => {
     if @classes.get(ClassName { side, name }) is some(id) and existing.has(id) { return id }

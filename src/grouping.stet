@@ -59,6 +59,10 @@ pub fn Grouping.classes(self, side: Side) -> Set<ClassId> {
 
 // The glyphs that are in any of these classes.
 pub fn Grouping.members(self, side: Side, classes: [ClassId]) -> List<GlyphId> {
+  claim every glyph: GlyphId {
+    result.has(glyph) == (@class_of(side, glyph) is some(class) and classes.has(class))
+  }
+
   wanted = Set.of(classes)
   @glyphs.keys().filter(glyph => @class_of(side, glyph) is some(class) and wanted.has(class))
 }
@@ -86,5 +90,20 @@ pub fn Grouping.assign(edit self, side: Side, moved: [GlyphId], class: ClassId?)
       :left => @glyphs[glyph].left = class
       :right => @glyphs[glyph].right = class
     }
+  }
+}
+
+// Takes these glyphs out of the font, and so out of their classes.
+pub fn Grouping.remove(edit self, removed: [GlyphId]) {
+  claim every glyph: GlyphId {
+    @glyphs.get(glyph) == if removed.has(glyph) { none } else { (old @glyphs).get(glyph) }
+  }
+
+  for at, glyph in removed {
+    invariant every other: GlyphId {
+      @glyphs.get(other) == if removed[..at].has(other) { none } else { (old @glyphs).get(other) }
+    }
+
+    @glyphs.swap_remove(glyph)
   }
 }

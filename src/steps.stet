@@ -129,10 +129,39 @@ fn Move.apply(self, edit grouping: Grouping, known: Catalog) {
 
 // The foreign key base_is_kept would refuse a letter that's in use too, but couldn't say which.
 fn Removal.apply(self, edit grouping: Grouping, known: Catalog) {
+  // It deletes all of the glyphs that it names, and no others.
+  claim if succeeds {
+    every glyph: GlyphId {
+      grouping.glyphs.has(glyph)
+        == ((old grouping).glyphs.has(glyph) and not @names_glyph(glyph, old grouping, known))
+    }
+  }
+
+  // A glyph that stays is in the classes that it was in.
+  claim every side: Side, glyph: GlyphId {
+    if grouping.glyphs.has(glyph) {
+      grouping.class_of(side, glyph) == (old grouping).class_of(side, glyph)
+    }
+  }
+
+  // No class that it names has a member left.
+  claim if succeeds {
+    every side: Side, glyph: GlyphId { not @names_class_of(side, glyph, grouping, known) }
+  }
+
+  // No glyph that stays has lost one of the components that were loaded.
+  claim if succeeds {
+    every base: GlyphId {
+      if (old grouping).glyphs.has(base) and not grouping.glyphs.has(base) {
+        every accented in known.built_from(base) { not grouping.glyphs.has(accented) }
+      }
+    }
+  }
+
   removed = @members(:left, grouping, known)
     + @members(:right, grouping, known)
     + known.glyph_ids(grouping, @glyphs else [])
-  for glyph in removed { grouping.glyphs.swap_remove(glyph) }
+  grouping.remove(removed)
   for base in Set.of(removed).keys().sorted_by(glyph => Int(glyph)) {
     accented = known.built_from(base).first_where(glyph => grouping.glyphs.has(glyph)) else continue
     fail error.with_sentence(
@@ -146,7 +175,32 @@ fn Removal.apply(self, edit grouping: Grouping, known: Catalog) {
 // The members of the classes that it names on this side. Finding them reads the whole grouping, so
 // it's done once for all of those classes, and not at all if there are none.
 fn Removal.members(self, side: Side, grouping: Grouping, known: Catalog) -> List<GlyphId> {
+  claim if succeeds {
+    every glyph: GlyphId {
+      result.has(glyph) == @names_class_of(side, glyph, grouping, known)
+    }
+  }
+
   named = (@classes else []).filter(class => class.side == side).map(class => class.name)
   if named.is_empty() { return [] }
   grouping.members(side, known.class_ids(grouping, side, named))
+}
+
+// Whether it names this glyph, by its own name or by a class's.
+spec fn Removal.names_glyph(self, glyph: GlyphId, grouping: Grouping, known: Catalog) -> Bool {
+  (@glyphs is some(named) and any name in named { known.glyph_named(name) == glyph })
+    or @names_class_of(:left, glyph, grouping, known)
+    or @names_class_of(:right, glyph, grouping, known)
+}
+
+spec fn Removal.names_class_of(
+  self,
+  side: Side,
+  glyph: GlyphId,
+  grouping: Grouping,
+  known: Catalog,
+) -> Bool {
+  @classes is some(named)
+    and grouping.class_of(side, glyph) is some(id)
+    and any class in named { class.side == side and known.class_named(class) == id }
 }
