@@ -99,11 +99,5 @@ pub fn Grouping.remove(edit self, removed: [GlyphId]) {
     @glyphs.get(glyph) == if removed.has(glyph) { none } else { (old @glyphs).get(glyph) }
   }
 
-  for at, glyph in removed {
-    invariant every other: GlyphId {
-      @glyphs.get(other) == if removed[..at].has(other) { none } else { (old @glyphs).get(other) }
-    }
-
-    @glyphs.swap_remove(glyph)
-  }
+  for glyph in removed { @glyphs.swap_remove(glyph) }
 }
