@@ -185,5 +185,29 @@ pub Migrations is db.Schema {
       "drop_right_class_index",
       "drop index concurrently if exists kerning_record_right_class_idx",
     ).ignorable(),
+
+    // The same goes for glyphs, of which one removal can delete thousands.
+    db.step(
+      "index_record_by_left_glyph",
+      """
+        create index concurrently if not exists record_by_left_glyph
+        on kerning_record (left_glyph, font_id) where left_glyph is not null
+        """,
+    ).ignorable(),
+    db.step(
+      "index_record_by_right_glyph",
+      """
+        create index concurrently if not exists record_by_right_glyph
+        on kerning_record (right_glyph, font_id) where right_glyph is not null
+        """,
+    ).ignorable(),
+    db.step(
+      "drop_left_glyph_index",
+      "drop index concurrently if exists kerning_record_left_glyph_idx",
+    ).ignorable(),
+    db.step(
+      "drop_right_glyph_index",
+      "drop index concurrently if exists kerning_record_right_glyph_idx",
+    ).ignorable(),
   ]
 }

@@ -1,12 +1,13 @@
 #!/usr/bin/env python3
-"""Removes 10,000 classes by name from the largest font, at once and in a plan of 1,000 steps.
+"""Removes 10,000 classes by name from the largest font, and previews that in 1,000 steps.
 
-It needs what largest.py does.
+It needs what largest.py does. The removal takes seconds, or else minutes, if Postgres reads all of
+the font's records for each glyph.
 """
-import sys
+import sys, time
 
 sys.dont_write_bytecode = True
-from largest import RECORDS, call, kern, names, new_font, running_server
+from largest import GLYPHS, RECORDS, call, kern, names, new_font, rng, running_server
 
 with running_server():
     font = new_font("Full", [
@@ -16,7 +17,8 @@ with running_server():
     for at in range(0, len(classes), 1000):
         steps = [{"create": {**each, "glyphs": [each["name"]]}} for each in classes[at:at + 1000]]
         call("POST", f"{font}/plans", {"steps": steps})
-    assert kern(font, {(left, right): 5 for left in names[:400] for right in names[:500]})["records"] == RECORDS
+    pairs = [divmod(number, GLYPHS) for number in rng.sample(range(GLYPHS * GLYPHS), RECORDS)]
+    assert kern(font, {(names[left], names[right]): 5 for left, right in pairs})["records"] == RECORDS
 
     # Each glyph is built from those before it, so they can only go from the last.
     assert call("POST", f"{font}/removals", {"classes": classes[:-1]}, 409)["code"] == "glyph_in_use"
@@ -28,6 +30,8 @@ with running_server():
     preview = call("POST", f"{font}/previews", {"steps": steps})
     assert (len(preview["classes"]), preview["discarded"], preview["records"]) == (len(classes), RECORDS, 0)
 
+    began = time.monotonic()
     reply = call("POST", f"{font}/removals", {"classes": classes})
+    assert time.monotonic() - began < 60
     assert reply == {"written": 0, "discarded": RECORDS, "records": 0}
     assert call("GET", f"{font}/glyphs")["items"] == call("GET", f"{font}/classes")["items"] == []
