@@ -32,3 +32,38 @@ All of it ran on the built program and Postgres 15, with two copies of the serve
 - **Should a removal ever add records, or be refused for having too many?** Take a left class L of a, b, c and x, a right class R of p, q and r, and the records @L, @R, -40; a, @R, -10; and @L, p, -10. Removing x turns those three records into four, since L's values are chosen afresh. If the font has 200,000 records, the removal is 409 `too_many_records`, though the records that it has would keep every spacing. In 2,500 random fonts with two classes of about 60, removing one glyph added records in 90, and at worst took 69 to 107. NOTES.md allows this.
 - **Should an upload have a time limit?** The three uploads of bug 1 do the same with a token that's still good. NOTES.md says that the other changes wait, but they're refused after 30 s, for as long as the uploads last.
 - **Should replacing a token stop its previews at once?** Of 28 large previews that were under way, 12 were still answered with the font's data, up to 22 s after the token was replaced. The rest got 401.
+
+## 2027-01-09, of 51877fd
+Two more bugs, both of which hold up work. I found no wrong spacing, lost data or panic. The code is as it was for the review above, so its two bugs are still open.
+
+### What I tried
+I looked where that review didn't, on the built program and Postgres 15.
+- Databases that have been in use: one to six fonts of 400 to 800 glyphs, with their classes deleted and made again, and with vacuums and small edits in between.
+- Several busy fonts at once, and 300 previews at once, with lookups and changes to another font meanwhile.
+- 900 plans on two servers while their database connections were cut at random, each retried under its key. Each was made once, and every pair kept its spacing.
+- An upgrade from the build at 8b02284, killed 3 s after it began and then started on two servers at once, with a repeat of a change from before it.
+- One key on another font, route, body or account, and 30 times at once. A `next` on another list or server. NULs and half surrogates in names, repeated JSON keys, and fields that look like a step's path.
+- The longest names in 20,000 classes, a reply of 3.6 MB and its repeat, and one class of 10,000 on each side with 200,000 scattered records.
+
+### Bugs
+**1. Deleting the classes of an ordinary font can lock it for three minutes, and then fail.** Unlike bug 2 above, this happens after Postgres has taken its statistics, and waiting beforehand doesn't help. It needs no SQL by hand.
+- Input, on an empty database, one request at a time:
+  1. Add a font with the glyphs g0 to g399. Send the 80,000 records gI, gJ, -40 for which I + J is even.
+  2. By one plan, create the classes c0 to c9 on each side, with gI in the class of I's last digit. That leaves 50 records.
+  3. Wait 130 s, in which Postgres vacuums and analyzes the records by itself.
+  4. Move g0 on the left to c2 and back to c0, five times over.
+  5. Send a plan that deletes all 20 classes, as a designer would to get plain pairs again.
+- Right answer: 200 with 80,000 records written, in about 1.5 s, which it takes if step 4 is left out. Its preview gives that answer in 0.03 s.
+- What it did: 503, "it can't be done now", after 180 s, with nothing saved. Another change to the font waited 175 s behind it. A retry then worked.
+- With 40 moves in step 4, it failed three times running, which was nine minutes, and I stopped there. With another 130 s of waiting after those moves, it failed twice and then worked.
+- It also happened in a font of 500 glyphs, 25 classes a side and about 290 records, whose classes had been deleted and made again. It didn't in databases that had about 1,100 or 8,600 records left in all.
+
+**2. When five fonts have changes waiting, lookups in every other font wait too.**
+- Input: add README.md's Alder, and five fonts of 440 glyphs. To each of the five, send three `POST /records` at once, each with all 193,600 pairs. Meanwhile, keep asking for Alder's `GET /spacing?left=V&right=o`.
+- Right answer: each lookup at once. NOTES.md's rule 10 says that a read never waits for a change's locks. The slowest took 0.02 s with one such import for each of the five fonts, and 0.14 s with three for each of four.
+- What it did: the slowest took 7 s, 17 s and 15 s in three runs. In the two where I looked, nine changes were waiting for their fonts' locks. In the other, I also changed Alder, and that waited as long. `/healthz` said 200 throughout.
+- The size of the changes isn't what matters. I held five fonts' rows for 20 s from psql, and sent three empty batches to each. The lookup then took 19 s, against 0.01 s with four fonts.
+
+### For the owner to decide
+- **Should renaming a class leave its records alone?** Take a left class V of V and W, and the records @V, o, -40 and W, o, -10. Splitting both glyphs into Vee, which NOTES.md calls renaming, leaves @Vee, o, -10 and V, o, -40. The spacing is the same, but the designer's exception has become the class's value. NOTES.md allows this, since a class is known by its name.
+- **Should a lookup take `?revision=`, or refuse it?** With Alder at revision 4, `GET /spacing?left=V&right=o&revision=0` is 200, and its reply has no revision. Every list, preview and change gives 409 there, so a reviewer could think that they'd checked the revision that they named.
