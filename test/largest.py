@@ -8,6 +8,7 @@ import contextlib, json, os, random, subprocess, sys, time, urllib.error, urllib
 
 GLYPHS, RECORDS = 10_000, 200_000
 TOKEN = "a token for this script alone"
+TABLES = "glyph, component, kerning_class, class_member, kerning_record"
 rng = random.Random(1)
 names = [f"g{number}".ljust(63, "_") for number in range(GLYPHS)]
 
@@ -150,16 +151,25 @@ def ordinary_font():
     check(font, dict(rng.sample(list(expected.items()), 50)))
 
 
+def psql(statement):
+    command = ["psql", os.environ["DATABASE_URL"], "-qAtc", statement]
+    return subprocess.run(command, check=True, stdout=subprocess.PIPE, text=True).stdout
+
+
 def take_statistics():
     """A font that's imported after this used to look empty, and took minutes to list."""
     new_font("Earlier", [{"name": name, "components": names[:at][-1:]} for at, name in enumerate(names[:1000])])
-    tables = "glyph, component, kerning_class, class_member, kerning_record"
-    subprocess.run(["psql", os.environ["DATABASE_URL"], "-qc", f"analyze {tables}"], check=True)
+    psql(f"analyze {TABLES}")
 
 
 @contextlib.contextmanager
-def running_server():
-    server = subprocess.Popen([os.environ["PROGRAM"]], env={**os.environ, "ADMIN_TOKEN": TOKEN})
+def running_server(schema="public", **settings):
+    """Another schema is as good as another empty database. `psql` uses the last server's."""
+    os.environ["PGOPTIONS"] = f"-c search_path={schema} -c client_min_messages=warning"
+    psql(f"create schema if not exists {schema}")
+    url = os.environ["DATABASE_URL"]
+    settings["DATABASE_URL"] = f"{url}{'&' if '?' in url else '?'}schema={schema}"
+    server = subprocess.Popen([os.environ["PROGRAM"]], env={**os.environ, "ADMIN_TOKEN": TOKEN, **settings})
     try:
         for _ in range(300):
             try:
@@ -171,6 +181,13 @@ def running_server():
     finally:
         server.terminate()
         server.wait()
+
+
+@contextlib.contextmanager
+def within(seconds):
+    began = time.monotonic()
+    yield
+    assert (took := time.monotonic() - began) < seconds, f"it took {took:.1f} s"
 
 
 if __name__ == "__main__":
