@@ -47,6 +47,15 @@ def kern(font, values, status=200):
     return call("POST", f"{font}/records", {"records": records}, status)
 
 
+def add_alder():
+    """README.md's font before the merge."""
+    font = new_font("Alder", [{"name": name} for name in "VWYo"])
+    add_class(font, "left", "V", ["V", "W"])
+    add_class(font, "left", "Y", ["Y"])
+    kern(font, {("@V", "o"): -40, ("@Y", "o"): -90})
+    return font
+
+
 def check(font, values):
     for (left, right), value in values.items():
         assert call("GET", f"{font}/spacing?left={left}&right={right}")["spacing"] == value
@@ -154,6 +163,17 @@ def ordinary_font():
 def psql(statement):
     command = ["psql", os.environ["DATABASE_URL"], "-qAtc", statement]
     return subprocess.run(command, check=True, stdout=subprocess.PIPE, text=True).stdout
+
+
+def work_done():
+    """How many rows and index pages Postgres has read in all. The server has to have stopped, since
+    a connection may only report those as it closes."""
+    while psql("select 1 from pg_stat_activity where datname = current_database() and pid <> pg_backend_pid() and backend_type = 'client backend'"):
+        time.sleep(0.05)
+    return int(psql("""
+        select sum(seq_tup_read + idx_tup_fetch + idx_blks_hit + idx_blks_read)
+        from pg_stat_user_tables tables join pg_statio_user_tables using (relid)
+        where tables.schemaname = current_schema()"""))
 
 
 def take_statistics():
