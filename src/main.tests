@@ -2269,3 +2269,26 @@ test "the database itself refuses a class on the wrong side, and another font's 
     for (statement, constraint) in refusals { expect broken_constraint(statement) == constraint }
   })
 }
+
+// A key is a font and an id, and is looked up in both of its tables. With the wrong statistics,
+// Postgres may choose any index that has one of its columns, unless that has a condition on
+// another. This has each key with no index that goes straight to its id, or with a choice that
+// doesn't.
+const slow_keys: Sql = """
+  with lookup as (
+    select conname, conrelid as owner, conkey as key from pg_constraint where contype = 'f'
+    union all select conname, confrelid, confkey from pg_constraint where contype = 'f')
+  select conname || ' in ' || owner::regclass
+  from lookup left join pg_index on indrelid = owner and indkey::int2[] && key and (
+    indpred is null or exists (
+      select from pg_attribute where attrelid = owner and attnum = any(key)
+        and strpos(pg_get_expr(indpred, owner), '(' || attname || ' ') > 0))
+  where cardinality(key) > 1
+  group by conname, owner
+  having bool_and(indkey[0] = key[2] or (indkey[0] = key[1] and indkey[1] = key[2])) is not true
+  order by 1
+  """
+
+test "no foreign key, even one that's added later, can be checked by reading a whole font" {
+  with_server(() => { expect test_db.rows(slow_keys) == [] })
+}
