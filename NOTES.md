@@ -17,6 +17,7 @@
 14. A change that names a revision is only ever made to the font at that revision, whoever else is working.
 15. Once a removal is accepted, no member of a class that it named is left in the font.
 16. A removal deletes only the glyphs that it named, by their own names or by their class.
+17. A request takes about as long whatever the database held before, and whenever it was last vacuumed or analyzed.
 
 ## Other rules
 - The record that decides a pair is the first of: letter with letter, left letter with right class, left class with right letter, class with class. With no record, the spacing is 0.

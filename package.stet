@@ -17,7 +17,7 @@ limits src/main.stet
   only src/store may use src/access.LockedFont.members, src/access.LockedFont.records
 
   // A reorganization's handler can't write records of its own, which no proof would cover.
-  only src/records may use src/store.put_records, src/store.delete_records
+  only src/records may use src/store.put_records, src/store.delete_record
 
   // A route can only change a font through revisions.change, which raises its revision.
   only src/revisions may use src/access.FontChanger.font, src/access.FontChanger.row

@@ -12,6 +12,7 @@ import server/owned
 import server/row_ids { Id }
 import server/tables
 import server/verbs
+import ./planner
 import ./revisions { Expected }
 
 // ## Callers
@@ -137,6 +138,7 @@ data InFont { font_id: Int }
 
 // Every account works for the one foundry, so there's no membership to check.
 fn find_font(edit tx: Tx, id: Int) -> OpenFont {
+  planner.restrict(edit tx)
   found = error.found(tx.one<Int>("select id from {Fonts.rows()} where id = {id}"))
   OpenFont { id: found, tenant: owned.any_tenant<Font>("{found}") }
 }
@@ -235,5 +237,11 @@ Records is tables.OfTenant {
   tenant_column = "font_id"
 }
 
-pub fn OpenFont.records(self) -> sql.Rows<Records> { Records.readable(@tenant) }
-pub fn LockedFont.records(self) -> sql.Writable<Records> { Records.writable(@open.tenant) }
+// Every id is above 0. Saying so lets a statement use the index of a font's pairs.
+pub fn OpenFont.records(self) -> sql.Rows<Records> {
+  Records.readable(@tenant).where("left_id > 0")
+}
+
+pub fn LockedFont.records(self) -> sql.Writable<Records> {
+  Records.writable(@open.tenant).where("left_id > 0")
+}

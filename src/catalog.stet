@@ -28,7 +28,11 @@ pub type Catalog {
 
 // Each class that may be created gets a row. store.regroup deletes those that end with no members.
 pub fn for_change(edit tx: Tx, font: LockedFont, needs: Needs) -> Catalog {
-  _ = tx.insert_all(font.classes(), needs.classes, on_conflict: "(font_id, side, name) do nothing")
+  _ = tx.insert_all(
+    font.classes(),
+    needs.classes,
+    on_conflict: "(font_id, side, name) where name is not null do nothing",
+  )
   load(edit tx, font.open, needs)
 }
 

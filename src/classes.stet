@@ -35,10 +35,9 @@ fn list_classes(
   classes: sql.Rows<Class> = """
     select class.side, class.name,
       array(
-        select glyph.name from {font.members()} member
-        join {font.glyphs()} glyph on glyph.id = member.glyph_id
-        where member.class_id = class.id order by glyph.name) as glyphs
-    from {font.classes()} class
+        select (select glyph.name from {font.glyphs()} glyph where glyph.id = member.glyph_id)
+        from {font.members()} member where member.class_id = class.id order by 1) as glyphs
+    from {font.classes()} class where class.name > '' -- for the index of names
     """
   revisions.page(
     edit tx,

@@ -209,5 +209,86 @@ pub Migrations is db.Schema {
       "drop_right_glyph_index",
       "drop index concurrently if exists kerning_record_right_glyph_idx",
     ).ignorable(),
+
+    // Statistics can say that a table is empty, and then all indexes look alike, however they're
+    // ordered. So a foreign key's check mustn't have a choice. Each condition here is true of every
+    // row, but keeps its index from any statement that doesn't compare that column.
+    db.step(
+      "index_only_glyph_names",
+      """
+        create unique index concurrently if not exists glyph_names
+        on glyph (font_id, name) where name is not null
+        """,
+    ).ignorable(),
+    db.step(
+      "index_only_class_names",
+      """
+        create unique index concurrently if not exists class_names
+        on kerning_class (font_id, side, name) where name is not null
+        """,
+    ).ignorable(),
+    db.step(
+      "index_only_component_glyphs",
+      """
+        create unique index concurrently if not exists component_glyphs
+        on component (glyph_id, font_id, base_id) where glyph_id is not null
+        """,
+    ).ignorable(),
+    db.step(
+      "index_only_component_bases",
+      """
+        create index concurrently if not exists component_bases
+        on component (base_id, font_id) where base_id is not null
+        """,
+    ).ignorable(),
+    db.step(
+      "index_only_member_glyphs",
+      """
+        create unique index concurrently if not exists member_glyphs
+        on class_member (glyph_id, font_id, side) where glyph_id is not null
+        """,
+    ).ignorable(),
+    db.step(
+      "index_only_member_classes",
+      """
+        create index concurrently if not exists member_classes
+        on class_member (class_id, font_id) where class_id is not null
+        """,
+    ).ignorable(),
+    db.step(
+      "index_only_record_pairs",
+      """
+        create unique index concurrently if not exists record_pairs
+        on kerning_record (font_id, left_is_class, left_id, right_is_class, right_id)
+        where left_id is not null
+        """,
+    ).ignorable(),
+
+    // Those replace these. An older build's `on conflict` needs the old keys, so it mustn't start.
+    // Without a primary key, a table needs a replica identity if it's ever published.
+    db.step("drop_glyph_by_name", "drop index concurrently if exists glyph_by_name").ignorable(),
+    db.step(
+      "drop_class_name_key",
+      "alter table kerning_class drop constraint kerning_class_font_id_side_name_key",
+    ).block_rollback(),
+    db.step(
+      "drop_component_keys",
+      """
+        alter table component drop constraint component_pkey, replica identity full;
+        drop index component_by_base
+        """,
+    ),
+    db.step(
+      "drop_member_keys",
+      """
+        alter table class_member drop constraint one_class_on_each_side, replica identity full;
+        alter index member_glyphs rename to one_class_on_each_side;
+        drop index member_by_class
+        """,
+    ),
+    db.step(
+      "drop_record_key",
+      "alter table kerning_record drop constraint kerning_record_pkey, replica identity full",
+    ),
   ]
 }

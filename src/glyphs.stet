@@ -34,10 +34,9 @@ fn list_glyphs(
   glyphs: sql.Rows<Glyph> = """
     select glyph.name,
       array(
-        select base.name from {font.components()} part
-        join {font.glyphs()} base on base.id = part.base_id
-        where part.glyph_id = glyph.id order by base.name) as components
-    from {font.glyphs()} glyph
+        select (select base.name from {font.glyphs()} base where base.id = part.base_id)
+        from {font.components()} part where part.glyph_id = glyph.id order by 1) as components
+    from {font.glyphs()} glyph where glyph.name > '' -- for the index of names
     """
   revisions.page(edit tx, font, expected, same => same.page<Glyph>(glyphs, "name", paging.page()))
 }
@@ -102,7 +101,9 @@ fn add_components(edit tx: Tx, font: LockedFont, glyphs: [NewGlyph]) {
 
 fn refuse_cycles(edit tx: Tx, font: OpenFont) {
   glyphs = tx.all<GlyphId>("select id from {font.glyphs()}")
-  links = tx.all<ComponentRow>("select glyph_id, base_id from {font.components()}")
+  links = tx.all<ComponentRow>(
+    "select glyph_id, base_id from {font.components()} where glyph_id = any({glyphs})"
+  )
   order = graph.dependency_order(glyphs, links.map(link => (link.glyph_id, link.base_id)))
   if order is :cycle(cycle) {
     name = row.required(tx.one<Text>("select name from {font.glyphs()} where id = {cycle[0]}"))

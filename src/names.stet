@@ -24,10 +24,15 @@ pub type PartyName = Text
 data NamedClass is Row { id: ClassId, name: Text }
 data NamedGlyph is Row { id: GlyphId, name: Text }
 
+// For `= any`, Postgres may compare each of the font's names with each of these. So many are
+// joined.
+fn is_one_of(names: Set<Text>) -> sql.Fragment<Name> {
+  if names.size <= 16 { "name = any({names})" } else { "name in (select unnest({names}::text[]))" }
+}
+
 // Has an id for each of `names`, or fails with 404.
 pub fn glyph_ids(edit tx: Tx, font: OpenFont, names: [Text]) -> Map<Text, GlyphId> {
-  wanted = Set.of(names)
-  rows = tx.all<NamedGlyph>("select id, name from {font.glyphs()} where name = any({wanted})")
+  rows = tx.all<NamedGlyph>("select id, name from {font.glyphs()} where {is_one_of(Set.of(names))}")
   ids = Map.of(rows, row => (copy row.name, row.id))
   if names.first_where(name => not ids.has(name)) is some(name) {
     fail refusals.unknown_glyph(name)
@@ -42,9 +47,9 @@ pub fn glyph_id(edit tx: Tx, font: OpenFont, name: Str) -> GlyphId {
 
 // Has an id for each of `names`, or fails with 404.
 fn class_ids(edit tx: Tx, font: OpenFont, side: Side, names: [Text]) -> Map<Text, ClassId> {
-  rows = tx.all<NamedClass>("""
-    select id, name from {font.classes()} where side = {side} and name = any({Set.of(names)})
-    """)
+  rows = tx.all<NamedClass>(
+    "select id, name from {font.classes()} where side = {side} and {is_one_of(Set.of(names))}"
+  )
   ids = Map.of(rows, row => (copy row.name, row.id))
   if names.first_where(name => not ids.has(name)) is some(name) {
     fail refusals.unknown_class(name)
@@ -81,15 +86,18 @@ pub fn party_names(edit tx: Tx, font: OpenFont, wanted: [Party]) -> Map<Party, T
     }
   }
 
+  named_glyphs = tx.all<NamedGlyph>("""
+    select wanted.id, (select name from {font.glyphs()} where id = wanted.id)
+    from unnest({glyphs}::bigint[]) wanted (id)
+    """)
+  named_classes = tx.all<NamedClass>("""
+    select wanted.id, (select name from {font.classes()} where id = wanted.id)
+    from unnest({classes}::bigint[]) wanted (id)
+    """)
+
   var names = Map<Party, Text>()
-  for row in tx.all<NamedGlyph>("select id, name from {font.glyphs()} where id = any({glyphs})") {
-    names[:glyph(row.id)] = row.name
-  }
-
-  for row in tx.all<NamedClass>("select id, name from {font.classes()} where id = any({classes})") {
-    names[:class(row.id)] = "@{row.name}"
-  }
-
+  for row in named_glyphs { names[:glyph(row.id)] = row.name }
+  for row in named_classes { names[:class(row.id)] = "@{row.name}" }
   names
 }
 

@@ -7,6 +7,7 @@ import server/verbs { Verbs }
 import ./access { LockedFont, OpenFont }
 import ./catalog { Catalog }
 import ./grouping { Grouping }
+import ./planner
 import ./refusals
 import ./reports { Report }
 import ./revisions { Expected }
@@ -48,13 +49,14 @@ fn make_plan(font: LockedFont, edit tx: Tx, plan: Plan) -> Report {
 // preview holds up nobody.
 fn preview_plan(font: OpenFont, request: http.Request, expected: Expected, plan: Plan) -> Report {
   revisions.refuse_other_parameters(request)
-  (revision, known, before) = db.snapshot(
-    tx => (
+  (revision, known, before) = db.snapshot(tx => {
+    planner.restrict(edit tx)
+    (
       revisions.current(edit tx, font, expected),
       catalog.for_preview(edit tx, font, steps.needs_of(plan.steps)),
       store.load(edit tx, font),
     )
-  )
+  })
 
   request.compute(() => {
     var grouping = copy before.grouping

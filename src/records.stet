@@ -94,7 +94,7 @@ fn delete_record(font: LockedFont, edit tx: Tx, left: PartyName, right: PartyNam
     right: names.parties(edit tx, font.open, :right, [right])[0],
   }
 
-  if store.delete_records(edit tx, font, [pair]) == 0 {
+  if not store.delete_record(edit tx, font, pair) {
     fail error.new(404, "That pair has no record.", code: "unknown_record")
   }
 }

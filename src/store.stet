@@ -7,6 +7,7 @@ import server/row
 import ./access { LockedFont, OpenFont }
 import ./grouping { ClassId, GlyphId, Grouping, Membership, Party, Side }
 import ./kerning { Difference, Kerning, Pair, Records, Spacing }
+import ./planner
 import ./reorganize
 
 pub const max_records = 200_000
@@ -67,12 +68,13 @@ fn party_of(is_class: Bool, id: Int) -> Party {
 
 fn records_of(rows: [RecordRow]) -> Records { Map.of(rows, row => (row.pair.to_pair(), row.value)) }
 
-fn is_one_of(pairs: [Pair]) -> sql.Fragment<RecordRow> {
+fn table_of(pairs: [Pair]) -> sql.Rows<PairRow> {
   rows = pairs.map(pair => PairRow.of(pair))
   """
-    ({pair_columns}) in (select * from unnest(
+    select * from unnest(
       {rows.map(row => row.left_is_class)}::boolean[], {rows.map(row => row.left_id)}::bigint[],
-      {rows.map(row => row.right_is_class)}::boolean[], {rows.map(row => row.right_id)}::bigint[]))
+      {rows.map(row => row.right_is_class)}::boolean[], {rows.map(row => row.right_id)}::bigint[]
+    ) pair ({pair_columns})
     """
 }
 
@@ -83,7 +85,12 @@ pub fn load(edit tx: Tx, font: OpenFont) -> Kerning {
 }
 
 fn load_all_records(edit tx: Tx, font: OpenFont) -> Records {
-  records_of(tx.all<RecordRow>("select {pair_columns}, value from {font.records()}"))
+  records_of(
+    planner.in_stored_order(
+      edit tx,
+      same => same.all<RecordRow>("select {pair_columns}, value from {font.records()}"),
+    )
+  )
 }
 
 fn load_grouping(edit tx: Tx, font: OpenFont) -> Grouping {
@@ -92,9 +99,13 @@ fn load_grouping(edit tx: Tx, font: OpenFont) -> Grouping {
 
 // The records of those of these pairs that have one.
 fn load_records(edit tx: Tx, font: OpenFont, pairs: [Pair]) -> Records {
-  records_of(
-    tx.all<RecordRow>("select {pair_columns}, value from {font.records()} where {is_one_of(pairs)}")
-  )
+  // The limit keeps this from becoming a join, which would read all of the font's records.
+  records_of(tx.all<RecordRow>("""
+    select found.* from {table_of(pairs)} wanted, lateral (
+      select {pair_columns}, value from {font.records()}
+      where ({pair_columns}) = (wanted.left_is_class, wanted.left_id, wanted.right_is_class, wanted.right_id)
+      limit 1) found
+    """))
 }
 
 // Just these two glyphs, and the records that apply to them as a pair.
@@ -110,8 +121,8 @@ pub fn page_of_records(
   font: OpenFont,
   wanted: db.PageRequest,
 ) -> Page<(Pair, Spacing)> {
-  page =
-    tx.page<RecordRow>(font.records(), "left_is_class, left_id, right_is_class, right_id", wanted)
+  rows: sql.Rows<RecordRow> = "select {pair_columns}, value from {font.records()}"
+  page = tx.page<RecordRow>(rows, "left_is_class, left_id, right_is_class, right_id", wanted)
   Page { items: page.items.map(row => (row.pair.to_pair(), row.value)), next: page.next }
 }
 
@@ -123,17 +134,31 @@ pub fn put_records(edit tx: Tx, font: LockedFont, records: Records) -> Int {
   _ = tx.insert_all(
     font.records(),
     rows,
-    on_conflict: "(left_is_class, left_id, right_is_class, right_id) do update set value = excluded.value",
+    on_conflict: "(left_is_class, left_id, right_is_class, right_id) where left_id is not null do update set value = excluded.value",
   )
 
-  count = row.required(tx.one<Int>("select count(*) from {font.records()}"))
+  count = row.required(
+    planner.in_stored_order(edit tx, same => same.one<Int>("select count(*) from {font.records()}"))
+  )
   if count > max_records { fail too_many_records() }
   count
 }
 
-// Returns how many of them there were.
-pub fn delete_records(edit tx: Tx, font: LockedFont, pairs: [Pair]) -> Int {
-  tx.execute_and_count("delete from {font.records()} where {is_one_of(pairs)}")
+// Returns whether there was one.
+pub fn delete_record(edit tx: Tx, font: LockedFont, pair: Pair) -> Bool {
+  PairRow { left_is_class, left_id, right_is_class, right_id } = PairRow.of(pair)
+  deleted = tx.execute_and_count("""
+    delete from {font.records()}
+    where ({pair_columns}) = ({left_is_class}, {left_id}, {right_is_class}, {right_id})
+    """)
+  deleted > 0
+}
+
+fn delete_records(edit tx: Tx, font: LockedFont, pairs: [Pair]) {
+  if pairs.is_empty() { return }
+  _ = planner.in_stored_order(edit tx, same => same.execute_and_count("""
+    delete from {font.records()} where ({pair_columns}) in (select * from {table_of(pairs)})
+    """))
 }
 
 // ## Regrouping
@@ -222,7 +247,7 @@ fn save(edit tx: Tx, font: LockedFont, regrouped: Regrouped) {
   proved require regrouped.difference.turns(regrouped.before.records, regrouped.after.records)
 
   Regrouped { before, after, difference } = regrouped
-  _ = delete_records(edit tx, font, difference.discarded)
+  delete_records(edit tx, font, difference.discarded)
   records = put_records(edit tx, font, difference.written)
   for side in Side.all {
     save_members(edit tx, font, side, before.grouping, after.grouping)
@@ -231,12 +256,12 @@ fn save(edit tx: Tx, font: LockedFont, regrouped: Regrouped) {
   removed = before.grouping.glyphs.keys().filter(glyph => not after.grouping.glyphs.has(glyph))
   if not removed.is_empty() {
     tx.execute("delete from {font.components()} where glyph_id = any({removed})")
-    tx.execute("delete from {font.glyphs()} where id = any({removed})")
+    tx.execute("delete from {font.glyphs()} where id in (select unnest({removed}::bigint[]))")
   }
 
   tx.execute("""
     delete from {font.classes()}
-    where not exists (select 1 from {font.members()} member where member.class_id = kerning_class.id)
+    where (select 1 from {font.members()} member where member.class_id = kerning_class.id limit 1) is null
     """)
 
   // A proof can't see what a statement does, so this reads back what they should have changed. A
