@@ -2053,6 +2053,67 @@ test "a preview that a change overtakes is worked out from the revision that it 
   })
 }
 
+// ## Unfinished uploads
+
+const upload_size = 100_000
+
+// Sends the headers of a request as ann, on each of some new connections, and returns their names.
+fn begin_uploads(count: Int, route: Str, framing: Str = "content-length: 100000") -> List<Text> {
+  token = admin().post("/accounts/2/token", "").text_at("token")
+  connections = List.filled_by(count, at => "upload {at}")
+  headers =
+    "{route} HTTP/1.1\r\nhost: 127.0.0.1\r\nauthorization: Bearer {token}\r\n{framing}\r\n\r\n"
+  _ = tasks.map(connections, connection => scenarios.write_bytes(connection, headers, 500ms))
+  connections
+}
+
+// Sends more every 20 s, and returns how long it took the server to end each upload, up to 5 m.
+fn trickle(connections: [Text], more: Str = " ") -> List<Duration> {
+  began = Clock.monotonic()
+  tasks.map(connections, connection => {
+    while Clock.monotonic() - began < 5m {
+      reply = scenarios.write_bytes(connection, more, 20s)
+      if reply.bytes().starts_with("HTTP/1.1 4") or reply.is_closed() { break }
+    }
+
+    Clock.monotonic() - began
+  })
+}
+
+fn change_nothing(font: Int = 1) -> Reply {
+  admin().with_timeout(1s).post("/fonts/{font}/records", `{"records": []}`)
+}
+
+test "uploads that trickle in hold up no change, and are ended after three minutes" {
+  (count, is_replaced) = (each(3, 10), each(true, false))
+  with_server(() => {
+    _ = start_alder()
+    uploads = begin_uploads(count, "POST /fonts/1/records")
+    if is_replaced { expect admin().post("/accounts/2/token", "").status() == 201 }
+    expect change_nothing().end is :status(200)
+    expect trickle(uploads).all(took => took < 182s and (is_replaced or took > 178s))
+    expect revision_of(admin()) == 5
+  })
+}
+
+test "slow uploads are saved once they're finished, unless their token has been replaced" {
+  is_replaced = each(true, false)
+  with_server(() => {
+    _ = start_alder()
+    uploads = begin_uploads(3, "POST /fonts/1/records")
+    expect change_nothing().end is :status(200)
+    if is_replaced { expect admin().post("/accounts/2/token", "").status() == 201 }
+    wait(each(5s, 55s))
+
+    body = `{"records":[{"left":"V","right":"o","value":-5}]}`.pad_end(upload_size)
+    replies = tasks.map(uploads, upload => scenarios.write_bytes(upload, body, 5s))
+    (status, revision, spacing) = if is_replaced { (401, 5, -40) } else { (200, 8, -5) }
+    expect replies.all(reply => reply.bytes().starts_with("HTTP/1.1 {status}"))
+    expect revision_of(admin()) == revision
+      and look_up(admin(), "V", "o").int_at("spacing") == spacing
+  })
+}
+
 // ## Access and constraints
 
 test "a reviewer is refused every change, and a stranger everything" {
