@@ -2114,6 +2114,33 @@ test "slow uploads are saved once they're finished, unless their token has been 
   })
 }
 
+// The server reads a small body, a large one and one of no stated size at different points.
+test "no route, even one that's added later, waits for a body for long or in anyone else's way" {
+  set_time_limit(5m)
+  (framing, more) = each(
+    ("content-length: 1000", " "),
+    ("content-length: 100000", " "),
+    ("transfer-encoding: chunked", "1\r\n \r\n"),
+    ("content-length: 10000000", " ".repeat(100_000)),
+  )
+  with_kerned_font(() => {
+    _ = add_account("ann", :admin)
+    for (method, pattern) in scenarios.served_routes() {
+      if pattern == "/healthz" { continue }
+      uploads = begin_uploads(20, "{method} {scenarios.fill_in_path(pattern, ["1"])[0]}", framing)
+      impatient = admin().with_timeout(1s)
+      large = `{"records":[]}`.pad_end(upload_size)
+      expect impatient.post("/fonts/1/records", large).end is :status(200)
+      expect change_nothing().end is :status(200)
+      expect impatient.post("/accounts", `{"name":"rex","role":"reviewer"}`).end is :status(201)
+
+      original = stored_rows()
+      expect trickle(uploads, more).all(took => took < 182s) and stored_rows() == original
+      for upload in uploads { scenarios.close(upload) }
+    }
+  })
+}
+
 // ## Access and constraints
 
 test "a reviewer is refused every change, and a stranger everything" {
