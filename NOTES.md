@@ -18,6 +18,7 @@
 15. Once a removal is accepted, no member of a class that it named is left in the font.
 16. A removal deletes only the glyphs that it named, by their own names or by their class.
 17. A request takes about as long whatever the database held before, and whenever it was last vacuumed or analyzed.
+18. One account's unfinished uploads, however many, never hold up another account's change.
 
 ## Other rules
 - The record that decides a pair is the first of: letter with letter, left letter with right class, left class with right letter, class with class. With no record, the spacing is 0.
@@ -45,4 +46,4 @@
 - `?revision=` takes digits alone, so an empty value or a sign is 400. A number of any length is a revision, and gets 409 if it isn't the font's.
 - A change or a preview refuses any query parameter but `revision` with 400. It checks the revision before it looks up any glyph or class, and a repeat under the same Idempotency-Key gets its first reply whatever the revision is by then.
 - Once a token is replaced, its requests that are still waiting get 401. A change that already has its font's lock is finished.
-- Each copy of the server takes in three changes to a font at a time, so three slow uploads make the others wait.
+- A change takes its place in the queue once its whole body has arrived, so one that's sent later can be made first.

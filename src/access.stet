@@ -159,7 +159,7 @@ pub OpenFont is verbs.Caller<Bearer> {
 // a handler has read is still true when it commits.
 pub check LockedFont { pub readonly open: OpenFont }
 
-data ToChange { font_id: Int, request: http.Request, expected: http.Later<Expected> }
+pub data ToChange { font_id: Int, request: http.Request, expected: http.Later<Expected> }
 
 // A designer who has a font's lock. Only revisions.change may turn one into a LockedFont.
 pub check FontChanger { open: OpenFont, pub readonly expected: Expected }

@@ -56,6 +56,7 @@ fn main() {
 
   http_config = http.Config {
     max_body: 65_536,
+    body_timeout: 3m,
     max_kept_response: reports.max_bytes,
     staff_role: Int(Role.admin),
   }
@@ -81,7 +82,6 @@ fn main() {
         request => access.sign_in(request, admin_token),
         refusals.respond,
         add_routes,
-        order: turns.ByFont {},
       )
     }
   })

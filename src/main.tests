@@ -912,6 +912,7 @@ test "two designers can't build two glyphs from each other" {
 fn send_to_busy_font(
   client: TestClient,
   changes: [Change],
+  query: Str = "",
   meanwhile: concurrent fn(),
 ) -> List<Reply> {
   (_, replies) = tasks.all(
@@ -925,7 +926,7 @@ fn send_to_busy_font(
     },
     () => {
       wait(1s)
-      tasks.map(changes, change => change.send(client))
+      tasks.map(changes, change => change.send(client, query))
     },
   )
 
@@ -1290,7 +1291,7 @@ fn send_while_held(
   meanwhile: concurrent fn(),
 ) -> Reply {
   var holder = test_db.of_scene()
-  holder.idle_transaction_timeout = 1m
+  holder.idle_transaction_timeout = 5m
   (_, reply) = tasks.all(
     () => with db.Pool = db.new_pool(), Db = holder {
       db.transaction_no_retry(tx => {
@@ -1397,6 +1398,19 @@ test "a change that names a revision is refused if the font moves on while it wa
     )
 
     expect refusal(second) == "409 font_changed" and revision_of(admin()) == 1
+  })
+}
+
+test "it's also refused if another copy of the server has the lock, and moves the font on" {
+  change = each(Change.all)
+  with_kerned_font(() => {
+    replies = send_to_busy_font(
+      admin(),
+      [change],
+      "?revision=0",
+      () => execute("update font set revision = 1"),
+    )
+    expect refusal(replies[0]) == "409 font_changed"
   })
 }
 
@@ -2002,7 +2016,7 @@ test "a preview doesn't wait for a change that's being saved, nor for those behi
   with_kerned_font(() => {
     original = preview_release().body
 
-    // The first plan has written its classes, and the other changes fill the font's places.
+    // The first plan has written its classes, and the others wait for their turns.
     reply = send_while_held(
       ["update font set name = name"],
       () => tasks.map_index(6, _ => Change.plan.send(admin())).min_by(each => each.status())
@@ -2111,6 +2125,19 @@ test "slow uploads are saved once they're finished, unless their token has been 
     expect replies.all(reply => reply.bytes().starts_with("HTTP/1.1 {status}"))
     expect revision_of(admin()) == revision
       and look_up(admin(), "V", "o").int_at("spacing") == spacing
+  })
+}
+
+test "a body that takes nearly three minutes leaves its change time to wait for the font" {
+  with_kerned_font(() => {
+    slow = admin().with_slow_body(170s).with_timeout(5m)
+    body = `{"records":[]}`.pad_end(upload_size)
+    reply = send_while_held(
+      ["update font set name = name"],
+      () => slow.post("/fonts/1/records", body),
+      () => wait(4m),
+    )
+    expect reply.status() == 200
   })
 }
 

@@ -8,14 +8,15 @@ import server/http
 import server/marks
 import server/row
 import server/row_ids
-import server/verbs { Verbs }
+import server/verbs
 import ./access { Bearer, FontChanger, LockedFont, OpenFont }
+import ./turns
 
 // Adds a route that changes a font. The revision is saved in the handler's transaction, so it stays
 // as it was if that fails, or if the request is a repeat and the handler isn't run.
 pub inline fn change<A: record of http.Input, R: Owned + row_ids.Searchable + verbs.Outcome of db.Recorded>(
   edit router: http.Router<Bearer>,
-  route: verbs.Route<http.Writes, Bearer, FontChanger, A, R>,
+  route: turns.Route<A>,
   handler: pure fn(
     LockedFont,
     edit Tx,
@@ -24,7 +25,7 @@ pub inline fn change<A: record of http.Input, R: Owned + row_ids.Searchable + ve
 ) {
   from handler
 
-  router.change(route, (changer: FontChanger, edit tx: Tx, ..inputs) => {
+  turns.change(edit router, route, (changer: FontChanger, edit tx: Tx, ..inputs) => {
     font = changer.font()
 
     // The lock keeps the font at this revision. `admit` can't do this, since it runs for repeats.

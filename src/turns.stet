@@ -1,42 +1,76 @@
-// A change waits for its font's lock with a database connection in hand. So only a few for each
-// font get that far, and the rest wait here, which leaves connections for everyone else.
+// A change waits for its font's lock with a database connection in hand. So only one for each font
+// gets that far, and the rest wait here, which leaves connections for everyone else.
 import error
-import server/http
+import json
+import type_parts
+import server/db { Tx }
+import server/http { SignedIn }
+import server/marks
+import server/repeats
+import server/row_ids
 import server/slots
-import ./access { Bearer }
+import server/verbs { Caller }
+import ./access { Bearer, FontChanger, ToChange }
 
-// It's more than one, since a change keeps its place while a large body arrives.
-const places_per_font = 3
-
-// How long a request about one font may take, with all its waits.
+// How long a request about one font may take once its body has arrived, with all its waits.
 pub const time_limit = 3m
 
-pub data ByFont {}
+// Like `router.change`, but the transaction waits for its turn. That's only asked for once the body
+// has arrived, so an upload is in nobody's way.
+pub inline fn change<A: record of http.Input, R: Owned + row_ids.Searchable + verbs.Outcome of db.Recorded>(
+  edit router: http.Router<Bearer>,
+  route: Route<A>,
+  handler: pure fn(
+    FontChanger,
+    edit Tx,
+    ..A,
+  ) -> R fails error.Error | json.Error allowing marks.InTx,
+) {
+  from handler
 
-pub ByFont is http.Order<Bearer> {
-  fn answer(
-    self,
-    edit arrived: http.Arrived<Bearer>,
-    steps: http.OrderSteps<Bearer>,
-  ) -> http.Response {
-    arrived.require_path()
-    route = arrived.require_route()
-    font = changed_font(arrived, route) else return arrived.run(steps, route)
-    arrived.require_caller()
-    slots.run_when_free(
-      "font {font}",
-      () => places_per_font,
-      time_limit,
-      () => arrived.run(steps, route),
-    ) else fail error.unavailable(code: "font_busy")
-  }
+  keys = router.use_of_keys<R>(:optional)
+  router.writes(
+    route.planned,
+    call => {
+      key = repeats.key_sent(call, keys)
+      in_turn(call.inputs<ToChange>().font_id, () => {
+        verbs.change_once<http.Router<Bearer>, FontChanger, A, R, json.Error>(
+          call,
+          key,
+          keys,
+          (changer, tx) => handler(changer, edit tx, ..call.inputs<A>()),
+        )
+      })
+    },
+    before_body: call => refuse_early(call),
+  )
 }
 
-fn changed_font(arrived: http.Arrived<Bearer>, route: http.Match) -> Int? {
-  is_read = arrived.request().method is "GET" | "HEAD"
-    or arrived.pattern(route) == "/fonts/:font_id/previews"
-  if is_read { return none }
-  values = arrived.values(route)
-  (_, id) = try values.first_where(((name, _)) => name == "font_id")
-  id.to_int()
+// So that nobody sends a large body to a font that isn't there. A snapshot takes no lock.
+fn refuse_early(call: http.Call<SignedIn<Bearer>>) {
+  _ = db.snapshot(tx => FontChanger.admit(call.verified(), call.inputs<ToChange>(), edit tx))
+}
+
+fn in_turn<E>(font: Int, work: fn() -> http.Response fails E) -> http.Response {
+  slots.run_when_free("font {font}", () => 1, time_limit, work)
+    else fail error.unavailable(code: "font_busy")
+}
+
+type Planned = http.Planned<http.Writes, SignedIn<Bearer>>
+
+// A method and a path under /fonts/:font_id, whose handler reads A from the request.
+pub type Route<A> { planned: read Planned }
+
+pub Route<A: record of http.Input> is FromLiteral<()> {
+  fn plan(pieces: [Str], _known: [type_parts.Nothing?]) -> Planned fails type_parts.Refused {
+    http.plan<http.Writes, Bearer, SignedIn<Bearer>>(
+      pieces[0],
+      FontChanger.checks,
+      http.taken_by<A>,
+      http.taken_by<ToChange>,
+      FontChanger.role,
+    )
+  }
+
+  fn fill(plan: Planned, .._holes: ()) -> Route<A> { Route { planned: plan } }
 }
