@@ -2067,6 +2067,46 @@ test "a preview that a change overtakes is worked out from the revision that it 
   })
 }
 
+// ## Many busy fonts
+
+// Adds `count` fonts after the first, and has `lock` hold them for `time`. Each is sent three
+// changes, and `meanwhile` is run once those are all waiting. They have to be made in the end.
+fn with_busy_fonts(count: Int, lock: sql.Statement, time: Duration, meanwhile: concurrent fn()) {
+  execute("insert into font (name) select 'Busy ' || generate_series(1, {count})")
+  _ = send_while_held(
+    [lock],
+    () => {
+      patient = admin().with_timeout(5m)
+      replies = tasks.map_index(
+        count * 3,
+        at => patient.post("/fonts/{2 + at / 3}/records", `{"records": []}`),
+      )
+      expect replies.all(reply => reply.status() == 200)
+      replies[0]
+    },
+    () => {
+      meanwhile()
+      wait(time)
+    },
+  )
+
+  for font in 2..count + 2 { expect revision_of(admin(), font) == 3 }
+}
+
+test "five busy fonts hold up nothing in another, and thirty hold up no read" {
+  count = each(5, 30)
+  with_server(() => {
+    _ = start_alder()
+    with_busy_fonts(count, "select from font where id > 1 for update", 20s, () => {
+      impatient = admin().with_timeout(1s)
+      expect look_up(impatient, "V", "o").end is :status(200)
+      expect impatient.get("/fonts/1/records").end is :status(200)
+      expect impatient.post("/fonts/1/previews", plan_of("remove W")).end is :status(200)
+      if count == 5 { expect change_nothing().end is :status(200) }
+    })
+  })
+}
+
 // ## Unfinished uploads
 
 const upload_size = 100_000
