@@ -2107,6 +2107,33 @@ test "five busy fonts hold up nothing in another, and thirty hold up no read" {
   })
 }
 
+test "no read, even one that's added later, waits for changes, which wait as long as they have to" {
+  set_time_limit(5m)
+  (connections, count) = each((16, 8), (16, 100), (8, 8), (4, 8))
+  test_db.run(
+    main,
+    database.Migrations.steps,
+    settings: ["SQL_POOL={connections}"],
+    inserts: [kerned_font],
+    () => {
+      with_busy_fonts(count, "update font set name = name where id > 1", 2m, () => {
+        impatient = admin().with_timeout(1s)
+        for font in words("1 2") {
+          for (method, pattern) in scenarios.served_routes() {
+            if method != "GET" { continue }
+            status = if pattern.ends_with("/spacing") { 400 } else { 200 }  // It has no pair.
+            expect impatient.get(scenarios.fill_in_path(pattern, [font])[0]).end == :status(status)
+          }
+        }
+
+        expect look_up(impatient, "Y", "o").end is :status(200)
+        expect impatient.post("/fonts/1/previews", release_plan).end is :status(200)
+        expect impatient.post("/accounts/1/token", "").end is :status(201)
+      })
+    },
+  )
+}
+
 // ## Unfinished uploads
 
 const upload_size = 100_000
