@@ -10,7 +10,7 @@
 7. A reviewer can't change a font, and a change to one font never touches another.
 8. Pages of a font that carry the same revision show one and the same state of it, whatever changes are under way.
 9. Each accepted change raises its font's revision by one, and nothing else does.
-10. A read never waits for a change's locks. A preview is a read, and no change waits its turn behind one.
+10. A read never waits for a change's locks, or behind changes that are waiting, in any number of fonts. A preview is a read, and no change waits its turn behind one.
 11. Only an admin can list accounts, and the list never gives away a token or its hash.
 12. A preview changes nothing, and a plan that's made at the preview's revision does exactly what the preview showed.
 13. A plan is one change: it's saved whole or not at all, and every pair that survives it keeps its spacing.
@@ -46,4 +46,4 @@
 - `?revision=` takes digits alone, so an empty value or a sign is 400. A number of any length is a revision, and gets 409 if it isn't the font's.
 - A change or a preview refuses any query parameter but `revision` with 400. It checks the revision before it looks up any glyph or class, and a repeat under the same Idempotency-Key gets its first reply whatever the revision is by then.
 - Once a token is replaced, its requests that are still waiting get 401. A change that already has its font's lock is finished.
-- A change takes its place in the queue once its whole body has arrived, so one that's sent later can be made first.
+- A change takes its place in its queue once its whole body has arrived, so one that's sent later can be made first.

@@ -61,6 +61,8 @@ fn main() {
     staff_role: Int(Role.admin),
   }
 
+  places = turns.Places.from_settings()
+
   // Check the settings first, since a migration can't be undone.
   http_config.validate(host)
 
@@ -74,7 +76,7 @@ fn main() {
   // Up to four cores serve requests. They share what's created above, and the database's
   // connections. Each has its own copy of anything that's created inside this call.
   cores.each(config.core_count(port), _ => {
-    with Db = opened {
+    with Db = opened, settings.Given = settings.give(places) {
       http.serve(
         host,
         port,

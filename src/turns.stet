@@ -1,7 +1,8 @@
 // A change waits for its font's lock with a database connection in hand. So only one for each font
-// gets that far, and the rest wait here, which leaves connections for everyone else.
+// gets that far, in only so many fonts. The rest wait here, which leaves connections for reads.
 import error
 import json
+import settings
 import type_parts
 import server/db { Tx }
 import server/http { SignedIn }
@@ -14,6 +15,15 @@ import ./access { Bearer, FontChanger, ToChange }
 
 // How long a request about one font may take once its body has arrived, with all its waits.
 pub const time_limit = 3m
+
+// How many fonts can be changed at once.
+pub type Places { count: Int }
+
+// Transactions may use all but two of the connections, and changes get half of those.
+pub fn Places.from_settings() -> Places {
+  connections = settings.int("SQL_POOL", 1) else 16
+  Places { count: max((connections - 2) / 2, 1) }
+}
 
 // Like `router.change`, but the transaction waits for its turn. That's only asked for once the body
 // has arrived, so an upload is in nobody's way.
@@ -51,8 +61,14 @@ fn refuse_early(call: http.Call<SignedIn<Bearer>>) {
   _ = db.snapshot(tx => FontChanger.admit(call.verified(), call.inputs<ToChange>(), edit tx))
 }
 
+// The font's own turn comes first, so that a busy font takes just one of the shared places.
 fn in_turn<E>(font: Int, work: fn() -> http.Response fails E) -> http.Response {
-  slots.run_when_free("font {font}", () => 1, time_limit, work)
+  places = settings.Given<Places>.get().count
+  in_place("font {font}", 1, () => in_place("fonts", places, work))
+}
+
+fn in_place<E>(queue: Str, places: Int, work: fn() -> http.Response fails E) -> http.Response {
+  slots.run_when_free(queue, () => places, time_limit, work)
     else fail error.unavailable(code: "font_busy")
 }
 
