@@ -1202,6 +1202,25 @@ test "Alder's revision follows its changes, and not refusals, repeats, restarts 
   })
 }
 
+test "a lookup is only answered at the revision that it names, which comes before its glyphs" {
+  with_server(() => {
+    ann = start_alder()
+    (known, unknown) = ("/fonts/1/spacing?left=V&right=o", "/fonts/1/spacing?left=zz&right=o")
+    for other in [0, 5] { expect ann.get("{known}&revision={other}").status() == 409 }
+    expect refusal(ann.get("{known}&revision=0")) == "409 font_changed"
+    reply = ann.get("{known}&revision=4")
+    expect reply.status() == 200 and reply.body == ann.get(known).body
+    for bad in ["x", "-1", ""] { expect ann.get("{known}&revision={bad}").status() == 400 }
+    expect refusal(ann.get("{unknown}&revision=0")) == "409 font_changed"
+    expect refusal(ann.get("{unknown}&revision=4")) == "404 unknown_glyph"
+
+    expect merge(ann, "left", "V Y", "Diagonal").status() == 200
+    expect refusal(ann.get("{known}&revision=4")) == "409 font_changed"
+    merged = ann.get("{known}&revision=5")
+    expect merged.int_at("spacing") == -40 and record_at(merged, "decided_by") == "@Diagonal o -40"
+  })
+}
+
 test "a list takes any whole number as a revision, and nothing else" {
   with_kerned_font(() => {
     for list in lists {
