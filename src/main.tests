@@ -1236,6 +1236,25 @@ test "a list takes any whole number as a revision, and nothing else" {
   })
 }
 
+test "no GET of a font, even one that's added later, is answered at another revision" {
+  with_kerned_font(() => {
+    for (method, pattern) in scenarios.served_routes() {
+      if not pattern.starts_with("/fonts/") or method != "GET" { continue }
+      path = "{scenarios.fill_in_path(pattern, ["1"])[0]}?left=V&right=o"
+      for other in words("1 18446744073709551616") {
+        expect admin().get("{path}&revision={other}").body
+          == `{"error":"The font isn't at that revision.","code":"font_changed"}`
+      }
+
+      for bad in ["-1", "x", "", "%2B0", "0&revision=1"] {
+        expect admin().get("{path}&revision={bad}").status() == 400
+      }
+
+      expect admin().get("{path}&revision=0").body == admin().get(path).body
+    }
+  })
+}
+
 test "a font that was stored before there were revisions starts at 0" {
   test_db.run(main, database.Migrations.steps[..13], inserts: [kerned_font], () => {
     expect revision_of(admin()) == 0
@@ -1359,6 +1378,30 @@ test "a page that a change overtakes shows the font as it was, with the revision
     ]
     overtaken = send_while_held(change, () => admin().get(path), () => {})
     expect overtaken.body == original and revision_of(admin()) == 1
+  })
+}
+
+test "a lookup that a change overtakes is answered from the revision that it names" {
+  locked: sql.Statement = match each(0..4) {
+    0 => "lock table glyph"
+    1 => "lock table class_member"
+    2 => "lock table kerning_record"
+    else => "lock table kerning_class"
+  }
+
+  with_kerned_font(() => {
+    path = "/fonts/1/spacing?left=Y&right=c&revision=0"
+    original = admin().get(path).body
+    change: List<sql.Statement> = [
+      locked,
+      "update glyph set name = name || '.alt'",
+      "update class_member set class_id = 4 where glyph_id = 9",
+      "update kerning_record set value = value + 1",
+      "update kerning_class set name = name || '.alt'",
+      "update font set revision = 1",
+    ]
+    expect send_while_held(change, () => admin().get(path), () => {}).body == original
+    expect refusal(admin().get(path)) == "409 font_changed"
   })
 }
 
