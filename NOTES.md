@@ -19,6 +19,7 @@
 16. A removal deletes only the glyphs that it named, by their own names or by their class.
 17. A request takes about as long whatever the database held before, and whenever it was last vacuumed or analyzed.
 18. One account's unfinished uploads, however many, never hold up another account's change.
+19. A lookup that names a revision is only ever answered from the font at that revision.
 
 ## Other rules
 - The record that decides a pair is the first of: letter with letter, left letter with right class, left class with right letter, class with class. With no record, the spacing is 0.

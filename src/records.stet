@@ -40,10 +40,12 @@ data GlyphPair is http.Query { left: Name, right: Name }
 data Lookup { spacing: Spacing, decided_by: Record?, overridden: List<Record> }
 Lookup is Json { writes_null = true }
 
-fn look_up(font: OpenFont, edit tx: Tx, asked: GlyphPair) -> Lookup {
+fn look_up(font: OpenFont, edit tx: Tx, asked: GlyphPair, expected: Expected) -> Lookup {
   claim if succeeds { result.spacing == (result.decided_by?.value else 0) }
   claim if succeeds and result.decided_by is none { result.overridden.is_empty() }
 
+  // A query sees one snapshot, so the font stays at this revision.
+  if expected.revision is not none { _ = revisions.current(edit tx, font, expected) }
   ids = names.glyph_ids(edit tx, font, [asked.left, asked.right])
   (left, right) = (ids[asked.left], ids[asked.right])
   found = store.load_pair(edit tx, font, left, right)
