@@ -34,11 +34,13 @@
 - A reorganization stores no class value of 0, but it writes an exception of 0 where one has to cancel a class's value.
 - It prefers one exception between a glyph and a class to several between glyphs, but doesn't promise the fewest records possible.
 - A reorganization that would pass the limit on records is refused whole. In a plan, only the result counts.
+- A removal can add records, since a class that loses a member has its values chosen afresh. So it too can be refused with `too_many_records`.
 - A plan's steps are tried in order, each by its own route's rules. A class that loses its last member is gone at once, so a later step can use its name.
 - A step that's malformed is 400, with its number in `step`, before the revision is checked or any step is tried. A merge that names too few classes is refused in its turn.
 - A plan's records are worked out once, from the font before it to the classes after its last step. A class is known by its side and name, so one that ends with the members it began with is unchanged, and in a tie one keeps the value that it had before the plan.
 - Records that a designer sends are saved as they are, even redundant ones. A batch can't name a pair twice.
-- Splitting off all of a class's glyphs renames it. Moving a glyph to the class that it's in changes nothing.
+- Splitting off all of a class's glyphs renames it. A renamed class is a new one, so its values are chosen afresh, and a designer's exception may become the class's value.
+- Moving a glyph to the class that it's in changes nothing.
 - A letter and the accented characters built from it can be removed in one request, whichever of them are named by a class. If a character that would stay is built from a named class's member, the whole removal is refused with `glyph_in_use`.
 - A removal looks up its left classes, then its right classes and then its glyphs, all before it deletes any. A refusal gives the first name that's unknown.
 - A glyph can't be built from itself, even through others. Its components are a set, with no order or repeats.
@@ -46,5 +48,5 @@
 - Fonts' names are unique, and have 1 to 100 characters. They're compared exactly, so two may look alike.
 - `?revision=` takes digits alone, so an empty value or a sign is 400. A number of any length is a revision, and gets 409 if it isn't the font's.
 - A change or a preview refuses any query parameter but `revision` with 400. It checks the revision before it looks up any glyph or class, and a repeat under the same Idempotency-Key gets its first reply whatever the revision is by then.
-- Once a token is replaced, its requests that are still waiting get 401. A change that already has its font's lock is finished.
+- Once a token is replaced, its requests that are still waiting get 401. A change that already has its font's lock is finished, and a read or a preview that's already being worked out may still be answered.
 - A change takes its place in its queue once its whole body has arrived, so one that's sent later can be made first.
