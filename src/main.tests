@@ -2514,6 +2514,20 @@ test "the database itself refuses a class on the wrong side, and another font's 
   })
 }
 
+test "the database itself refuses a name, a component or a pair that a font already has" {
+  with_kerned_font(() => {
+    repeats: List<sql.Statement> = [
+      "update glyph set name = 'V' where name = 'W'",
+      "update kerning_class set name = 'V' where name = 'Y'",
+      "insert into component values (1, 2, 1)",
+      "update kerning_record set left_id = 1 where left_is_class",
+    ]
+    for statement in repeats {
+      expect execute(statement) fails error.Error { cause: :duplicate(_), .. }
+    }
+  })
+}
+
 // A key is a font and an id, and is looked up in both of its tables. With the wrong statistics,
 // Postgres may choose any index that has one of its columns, unless that has a condition on
 // another. This has each key with no index that goes straight to its id, or with a choice that
