@@ -25,7 +25,15 @@ const admin_token: Str = "the admin's token for tests"
 with Keys, KeyChecks =
   FakeKeys.with_keys([("DATABASE_URL", "".bytes), ("ADMIN_TOKEN", admin_token.bytes)])
 
-fn with_server(scene: fn()) { test_db.run(main, database.Migrations.steps, scene) }
+// The database starts with `migrations` and then `inserts`, and main runs any later migrations.
+fn with_server(
+  migrations: [db.Step] = database.Migrations.steps,
+  settings: [Str] = [],
+  inserts: [Sql] = [],
+  scene: fn(),
+) {
+  test_db.run(main, migrations, settings: settings, inserts: inserts, scene)
+}
 
 fn with_token(name: Str, token: Str) -> TestClient {
   as_user(name).with_header("authorization", "Bearer {token}")
@@ -39,6 +47,8 @@ fn add_account(name: Str, role: Role) -> TestClient {
   with_token(name, admin().post("/accounts/{id}/token", "").text_at("token"))
 }
 
+fn designer() -> TestClient { add_account("ann", :designer) }
+
 fn names_in(page: Reply) -> Text {
   List.filled_by(page.int_at("items.size"), at => page.text_at("items.{at}.name")).join(" ")
 }
@@ -47,7 +57,7 @@ fn names_in(page: Reply) -> Text {
 
 test "only admins hand out tokens, and a new token ends the last one" {
   with_server(() => {
-    ann = add_account("ann", :designer)
+    ann = designer()
     expect ann.get("/fonts").status() == 200 and anonymous().get("/fonts").status() == 401
     expect ann.post("/accounts", `{"name":"bo","role":"admin"}`).status() == 403
     expect ann.post("/accounts/2/token", "").status() == 403
@@ -148,7 +158,7 @@ test "if two admins replace each other's tokens at once, the second is refused" 
 
 test "a designer adds a font, and a reviewer can only see it" {
   with_server(() => {
-    (ann, rex) = (add_account("ann", :designer), add_account("rex", :reviewer))
+    (ann, rex) = (designer(), add_account("rex", :reviewer))
     expect ann.post("/fonts", `{"name":"Alder"}`).status() == 201
     expect ann.post("/fonts", `{"name":"Alder"}`).text_at("code") == "name_taken"
     expect rex.post("/fonts", `{"name":"Birch"}`).status() == 403
@@ -158,21 +168,42 @@ test "a designer adds a font, and a reviewer can only see it" {
 
 // ## Glyphs
 
-// Returns a designer, whose font 1 has these glyphs, and Aacute built from A and acute.
-fn start_font() -> TestClient {
-  ann = add_account("ann", :designer)
-  expect ann.post("/fonts", `{"name":"Alder"}`).int_at("id") == 1
-  plain = "A T V W Y a c e o acute".words().map(name => `{"name":"` + name + `"}`).join(",")
-  glyphs = `{"glyphs":[{"name":"Aacute","components":["acute","A"]},` + plain + "]}"
-  expect ann.post("/fonts/1/glyphs", glyphs).int_at("glyphs") == 11
-  ann
+// Font 1, in which Aacute is built from A and acute. It's given as rows, since a simulation runs
+// hundreds of times, and requests take longer.
+const plain_font: Sql = """
+  insert into font (name) values ('Cedar');
+  insert into glyph (font_id, name)
+    select 1, unnest(array['A', 'Aacute', 'acute', 'T', 'V', 'W', 'Y', 'a', 'c', 'e', 'o']);
+  insert into component values (1, 2, 1), (1, 2, 3)
+  """
+
+fn with_plain_font(scene: fn()) { with_server(inserts: [plain_font], scene) }
+
+// Adds font 1 by requests, with these glyphs.
+fn add_font(client: TestClient, name: Str, glyphs: [Text]) {
+  expect client.post("/fonts", json.object().text("name", name).finish()).int_at("id") == 1
+  for list in lists {
+    expect client.get("/fonts/1/{list}").body == `{"items":[],"revision":0}`
+  }
+
+  expect add_glyphs(client, glyphs).status() == 201
+}
+
+fn add_glyphs(client: TestClient, glyphs: [Text], query: Str = "") -> Reply {
+  items = glyphs.map(name => json.object().text("name", name).finish())
+  client.post("/fonts/1/glyphs{query}", `{"glyphs":[` + items.join(",") + "]}")
 }
 
 fn refusal(reply: Reply) -> Text { "{reply.status()} {reply.text_at("code")}" }
 
-test "glyphs are listed by name, a page at a time, with their components" {
+test "glyphs are added in any order, and listed by name, a page at a time, with their components" {
   with_server(() => {
-    ann = start_font()
+    ann = designer()
+    expect ann.post("/fonts", `{"name":"Alder"}`).int_at("id") == 1
+    plain = "A T V W Y a c e o acute".words().map(name => `{"name":"` + name + `"}`).join(",")
+    glyphs = `{"glyphs":[{"name":"Aacute","components":["acute","A"]},` + plain + "]}"
+    expect ann.post("/fonts/1/glyphs", glyphs).int_at("glyphs") == 11
+
     first = ann.get("/fonts/1/glyphs?limit=2")
     expect first.text_at("items.1.name") == "Aacute"
     expect first.json_at("items.1.components") == `["A","acute"]`
@@ -182,8 +213,8 @@ test "glyphs are listed by name, a page at a time, with their components" {
 }
 
 test "a batch with one bad glyph adds none" {
-  with_server(() => {
-    ann = start_font()
+  with_plain_font(() => {
+    ann = designer()
     for (bad, expected) in [
       (`{"name":"A"}`, "409 name_taken"),
       (`{"name":"B"}`, "409 name_taken"),
@@ -200,8 +231,8 @@ test "a batch with one bad glyph adds none" {
 }
 
 test "components can be replaced, unless that builds a glyph from itself" {
-  with_server(() => {
-    ann = start_font()
+  with_plain_font(() => {
+    ann = designer()
     cycle = ann.put("/fonts/1/glyphs/A/components", `{"components":["Aacute"]}`)
     expect refusal(cycle) == "409 built_from_itself"
 
@@ -240,8 +271,8 @@ fn look_up(client: TestClient, left: Str, right: Str) -> Reply {
 }
 
 test "a record is written, replaced, looked up and deleted" {
-  with_server(() => {
-    ann = start_font()
+  with_plain_font(() => {
+    ann = designer()
     expect kern(ann, "T o -32768, V A 32767").int_at("records") == 2
     expect kern(ann, "T o -80, A A 0").int_at("records") == 3
     expect records_of(ann) == "A A 0, T o -80, V A 32767"
@@ -260,8 +291,8 @@ test "a record is written, replaced, looked up and deleted" {
 }
 
 test "a batch with one bad record saves none" {
-  with_server(() => {
-    ann = start_font()
+  with_plain_font(() => {
+    ann = designer()
     expect refusal(kern(ann, "T o -80, T Z 1")) == "404 unknown_glyph"
     expect refusal(kern(ann, "T o -80, @T o 1")) == "404 unknown_class"
     expect refusal(kern(ann, "T o -80, T o -70")) == "400 repeated_pair"
@@ -293,20 +324,26 @@ fn classes_of(client: TestClient) -> Text {
     .join(", ")
 }
 
-// The font of `start_font`, with classes and some kerning.
-fn start_kerned_font() -> TestClient {
-  ann = start_font()
-  expect create_class(ann, "left", "V", "V W").status() == 201
-  expect create_class(ann, "left", "Y", "Y").status() == 201
-  expect create_class(ann, "right", "O", "c e o").status() == 201
-  expect create_class(ann, "right", "A", "A Aacute").status() == 201
-  expect kern(ann, "@V @O -40, @V @A -70, @Y @O -90, @Y @A -70, Y c -40").status() == 200
-  ann
-}
+// That font, with these classes and records:
+//   left V: V W, left Y: Y, right A: A Aacute, right O: c e o
+//   @V @A -70, @V @O -40, @Y @A -70, @Y @O -90, Y c -40
+const kerned_font: Sql = """
+  {plain_font};
+  insert into kerning_class (font_id, side, name)
+    values (1, 'left', 'V'), (1, 'left', 'Y'), (1, 'right', 'O'), (1, 'right', 'A');
+  insert into class_member values
+    (1, 5, 'left', 1), (1, 6, 'left', 1), (1, 7, 'left', 2),
+    (1, 9, 'right', 3), (1, 10, 'right', 3), (1, 11, 'right', 3), (1, 1, 'right', 4), (1, 2, 'right', 4);
+  insert into kerning_record (font_id, left_is_class, left_id, right_is_class, right_id, value) values
+    (1, true, 1, true, 3, -40), (1, true, 1, true, 4, -70), (1, true, 2, true, 3, -90),
+    (1, true, 2, true, 4, -70), (1, false, 7, false, 9, -40)
+  """
+
+fn with_kerned_font(scene: fn()) { with_server(inserts: [kerned_font], scene) }
 
 test "a lookup shows the deciding record, and those that it overrides" {
-  with_server(() => {
-    ann = start_kerned_font()
+  with_kerned_font(() => {
+    ann = designer()
     expect record_at(look_up(ann, "W", "e"), "decided_by") == "@V @O -40"
     expect kern(ann, "@V e -30, W @O 0").status() == 200
 
@@ -319,8 +356,8 @@ test "a lookup shows the deciding record, and those that it overrides" {
 }
 
 test "a new class takes its members' most common value, and deleting it hands that back" {
-  with_server(() => {
-    ann = start_font()
+  with_plain_font(() => {
+    ann = designer()
     expect kern(ann, "V o -40, W o -40, Y o -90, V a -10, T o -80").status() == 200
     expect create_class(ann, "left", "V", "V W Y").body == `{"written":1,"discarded":2,"records":4}`
     expect records_of(ann) == "@V o -40, T o -80, V a -10, Y o -90"
@@ -334,8 +371,8 @@ test "a new class takes its members' most common value, and deleting it hands th
 }
 
 test "a glyph can have one class on each side, but not two on one" {
-  with_server(() => {
-    ann = start_font()
+  with_plain_font(() => {
+    ann = designer()
     expect create_class(ann, "left", "V", "V W").status() == 201
     expect create_class(ann, "right", "V", "V").status() == 201
     expect refusal(create_class(ann, "left", "W", "Y W")) == "409 already_in_class"
@@ -367,8 +404,8 @@ fn move(client: TestClient, side: Str, glyphs: Str, to: Str?) -> Reply {
 }
 
 test "a merge takes the most common values, and a split drops the exceptions again" {
-  with_server(() => {
-    ann = start_kerned_font()
+  with_kerned_font(() => {
+    ann = designer()
     original = records_of(ann)
     expect merge(ann, "left", "V Y", "Diagonal").status() == 200
     expect classes_of(ann) == "left Diagonal: V W Y, right A: A Aacute, right O: c e o"
@@ -383,8 +420,8 @@ test "a merge takes the most common values, and a split drops the exceptions aga
 }
 
 test "a merge on the right writes exceptions for the outvoted glyphs" {
-  with_server(() => {
-    ann = start_kerned_font()
+  with_kerned_font(() => {
+    ann = designer()
     expect merge(ann, "right", "A O", "O").status() == 200
     expect classes_of(ann) == "left V: V W, left Y: Y, right O: A Aacute c e o"
 
@@ -395,8 +432,8 @@ test "a merge on the right writes exceptions for the outvoted glyphs" {
 }
 
 test "a merge doesn't turn an outvoted class's exceptions into one for each of its members" {
-  with_server(() => {
-    ann = start_font()
+  with_plain_font(() => {
+    ann = designer()
     expect create_class(ann, "left", "Capital", "A Aacute T V W Y").status() == 201
     expect create_class(ann, "left", "Small", "a acute c e o").status() == 201
     expect create_class(ann, "right", "All", "A Aacute T V W Y a acute c e o").status() == 201
@@ -410,8 +447,8 @@ test "a merge doesn't turn an outvoted class's exceptions into one for each of i
 }
 
 test "a moved glyph gets no kerning from its new class, and loses none from its old one" {
-  with_server(() => {
-    ann = start_kerned_font()
+  with_kerned_font(() => {
+    ann = designer()
     original = records_of(ann)
     expect move(ann, "left", "T", "V").body == `{"written":2,"discarded":0,"records":7}`
     expect record_at(look_up(ann, "T", "o"), "decided_by") == "T @O 0"
@@ -426,8 +463,8 @@ test "a moved glyph gets no kerning from its new class, and loses none from its 
 }
 
 test "a reorganization that's refused changes nothing" {
-  with_server(() => {
-    ann = start_kerned_font()
+  with_kerned_font(() => {
+    ann = designer()
     original = (classes_of(ann), records_of(ann))
     expect refusal(merge(ann, "left", "V V", "New")) == "400 too_few_classes"
     expect refusal(merge(ann, "left", "V O", "New")) == "404 unknown_class"
@@ -469,8 +506,8 @@ fn remove(client: TestClient, named: Str) -> Reply {
 }
 
 test "a letter can't be removed while an accented character is built from it" {
-  with_server(() => {
-    ann = start_kerned_font()
+  with_kerned_font(() => {
+    ann = designer()
     refused = remove(ann, "T A")
     expect refusal(refused) == "409 glyph_in_use"
     expect refused.text_at("error") == "Aacute is still built from A."
@@ -485,8 +522,8 @@ test "a letter can't be removed while an accented character is built from it" {
 }
 
 test "decomposing an accented character frees its letter, and keeps its kerning" {
-  with_server(() => {
-    ann = start_kerned_font()
+  with_kerned_font(() => {
+    ann = designer()
     expect ann.put("/fonts/1/glyphs/Aacute/components", `{"components":[]}`).status() == 204
     expect remove(ann, "A").status() == 200
     expect record_at(look_up(ann, "V", "Aacute"), "decided_by") == "@V @A -70"
@@ -494,8 +531,8 @@ test "decomposing an accented character frees its letter, and keeps its kerning"
 }
 
 test "a removal discards the exceptions that it makes redundant" {
-  with_server(() => {
-    ann = start_kerned_font()
+  with_kerned_font(() => {
+    ann = designer()
     expect remove(ann, "e o").body == `{"written":1,"discarded":1,"records":4}`
     expect records_of(ann) == "@V @A -70, @V @O -40, @Y @A -70, @Y @O -40"
   })
@@ -736,8 +773,8 @@ fn take_random_step(edit rng: random.Rng, client: TestClient, edit model: Export
 test "through any changes, the font is as asked, spacing stays and lookups name the right records" {
   set_time_limit(5m)
   var rng = random.new(u64(each(0..12)))
-  with_server(() => {
-    ann = start_kerned_font()
+  with_kerned_font(() => {
+    ann = designer()
     for _ in 0..20 {
       left = pick(edit rng, words("@V @Y A T V W Y"))
       right = pick(edit rng, words("@O @A A Aacute a c e o"))
@@ -775,7 +812,7 @@ type Change =
 // It has every kind of step, and makes a class that's gone by the end.
 const release_plan: Str = `{"steps":[{"merge":{"side":"left","classes":["V","Y"],"into":"Diagonal"}},{"split":{"side":"left","class":"Diagonal","glyphs":["W"],"into":"W"}},{"create":{"side":"left","name":"V","glyphs":["T"]}},{"move":{"side":"left","glyphs":["W"],"to":"V"}},{"delete":{"side":"right","name":"O"}},{"remove":{"glyphs":["Aacute"]}}]}`
 
-// Each is valid for the font of `start_kerned_font`, and changes as many tables as its route can.
+// Each is valid in the kerned font, and changes as many tables as its route can.
 fn Change.send(self, client: TestClient, query: Str = "") -> Reply {
   (method, path, body) = match self {
     :add_glyphs => ("POST", "glyphs", `{"glyphs":[{"name":"eacute","components":["e","acute"]}]}`)
@@ -798,8 +835,8 @@ fn Change.send(self, client: TestClient, query: Str = "") -> Reply {
 // ## Designers at work together, and failures
 
 test "reorganizations at the same time all take effect, and a reviewer never sees one half done" {
-  with_server(() => {
-    (ann, bo) = (start_kerned_font(), add_account("bo", :designer))
+  with_kerned_font(() => {
+    (ann, bo) = (designer(), add_account("bo", :designer))
     rex = add_account("rex", :reviewer)
     original = export(ann)
     statuses = simulate(only: [], () => tasks.map_index(5, task => match task {
@@ -820,8 +857,8 @@ test "reorganizations at the same time all take effect, and a reviewer never see
 }
 
 test "of two designers who race for one glyph, just one wins" {
-  with_server(() => {
-    (ann, bo) = (start_font(), add_account("bo", :designer))
+  with_plain_font(() => {
+    (ann, bo) = (designer(), add_account("bo", :designer))
     classed =
       tasks.map_index(2, task => create_class([ann, bo][task], "left", "T{task}", "T").status())
     expect classed.sorted() == [201, 409]
@@ -837,26 +874,6 @@ test "of two designers who race for one glyph, just one wins" {
 
     expect statuses == [200, 404] or statuses == [409, 201]
   })
-}
-
-// The rows of `start_kerned_font`. A simulation runs hundreds of times, and requests take longer.
-const kerned_font: Sql = """
-  insert into font (name) values ('Alder');
-  insert into glyph (font_id, name)
-    select 1, unnest(array['A', 'Aacute', 'acute', 'T', 'V', 'W', 'Y', 'a', 'c', 'e', 'o']);
-  insert into component values (1, 2, 1), (1, 2, 3);
-  insert into kerning_class (font_id, side, name)
-    values (1, 'left', 'V'), (1, 'left', 'Y'), (1, 'right', 'O'), (1, 'right', 'A');
-  insert into class_member values
-    (1, 5, 'left', 1), (1, 6, 'left', 1), (1, 7, 'left', 2),
-    (1, 9, 'right', 3), (1, 10, 'right', 3), (1, 11, 'right', 3), (1, 1, 'right', 4), (1, 2, 'right', 4);
-  insert into kerning_record (font_id, left_is_class, left_id, right_is_class, right_id, value) values
-    (1, true, 1, true, 3, -40), (1, true, 1, true, 4, -70), (1, true, 2, true, 3, -90),
-    (1, true, 2, true, 4, -70), (1, false, 7, false, 9, -40)
-  """
-
-fn with_kerned_font(scene: fn()) {
-  test_db.run(main, database.Migrations.steps, inserts: [kerned_font], scene)
 }
 
 // Runs `work` on a new font, and returns its replies and the font that it leaves.
@@ -936,7 +953,7 @@ fn send_to_busy_font(
 test "a change is refused if its token is replaced while it waits for the font" {
   with_kerned_font(() => {
     original = stored_rows()
-    replies = send_to_busy_font(add_account("ann", :designer), Change.all, () => {
+    replies = send_to_busy_font(designer(), Change.all, () => {
       expect admin().post("/accounts/2/token", "").status() == 201
     })
 
@@ -1041,7 +1058,7 @@ const failing_writes: Sql = """
 
 test "whichever of its writes fails, a change of any kind leaves nothing behind" {
   change = each(Change.all)
-  test_db.run(main, database.Migrations.steps, inserts: [kerned_font, failing_writes], () => {
+  with_server(inserts: [kerned_font, failing_writes], () => {
     original = stored_rows()
     for failing in 1..20 {
       execute("select setval('writes_left', {failing})")
@@ -1104,8 +1121,8 @@ const sabotage_functions: Sql = """
 
 test "a reorganization that isn't saved as it was worked out is rolled back" {
   at = each(0..sabotages().size)
-  test_db.run(main, database.Migrations.steps, inserts: [sabotage_functions], () => {
-    ann = start_kerned_font()
+  with_server(inserts: [kerned_font, sabotage_functions], () => {
+    ann = designer()
     expect kern(ann, "A a 7, V o -40").status() == 200
     original = stored_rows()
     execute(sabotages()[at])
@@ -1124,14 +1141,8 @@ test "a reorganization that isn't saved as it was worked out is rolled back" {
 
 // Returns a designer, whose font 1 is README.md's Alder as it is before the merge.
 fn start_alder() -> TestClient {
-  ann = add_account("ann", :designer)
-  expect ann.post("/fonts", `{"name":"Alder"}`).int_at("id") == 1
-  for list in lists {
-    expect ann.get("/fonts/1/{list}").body == `{"items":[],"revision":0}`
-  }
-
-  glyphs = `{"glyphs":[{"name":"V"},{"name":"W"},{"name":"Y"},{"name":"o"}]}`
-  expect ann.post("/fonts/1/glyphs", glyphs).status() == 201
+  ann = designer()
+  add_font(ann, "Alder", words("V W Y o"))
   expect create_class(ann, "left", "V", "V W").status() == 201
   expect create_class(ann, "left", "Y", "Y").status() == 201
   expect kern(ann, "@V o -40, @Y o -90").status() == 200
@@ -1188,8 +1199,7 @@ test "Alder's revision follows its changes, and not refusals, repeats, restarts 
 
     simulate(only: [], () => tasks.map_index(11, task => {
       if task < 10 {
-        expect ann.post("/fonts/1/glyphs", `{"glyphs":[{"name":"g` + "{task}" + `"}]}`).status()
-          == 201
+        expect add_glyphs(ann, ["g{task}"]).status() == 201
       } else {
         for _ in 0..10 {
           page = rex.get("/fonts/1/glyphs")
@@ -1256,7 +1266,7 @@ test "no GET of a font, even one that's added later, is answered at another revi
 }
 
 test "a font that was stored before there were revisions starts at 0" {
-  test_db.run(main, database.Migrations.steps[..13], inserts: [kerned_font], () => {
+  with_server(database.Migrations.steps[..13], inserts: [kerned_font], () => {
     expect revision_of(admin()) == 0
     expect Change.merge.send(admin()).status() == 200 and revision_of(admin()) == 1
   })
@@ -1484,7 +1494,7 @@ test "of ten designers who name the same revision at once, one is accepted" {
       == "409 font_changed"
 
     replies = simulate(only: [], () => tasks.map_index(10, task => {
-      ann.post("/fonts/1/glyphs?revision=4", `{"glyphs":[{"name":"g` + "{task}" + `"}]}`)
+      add_glyphs(ann, ["g{task}"], "?revision=4")
     }))
 
     refused = replies.filter(reply => reply.status() != 201)
@@ -1675,9 +1685,7 @@ test "a plan can only remove a letter once what's built from it has gone" {
 // Adds font 1, with the glyphs a01, a02 and so on, and returns their names.
 fn start_numbered_font(size: Int) -> List<Text> {
   glyphs = List.filled_by(size, at => "a{(at + 1).zero_pad(2)}")
-  expect admin().post("/fonts", `{"name":"Birch"}`).int_at("id") == 1
-  items = glyphs.map(name => json.object().text("name", name).finish()).join(",")
-  expect admin().post("/fonts/1/glyphs", `{"glyphs":[` + items + "]}").status() == 201
+  add_font(admin(), "Birch", glyphs)
   glyphs
 }
 
@@ -1810,8 +1818,8 @@ test "a removal's classes have to exist on their sides, and are looked up before
 }
 
 test "a class's member can't be removed while an accented character that stays is built from it" {
-  with_server(() => {
-    ann = start_kerned_font()
+  with_kerned_font(() => {
+    ann = designer()
     expect create_class(ann, "left", "A", "A T").status() == 201
     original = stored_rows()
     refused = remove(ann, "left/A")
@@ -2172,28 +2180,22 @@ test "five busy fonts hold up nothing in another, and thirty hold up no read" {
 test "no read, even one that's added later, waits for changes, which wait as long as they have to" {
   set_time_limit(5m)
   (connections, count) = each((16, 8), (16, 100), (8, 8), (4, 8))
-  test_db.run(
-    main,
-    database.Migrations.steps,
-    settings: ["SQL_POOL={connections}"],
-    inserts: [kerned_font],
-    () => {
-      with_busy_fonts(count, "update font set name = name where id > 1", 2m, () => {
-        impatient = admin().with_timeout(1s)
-        for font in words("1 2") {
-          for (method, pattern) in scenarios.served_routes() {
-            if method != "GET" { continue }
-            status = if pattern.ends_with("/spacing") { 400 } else { 200 }  // It has no pair.
-            expect impatient.get(scenarios.fill_in_path(pattern, [font])[0]).end == :status(status)
-          }
+  with_server(settings: ["SQL_POOL={connections}"], inserts: [kerned_font], () => {
+    with_busy_fonts(count, "update font set name = name where id > 1", 2m, () => {
+      impatient = admin().with_timeout(1s)
+      for font in words("1 2") {
+        for (method, pattern) in scenarios.served_routes() {
+          if method != "GET" { continue }
+          status = if pattern.ends_with("/spacing") { 400 } else { 200 }  // It has no pair.
+          expect impatient.get(scenarios.fill_in_path(pattern, [font])[0]).end == :status(status)
         }
+      }
 
-        expect look_up(impatient, "Y", "o").end is :status(200)
-        expect impatient.post("/fonts/1/previews", release_plan).end is :status(200)
-        expect impatient.post("/accounts/1/token", "").end is :status(201)
-      })
-    },
-  )
+      expect look_up(impatient, "Y", "o").end is :status(200)
+      expect impatient.post("/fonts/1/previews", release_plan).end is :status(200)
+      expect impatient.post("/accounts/1/token", "").end is :status(201)
+    })
+  })
 }
 
 // ## Unfinished uploads
@@ -2300,8 +2302,8 @@ test "no route, even one that's added later, waits for a body for long or in any
 // ## Access and constraints
 
 test "a reviewer is refused every change, and a stranger everything" {
-  with_server(() => {
-    (ann, rex) = (start_kerned_font(), add_account("rex", :reviewer))
+  with_kerned_font(() => {
+    (ann, rex) = (designer(), add_account("rex", :reviewer))
     original = export(ann)
     for (client, status) in [(rex, 403), (anonymous(), 401)] {
       replies = [
@@ -2328,8 +2330,8 @@ test "a reviewer is refused every change, and a stranger everything" {
 }
 
 test "fonts that use the same names are kept apart" {
-  with_server(() => {
-    ann = start_kerned_font()
+  with_kerned_font(() => {
+    ann = designer()
     original = export(ann)
     for (path, body) in [
       ("", `{"name":"Birch"}`),
@@ -2365,8 +2367,8 @@ fn add_twin_font() {
 
 test "no kind of change touches another font, or shows in it" {
   change = each(Change.all)
-  with_server(() => {
-    ann = start_kerned_font()
+  with_kerned_font(() => {
+    ann = designer()
     add_twin_font()
     paths = words("glyphs classes records spacing?left=Y&right=c spacing?left=W&right=e")
     shown = paths.map(path => ann.get("/fonts/1/{path}").body)
@@ -2432,12 +2434,16 @@ fn set_up_foundry(name: Str) -> Customer {
 
 test "no route, even one that's added later, lets a reviewer or a stranger change a font" {
   set_time_limit(5m)
-  access_test.run(with_server, set_up_foundry, [:shared("/*")], read_rows: test_db.rows)
+  access_test.run(
+    scene => with_server(scene),
+    set_up_foundry,
+    [:shared("/*")],
+    read_rows: test_db.rows,
+  )
 }
 
 test "the database itself refuses a second class on one side, and the loss of a component" {
-  with_server(() => {
-    _ = start_kerned_font()
+  with_kerned_font(() => {
     with db.Pool = db.new_pool(), Db = test_db.of_scene() {
       expect db.execute("""
         insert into class_member (font_id, glyph_id, side, class_id)
@@ -2478,7 +2484,7 @@ fn broken_constraint(statement: sql.Statement) -> Text {
 
 test "the database itself refuses a class on the wrong side, and another font's glyph or class" {
   // These rows are older than the constraints on sides, which the server adds as it starts.
-  test_db.run(main, database.Migrations.steps[..8], inserts: [two_fonts], () => {
+  with_server(database.Migrations.steps[..8], inserts: [two_fonts], () => {
     expect records_of(admin()) == "@T @O -80, o T -10"
     refusals: List<(sql.Statement, Text)> = [
       ("update kerning_record set left_id = 2 where left_is_class", "left_class_is_left"),
