@@ -895,22 +895,26 @@ fn outcomes_in_turn(first: Change, second: Change) -> List<(List<Text>, Export?)
   ]
 }
 
-fn send_together(first: Change, second: Change) -> List<Reply> {
-  tasks.map([first, second], change => change.send(admin()))
+fn send_together(client: TestClient, changes: [Change]) -> List<Reply> {
+  tasks.map(changes, change => change.send(client))
 }
 
 test "any two changes at the same time end as if one had waited for the other" {
   set_time_limit(5m)
   first = each(Change.all)
   second = each(Change.all[Int(first)..])
-  expect outcomes_in_turn(first, second).has(outcome_of(() => send_together(first, second)))
+  expect outcomes_in_turn(first, second)
+    .has(outcome_of(() => send_together(admin(), [first, second])))
 }
 
 test "in whatever order the server's tasks run, a reorganization loses no other designer's work" {
   set_time_limit(5m)
   (first, second) = each((Change.write_records, Change.move), (Change.merge, Change.remove))
   in_turn = outcomes_in_turn(first, second)
-  expect in_turn.has(outcome_of(() => simulate(only: [], () => send_together(first, second))))
+  expect in_turn.has(outcome_of(() => simulate(only: [], () => send_together(admin(), [
+    first,
+    second,
+  ]))))
 }
 
 test "two designers can't build two glyphs from each other" {
@@ -924,26 +928,36 @@ test "two designers can't build two glyphs from each other" {
   })
 }
 
-// Holds font 1's lock, as a long change would. Each of the changes is sent while it's held, and
-// `meanwhile` is run once they're all waiting. Returns their replies.
-fn send_to_busy_font(
-  client: TestClient,
-  changes: [Change],
-  query: Str = "",
+// What another connection holds. Font 1's lock stops a change before it begins, as a long change on
+// another copy of the server would. The fonts' rows stop one once it has done all of its work, and
+// has only to raise the revision.
+type Held = font_lock | font_rows | locks_of(List<sql.Statement>)
+
+// Takes those locks in a transaction, and commits once `send` is waiting and `meanwhile` has run.
+fn send_while_held<R: Owned>(
+  held: Held,
+  send: concurrent fn() -> R,
   meanwhile: concurrent fn(),
-) -> List<Reply> {
+) -> R {
+  var holder = test_db.of_scene()
+  holder.idle_transaction_timeout = 5m
   (_, replies) = tasks.all(
-    () => with db.Pool = db.new_pool(), Db = test_db.of_scene() {
+    () => with db.Pool = db.new_pool(), Db = holder {
       db.transaction_no_retry(tx => {
-        tx.lock(owned.any_tenant<access.Font>("1"))
-        _ = tx.one<Int>("select 1")
+        match held {
+          :font_lock => tx.lock(owned.any_tenant<access.Font>("1"))
+          :font_rows => tx.execute("update font set name = name")
+          :locks_of(statements) => for statement in statements { tx.execute(statement) }
+        }
+
+        _ = tx.one<Int>("select 1")  // Those are only sent with a read.
         wait(2s)
         meanwhile()
       })
     },
     () => {
       wait(1s)
-      tasks.map(changes, change => change.send(client, query))
+      send()
     },
   )
 
@@ -952,34 +966,33 @@ fn send_to_busy_font(
 
 test "a change is refused if its token is replaced while it waits for the font" {
   with_kerned_font(() => {
-    original = stored_rows()
-    replies = send_to_busy_font(designer(), Change.all, () => {
-      expect admin().post("/accounts/2/token", "").status() == 201
-    })
+    (ann, original) = (designer(), stored_rows())
+    replies = send_while_held(
+      :font_lock,
+      () => send_together(ann, Change.all),
+      () => { expect admin().post("/accounts/2/token", "").status() == 201 },
+    )
 
     expect replies.map(reply => reply.status()) == Change.all.map(_ => 401)
     expect stored_rows() == original
   })
 }
 
-test "a lookup is answered while twenty changes wait for a font" {
-  with_kerned_font(() => {
-    _ = send_to_busy_font(admin(), List.filled(20, Change.write_records), () => {
-      expect look_up(admin().with_timeout(500ms), "Y", "o").end is :status(200)
-    })
-  })
-}
-
 test "whichever changes wait for a font, the rest of the service goes on, and they all get a turn" {
   change = each(Change.all)
   with_kerned_font(() => {
-    replies = send_to_busy_font(admin(), List.filled(20, change), () => {
-      impatient = admin().with_timeout(500ms)
-      expect impatient.get("/fonts/1/classes").end is :status(200)
-      expect impatient.post("/fonts", `{"name":"Birch"}`).end is :status(201)
-      expect impatient.post("/fonts/2/glyphs", `{"glyphs":[{"name":"A"}]}`).end is :status(201)
-      expect impatient.post("/accounts", `{"name":"rex","role":"reviewer"}`).end is :status(201)
-    })
+    replies = send_while_held(
+      :font_lock,
+      () => send_together(admin(), List.filled(20, change)),
+      () => {
+        impatient = admin().with_timeout(500ms)
+        expect look_up(impatient, "Y", "o").end is :status(200)
+        expect impatient.get("/fonts/1/classes").end is :status(200)
+        expect impatient.post("/fonts", `{"name":"Birch"}`).end is :status(201)
+        expect impatient.post("/fonts/2/glyphs", `{"glyphs":[{"name":"A"}]}`).end is :status(201)
+        expect impatient.post("/accounts", `{"name":"rex","role":"reviewer"}`).end is :status(201)
+      },
+    )
 
     // Most can only be made once, and then find a name missing or taken.
     first = replies.map(reply => reply.status()).min() else panic("there are twenty")
@@ -1332,39 +1345,13 @@ test "a change that alters nothing raises the revision too" {
   })
 }
 
-// Runs `held` in a transaction, and commits once `send` is waiting for it and `meanwhile` has run.
-fn send_while_held(
-  held: [sql.Statement],
-  send: concurrent fn() -> Reply,
-  meanwhile: concurrent fn(),
-) -> Reply {
-  var holder = test_db.of_scene()
-  holder.idle_transaction_timeout = 5m
-  (_, reply) = tasks.all(
-    () => with db.Pool = db.new_pool(), Db = holder {
-      db.transaction_no_retry(tx => {
-        for statement in held { _ = tx.execute_and_count(statement) }
-        wait(2s)
-        meanwhile()
-      })
-    },
-    () => {
-      wait(1s)
-      send()
-    },
-  )
-
-  reply
-}
-
 test "until a change of any kind is saved, pages show the font as it was, and don't wait" {
   change = each(Change.all)
   with_kerned_font(() => {
     original = pages_at(0)
 
-    // The change does all of its work, and then waits to raise the revision.
     reply = send_while_held(
-      ["update font set name = name"],
+      :font_rows,
       () => change.send(admin()),
       () => { expect pages_at(0, "revision=0") == original },
     )
@@ -1373,45 +1360,52 @@ test "until a change of any kind is saved, pages show the font as it was, and do
   })
 }
 
-test "a page that a change overtakes shows the font as it was, with the revision that it had" {
-  path = "/fonts/1/{each(lists)}{each("", "?revision=0")}"
-  with_kerned_font(() => {
-    original = admin().get(path).body
-
-    // The page can read the font's own row before the change, and the others only after it.
-    change: List<sql.Statement> = [
-      "lock table glyph, kerning_class, kerning_record",
-      "update glyph set name = name || '.alt'",
-      "update kerning_class set name = name || '.alt'",
-      "update kerning_record set value = value + 1",
-      "update font set revision = 1",
-    ]
-    overtaken = send_while_held(change, () => admin().get(path), () => {})
-    expect overtaken.body == original and revision_of(admin()) == 1
-  })
+// `lock` stops the read at one of its tables, and the kerned font moves on to revision 1 meanwhile.
+// The reply has to be as it was before that.
+fn check_overtaken(lock: sql.Statement, send: concurrent fn() -> Reply) {
+  original = send().body
+  change: List<sql.Statement> = [
+    lock,
+    "update glyph set name = name || '.alt'",
+    "update kerning_class set name = name || '.alt'",
+    "update class_member set class_id = 4 where glyph_id in (9, 10)",
+    "update kerning_record set value = value + 1",
+    "update font set revision = 1",
+  ]
+  expect send_while_held(:locks_of(change), send, () => {}).body == original
+  expect revision_of(admin()) == 1
 }
 
-test "a lookup that a change overtakes is answered from the revision that it names" {
-  locked: sql.Statement = match each(0..4) {
+fn each_table_lock() -> sql.Statement {
+  match each(0..4) {
     0 => "lock table glyph"
     1 => "lock table class_member"
     2 => "lock table kerning_record"
     else => "lock table kerning_class"
   }
+}
 
+test "a page that a change overtakes shows the font as it was, with the revision that it had" {
+  path = "/fonts/1/{each(lists)}{each("", "?revision=0")}"
   with_kerned_font(() => {
-    path = "/fonts/1/spacing?left=Y&right=c&revision=0"
-    original = admin().get(path).body
-    change: List<sql.Statement> = [
-      locked,
-      "update glyph set name = name || '.alt'",
-      "update class_member set class_id = 4 where glyph_id = 9",
-      "update kerning_record set value = value + 1",
-      "update kerning_class set name = name || '.alt'",
-      "update font set revision = 1",
-    ]
-    expect send_while_held(change, () => admin().get(path), () => {}).body == original
+    // The page can read the font's own row before the change, and the others only after it.
+    check_overtaken("lock table glyph, kerning_class, kerning_record", () => admin().get(path))
+  })
+}
+
+test "a lookup that a change overtakes is answered from the revision that it names" {
+  (lock, path) = (each_table_lock(), "/fonts/1/spacing?left=Y&right=c&revision=0")
+  with_kerned_font(() => {
+    check_overtaken(lock, () => admin().get(path))
     expect refusal(admin().get(path)) == "409 font_changed"
+  })
+}
+
+test "a preview that a change overtakes is worked out from the revision that it gives" {
+  (lock, query) = (each_table_lock(), each("", "?revision=0"))
+  with_kerned_font(() => {
+    check_overtaken(lock, () => preview_release(query))
+    expect admin().post("/fonts/1/previews", plan_of("remove c.alt")).int_at("revision") == 1
   })
 }
 
@@ -1460,7 +1454,7 @@ test "a change that names a revision is refused if the font moves on while it wa
     // The first does all of its work, and then waits to raise the revision. The second waits for
     // it.
     second = send_while_held(
-      ["update font set name = name"],
+      :font_rows,
       () => tasks.map_index(2, task => {
         if task == 0 { return kern(admin(), "T o -80", "?revision=0") }
         wait(500ms)
@@ -1476,13 +1470,12 @@ test "a change that names a revision is refused if the font moves on while it wa
 test "it's also refused if another copy of the server has the lock, and moves the font on" {
   change = each(Change.all)
   with_kerned_font(() => {
-    replies = send_to_busy_font(
-      admin(),
-      [change],
-      "?revision=0",
+    reply = send_while_held(
+      :font_lock,
+      () => change.send(admin(), "?revision=0"),
       () => execute("update font set revision = 1"),
     )
-    expect refusal(replies[0]) == "409 font_changed"
+    expect refusal(reply) == "409 font_changed"
   })
 }
 
@@ -2088,7 +2081,7 @@ test "a preview doesn't wait for a change that's being saved, nor for those behi
 
     // The first plan has written its classes, and the others wait for their turns.
     reply = send_while_held(
-      ["update font set name = name"],
+      :font_rows,
       () => tasks.map_index(6, _ => Change.plan.send(admin())).min_by(each => each.status())
         else panic("there are six"),
       () => {
@@ -2104,7 +2097,7 @@ test "a change doesn't wait its turn behind previews" {
   with_kerned_font(() => {
     // The previews stop as they load the records, which adding a glyph doesn't need.
     reply = send_while_held(
-      ["lock table kerning_record"],
+      :locks_of(["lock table kerning_record"]),
       () => tasks.map_index(6, _ => preview_release())[0],
       () => {
         expect Change.add_glyphs.send(admin().with_timeout(500ms)).end is :status(201)
@@ -2115,44 +2108,20 @@ test "a change doesn't wait its turn behind previews" {
   })
 }
 
-test "a preview that a change overtakes is worked out from the revision that it gives" {
-  query = each("", "?revision=0")
-  locked: sql.Statement = match each(0..3) {
-    0 => "lock table glyph"
-    1 => "lock table class_member"
-    else => "lock table kerning_record"
-  }
-
-  with_kerned_font(() => {
-    original = preview_release().body
-    change: List<sql.Statement> = [
-      locked,
-      "update glyph set name = 'c.alt' where name = 'c'",
-      "update class_member set class_id = 4 where glyph_id = 10",
-      "update kerning_record set value = value + 1",
-      "update font set revision = 1",
-    ]
-    expect send_while_held(change, () => preview_release(query), () => {}).body == original
-    expect preview_release().int_at("revision") == 1
-  })
-}
-
 // ## Many busy fonts
 
 // Adds `count` fonts after the first, and has `lock` hold them for `time`. Each is sent three
 // changes, and `meanwhile` is run once those are all waiting. They have to be made in the end.
 fn with_busy_fonts(count: Int, lock: sql.Statement, time: Duration, meanwhile: concurrent fn()) {
   execute("insert into font (name) select 'Busy ' || generate_series(1, {count})")
-  _ = send_while_held(
-    [lock],
+  replies = send_while_held(
+    :locks_of([lock]),
     () => {
       patient = admin().with_timeout(5m)
-      replies = tasks.map_index(
+      tasks.map_index(
         count * 3,
         at => patient.post("/fonts/{2 + at / 3}/records", `{"records": []}`),
       )
-      expect replies.all(reply => reply.status() == 200)
-      replies[0]
     },
     () => {
       meanwhile()
@@ -2160,6 +2129,7 @@ fn with_busy_fonts(count: Int, lock: sql.Statement, time: Duration, meanwhile: c
     },
   )
 
+  expect replies.all(reply => reply.status() == 200)
   for font in 2..count + 2 { expect revision_of(admin(), font) == 3 }
 }
 
@@ -2263,11 +2233,7 @@ test "a body that takes nearly three minutes leaves its change time to wait for 
   with_kerned_font(() => {
     slow = admin().with_slow_body(170s).with_timeout(5m)
     body = `{"records":[]}`.pad_end(upload_size)
-    reply = send_while_held(
-      ["update font set name = name"],
-      () => slow.post("/fonts/1/records", body),
-      () => wait(4m),
-    )
+    reply = send_while_held(:font_rows, () => slow.post("/fonts/1/records", body), () => wait(4m))
     expect reply.status() == 200
   })
 }
