@@ -306,11 +306,6 @@ test "a batch with one bad record saves none" {
 
 // ## Classes
 
-fn create_class(client: TestClient, side: Str, name: Str, glyphs: Str) -> Reply {
-  body = json.object().text("side", side).text("name", name).put("glyphs", words(glyphs))
-  client.post("/fonts/1/classes", body.finish())
-}
-
 fn words(text: Str) -> List<Text> { text.words().map(word => Text(word)) }
 
 // As in "left V: V W, right O: e o".
@@ -359,61 +354,43 @@ test "a new class takes its members' most common value, and deleting it hands th
   with_plain_font(() => {
     ann = designer()
     expect kern(ann, "V o -40, W o -40, Y o -90, V a -10, T o -80").status() == 200
-    expect create_class(ann, "left", "V", "V W Y").body == `{"written":1,"discarded":2,"records":4}`
+    expect send_step(ann, "create left V V W Y").body == `{"written":1,"discarded":2,"records":4}`
     expect records_of(ann) == "@V o -40, T o -80, V a -10, Y o -90"
     expect classes_of(ann) == "left V: V W Y"
 
-    expect ann.delete("/fonts/1/classes/left/V").status() == 200
+    expect send_step(ann, "delete left V").status() == 200
     expect records_of(ann) == "T o -80, V a -10, V o -40, W o -40, Y o -90"
     expect classes_of(ann) == ""
-    expect refusal(ann.delete("/fonts/1/classes/left/V")) == "404 unknown_class"
+    expect refusal(send_step(ann, "delete left V")) == "404 unknown_class"
   })
 }
 
 test "a glyph can have one class on each side, but not two on one" {
   with_plain_font(() => {
     ann = designer()
-    expect create_class(ann, "left", "V", "V W").status() == 201
-    expect create_class(ann, "right", "V", "V").status() == 201
-    expect refusal(create_class(ann, "left", "W", "Y W")) == "409 already_in_class"
-    expect refusal(create_class(ann, "left", "V", "Y")) == "409 name_taken"
-    expect refusal(create_class(ann, "left", "Z", "Z")) == "404 unknown_glyph"
-    expect create_class(ann, "left", "Empty", "").status() == 400
+    expect send_step(ann, "create left V V W").status() == 201
+    expect send_step(ann, "create right V V").status() == 201
+    expect refusal(send_step(ann, "create left W Y W")) == "409 already_in_class"
+    expect refusal(send_step(ann, "create left V Y")) == "409 name_taken"
+    expect refusal(send_step(ann, "create left Z Z")) == "404 unknown_glyph"
+    expect send_step(ann, "create left Empty").status() == 400
     expect classes_of(ann) == "left V: V W, right V: V"
   })
 }
 
 // ## Merging, splitting and moving
 
-fn merge(client: TestClient, side: Str, merged: Str, into: Str) -> Reply {
-  body = json.object().text("side", side).put("classes", words(merged)).text("into", into)
-  client.post("/fonts/1/merges", body.finish())
-}
-
-fn split(client: TestClient, side: Str, class: Str, glyphs: Str, into: Str) -> Reply {
-  body = json.object().text("side", side).text("class", class).put("glyphs", words(glyphs))
-  client.post("/fonts/1/splits", body.text("into", into).finish())
-}
-
-fn move(client: TestClient, side: Str, glyphs: Str, to: Str?) -> Reply {
-  target = if to is some(name) { json.quote(name) } else { "null" }
-  client.post(
-    "/fonts/1/moves",
-    `{"side":"` + side + `","glyphs":` + json.encode(words(glyphs)) + `,"to":` + target + "}",
-  )
-}
-
 test "a merge takes the most common values, and a split drops the exceptions again" {
   with_kerned_font(() => {
     ann = designer()
     original = records_of(ann)
-    expect merge(ann, "left", "V Y", "Diagonal").status() == 200
+    expect send_step(ann, "merge left Diagonal V Y").status() == 200
     expect classes_of(ann) == "left Diagonal: V W Y, right A: A Aacute, right O: c e o"
     expect records_of(ann) == "@Diagonal @A -70, @Diagonal @O -40, Y @O -90, Y c -40"
     expect record_at(look_up(ann, "Y", "o"), "decided_by") == "Y @O -90"
 
-    expect split(ann, "left", "Diagonal", "Y", "Y").status() == 200
-    expect split(ann, "left", "Diagonal", "V W", "V").status() == 200
+    expect send_step(ann, "split left Diagonal Y Y").status() == 200
+    expect send_step(ann, "split left Diagonal V V W").status() == 200
     expect classes_of(ann) == "left V: V W, left Y: Y, right A: A Aacute, right O: c e o"
     expect records_of(ann) == original.replace("Y c -40", "@Y c -40")
   })
@@ -422,7 +399,7 @@ test "a merge takes the most common values, and a split drops the exceptions aga
 test "a merge on the right writes exceptions for the outvoted glyphs" {
   with_kerned_font(() => {
     ann = designer()
-    expect merge(ann, "right", "A O", "O").status() == 200
+    expect send_step(ann, "merge right O A O").status() == 200
     expect classes_of(ann) == "left V: V W, left Y: Y, right O: A Aacute c e o"
 
     // After Y, -70 and -90 are equally common, so O keeps the one that it had.
@@ -434,14 +411,14 @@ test "a merge on the right writes exceptions for the outvoted glyphs" {
 test "a merge doesn't turn an outvoted class's exceptions into one for each of its members" {
   with_plain_font(() => {
     ann = designer()
-    expect create_class(ann, "left", "Capital", "A Aacute T V W Y").status() == 201
-    expect create_class(ann, "left", "Small", "a acute c e o").status() == 201
-    expect create_class(ann, "right", "All", "A Aacute T V W Y a acute c e o").status() == 201
+    expect send_step(ann, "create left Capital A Aacute T V W Y").status() == 201
+    expect send_step(ann, "create left Small a acute c e o").status() == 201
+    expect send_step(ann, "create right All A Aacute T V W Y a acute c e o").status() == 201
     expect kern(ann, "@Small @All -90, @Capital @All -40").status() == 200
     for glyph in words("a c e o") { expect kern(ann, "@Capital {glyph} -10").status() == 200 }
 
     // It takes the class's value, an exception for each small letter, and one for each right glyph.
-    expect merge(ann, "left", "Capital Small", "Any").int_at("records") == 1 + 5 + 11
+    expect send_step(ann, "merge left Any Capital Small").int_at("records") == 1 + 5 + 11
     expect record_at(look_up(ann, "T", "o"), "decided_by") == "@Any o -10"
   })
 }
@@ -450,13 +427,13 @@ test "a moved glyph gets no kerning from its new class, and loses none from its 
   with_kerned_font(() => {
     ann = designer()
     original = records_of(ann)
-    expect move(ann, "left", "T", "V").body == `{"written":2,"discarded":0,"records":7}`
+    expect send_step(ann, "move left V T").body == `{"written":2,"discarded":0,"records":7}`
     expect record_at(look_up(ann, "T", "o"), "decided_by") == "T @O 0"
-    expect move(ann, "left", "T", "V").body == `{"written":0,"discarded":0,"records":7}`
-    expect move(ann, "left", "T", none).status() == 200
+    expect send_step(ann, "move left V T").body == `{"written":0,"discarded":0,"records":7}`
+    expect send_step(ann, "move left - T").status() == 200
     expect records_of(ann) == original
 
-    expect move(ann, "left", "Y", none).status() == 200
+    expect send_step(ann, "move left - Y").status() == 200
     expect classes_of(ann) == "left V: V W, right A: A Aacute, right O: c e o"
     expect records_of(ann) == "@V @A -70, @V @O -40, Y @A -70, Y @O -90, Y c -40"
   })
@@ -466,16 +443,16 @@ test "a reorganization that's refused changes nothing" {
   with_kerned_font(() => {
     ann = designer()
     original = (classes_of(ann), records_of(ann))
-    expect refusal(merge(ann, "left", "V V", "New")) == "400 too_few_classes"
-    expect refusal(merge(ann, "left", "V O", "New")) == "404 unknown_class"
-    expect refusal(split(ann, "left", "V", "W Y", "New")) == "409 not_in_class"
-    expect refusal(split(ann, "left", "V", "W", "Y")) == "409 name_taken"
-    expect refusal(move(ann, "left", "T", "O")) == "404 unknown_class"
+    expect refusal(send_step(ann, "merge left New V V")) == "400 too_few_classes"
+    expect refusal(send_step(ann, "merge left New V O")) == "404 unknown_class"
+    expect refusal(send_step(ann, "split left V New W Y")) == "409 not_in_class"
+    expect refusal(send_step(ann, "split left V Y W")) == "409 name_taken"
+    expect refusal(send_step(ann, "move left O T")) == "404 unknown_class"
     expect ann.post("/fonts/1/moves", `{"side":"left","glyphs":["V"]}`).status() == 400
     expect (classes_of(ann), records_of(ann)) == original
 
-    expect create_class(ann, "left", "T", "T").status() == 201
-    expect refusal(merge(ann, "left", "V Y", "T")) == "409 name_taken"
+    expect send_step(ann, "create left T T").status() == 201
+    expect refusal(send_step(ann, "merge left T V Y")) == "409 name_taken"
   })
 }
 
@@ -501,23 +478,19 @@ fn removal_of(named: [Text]) -> Text {
   body.finish()
 }
 
-fn remove(client: TestClient, named: Str) -> Reply {
-  client.post("/fonts/1/removals", removal_of(words(named)))
-}
-
 test "a letter can't be removed while an accented character is built from it" {
   with_kerned_font(() => {
     ann = designer()
-    refused = remove(ann, "T A")
+    refused = send_step(ann, "remove T A")
     expect refusal(refused) == "409 glyph_in_use"
     expect refused.text_at("error") == "Aacute is still built from A."
     expect ann.get("/fonts/1/glyphs").int_at("items.size") == 11
 
-    expect remove(ann, "A Aacute").status() == 200
+    expect send_step(ann, "remove A Aacute").status() == 200
     expect classes_of(ann) == "left V: V W, left Y: Y, right O: c e o"
     expect records_of(ann) == "@V @O -40, @Y @O -90, Y c -40"
     expect refusal(look_up(ann, "V", "A")) == "404 unknown_glyph"
-    expect remove(ann, "acute").status() == 200
+    expect send_step(ann, "remove acute").status() == 200
   })
 }
 
@@ -525,7 +498,7 @@ test "decomposing an accented character frees its letter, and keeps its kerning"
   with_kerned_font(() => {
     ann = designer()
     expect ann.put("/fonts/1/glyphs/Aacute/components", `{"components":[]}`).status() == 204
-    expect remove(ann, "A").status() == 200
+    expect send_step(ann, "remove A").status() == 200
     expect record_at(look_up(ann, "V", "Aacute"), "decided_by") == "@V @A -70"
   })
 }
@@ -533,7 +506,7 @@ test "decomposing an accented character frees its letter, and keeps its kerning"
 test "a removal discards the exceptions that it makes redundant" {
   with_kerned_font(() => {
     ann = designer()
-    expect remove(ann, "e o").body == `{"written":1,"discarded":1,"records":4}`
+    expect send_step(ann, "remove e o").body == `{"written":1,"discarded":1,"records":4}`
     expect records_of(ann) == "@V @A -70, @V @O -40, @Y @A -70, @Y @O -40"
   })
 }
@@ -634,73 +607,6 @@ fn pick_some(edit rng: random.Rng, choices: [Text], most: Int) -> List<Text> {
   List.filled_by(1 + rng.below(most), _ => pick(edit rng, choices))
 }
 
-// Sends one random reorganization, which may be invalid, and makes it in the model if it isn't.
-fn reorganize_at_random(edit rng: random.Rng, client: TestClient, edit model: Export) -> Reply {
-  side = pick(edit rng, ["left", "right"])
-  class_names = words(if side == "left" { "V Y N" } else { "O A N" })
-  [first, second, third] =
-    class_names.map(_ => pick(edit rng, class_names)) else panic("three names")
-  glyphs = pick_some(edit rng, model.glyphs, 3)
-  (in_first, in_second) = (model.members(side, first), model.members(side, second))
-  (has_first, has_second) = (not in_first.is_empty(), not in_second.is_empty())
-
-  match rng.below(11) {
-    0 | 1 => {
-      is_valid = not has_first and glyphs.all(glyph => not model.classes.has((side, glyph)))
-      if is_valid { model.assign(side, glyphs, first) }
-      checked(create_class(client, side, first, glyphs.join(" ")), is_valid)
-    }
-    2 | 3 => {
-      is_free = third == first or third == second or model.members(side, third).is_empty()
-      is_valid = first != second and has_first and has_second and is_free
-      if is_valid { model.assign(side, in_first + in_second, third) }
-      checked(merge(client, side, "{first} {second}", third), is_valid)
-    }
-    4 => {
-      leaving = if has_first { pick_some(edit rng, in_first, 2) } else { glyphs }
-      if has_first and not has_second { model.assign(side, leaving, second) }
-      checked(split(client, side, first, leaving.join(" "), second), has_first and not has_second)
-    }
-    5 | 6 => {
-      if has_first { model.assign(side, glyphs, first) }
-      checked(move(client, side, glyphs.join(" "), first), has_first)
-    }
-    7 => {
-      model.assign(side, glyphs, none)
-      checked(move(client, side, glyphs.join(" "), none), true)
-    }
-    8 => {
-      model.assign(side, in_first, none)
-      checked(client.delete("/fonts/1/classes/{side}/{first}"), has_first)
-    }
-    else => remove_at_random(edit rng, client, edit model)
-  }
-}
-
-// Half the time, what's built directly from the first glyph goes with it.
-fn remove_at_random(edit rng: random.Rng, client: TestClient, edit model: Export) -> Reply {
-  var removed = pick_some(edit rng, model.glyphs, 2)
-  if rng.below(2) == 0 {
-    removed.append(model.glyphs.filter(glyph => model.components.has((glyph, removed[0]))))
-  }
-
-  reply = remove(client, removed.join(" "))
-  if model.components.any(((glyph, base)) => removed.has(base) and not removed.has(glyph)) {
-    expect refusal(reply) == "409 glyph_in_use"
-    return reply
-  }
-
-  for side in ["left", "right"] { model.assign(side, removed, none) }
-  model.glyphs.retain(glyph => not removed.has(glyph))
-  model.components.retain(((glyph, _)) => not removed.has(glyph))
-  checked(reply, true)
-}
-
-fn checked(take reply: Reply, is_valid: Bool) -> Reply {
-  expect reply.status() / 100 == if is_valid { 2 } else { 4 }
-  reply
-}
-
 // Adds a glyph, or rebuilds one, from up to two others.
 fn build_at_random(edit rng: random.Rng, client: TestClient, edit model: Export) {
   name = pick(edit rng, words("A Aacute T V W Y a c e o acute eacute Wacute ring aring"))
@@ -732,7 +638,8 @@ fn kern_at_random(edit rng: random.Rng, client: TestClient, edit model: Export) 
     for second in model.names_for("right", right) {
       if rng.below(3) == 0 {
         was_there = model.records.swap_remove((first, second)) is not none
-        _ = checked(client.delete("/fonts/1/records/{first}/{second}"), was_there)
+        reply = client.delete("/fonts/1/records/{first}/{second}")
+        expect reply.status() == if was_there { 204 } else { 404 }
         if was_there { model.revision += 1 }
       } else {
         value = rng.below(3) * -40
@@ -750,24 +657,26 @@ fn check_lookup(client: TestClient, font: Export, left: Str, right: Str) {
   expect json.decode<Explanation>(look_up(client, left, right).body) == font.explain(left, right)
 }
 
-// The model doesn't choose a reorganization's records, so it takes them once they've been checked.
-fn take_random_step(edit rng: random.Rng, client: TestClient, edit model: Export) {
-  before = copy model
-  kind = if model.glyphs.size < 6 { 0 } else { rng.below(6) }
-  if kind == 0 { return build_at_random(edit rng, client, edit model) }
-  if kind == 1 { return kern_at_random(edit rng, client, edit model) }
-
-  reply = reorganize_at_random(edit rng, client, edit model)
-  if reply.status() >= 400 { return }
-
-  model.revision += 1
-  model.records = export(client).records
-  expect model.keeps_spacing_of(before)
-  expect json.decode<store.Outcome>(reply.body) == store.Outcome {
-    written: model.records.count((pair, value) => before.records.get(pair) != value),
-    discarded: before.records.count((pair, _) => not model.records.has(pair)),
-    records: model.records.size,
+// Sends one step to its own route. Some that would be refused are drawn again, or few would be
+// made.
+fn step_at_random(edit rng: random.Rng, client: TestClient, edit model: Export) {
+  var after = copy model
+  (step, refused) = take_random_step(edit rng, model.glyphs, edit after, 4)
+  reply = send_step(client, step)
+  if refused is some(expected) {
+    expect refusal(reply) == expected
+    return
   }
+
+  after.adopt_records(client, model)
+  expect reply.status() == if step.starts_with("create") { 201 } else { 200 }
+  expect json.decode<store.Outcome>(reply.body) == store.Outcome {
+    written: after.records.count((pair, value) => model.records.get(pair) != value),
+    discarded: model.records.count((pair, _) => not after.records.has(pair)),
+    records: after.records.size,
+  }
+
+  model = after
 }
 
 test "through any changes, the font is as asked, spacing stays and lookups name the right records" {
@@ -783,7 +692,12 @@ test "through any changes, the font is as asked, spacing stays and lookups name 
 
     var model = export(ann)
     for _ in 0..40 {
-      take_random_step(edit rng, ann, edit model)
+      match if model.glyphs.size < 6 { 0 } else { rng.below(6) } {
+        0 => build_at_random(edit rng, ann, edit model)
+        1 => kern_at_random(edit rng, ann, edit model)
+        else => step_at_random(edit rng, ann, edit model)
+      }
+
       expect export(ann) == model
       if model.glyphs.is_empty() { continue }
       for _ in 0..2 {
@@ -812,24 +726,32 @@ type Change =
 // It has every kind of step, and makes a class that's gone by the end.
 const release_plan: Str = `{"steps":[{"merge":{"side":"left","classes":["V","Y"],"into":"Diagonal"}},{"split":{"side":"left","class":"Diagonal","glyphs":["W"],"into":"W"}},{"create":{"side":"left","name":"V","glyphs":["T"]}},{"move":{"side":"left","glyphs":["W"],"to":"V"}},{"delete":{"side":"right","name":"O"}},{"remove":{"glyphs":["Aacute"]}}]}`
 
+// The step that it takes, if it's one of those.
+table Change.step(self) -> Str? {
+  :create_class    => "create left A A Aacute"
+  :delete_class    => "delete right O"
+  :merge           => "merge left Diagonal V Y"
+  :split           => "split left V W W"
+  :move            => "move right O A Aacute"
+  :remove          => "remove A Aacute e o"
+  :remove_by_class => "remove left/V right/A e o"
+  :add_glyphs or :replace_components or :write_records or :delete_record or :plan => none
+}
+
 // Each is valid in the kerned font, and changes as many tables as its route can.
 fn Change.send(self, client: TestClient, query: Str = "") -> Reply {
-  (method, path, body) = match self {
-    :add_glyphs => ("POST", "glyphs", `{"glyphs":[{"name":"eacute","components":["e","acute"]}]}`)
-    :replace_components => ("PUT", "glyphs/Aacute/components", `{"components":["A","T"]}`)
-    :write_records => return kern(client, "@V @O -45, Y e -15", query)
-    :delete_record => return client.delete("/fonts/1/records/Y/c{query}")
-    :create_class => ("POST", "classes", `{"side":"left","name":"A","glyphs":["A","Aacute"]}`)
-    :delete_class => return client.delete("/fonts/1/classes/right/O{query}")
-    :merge => ("POST", "merges", `{"side":"left","classes":["V","Y"],"into":"Diagonal"}`)
-    :split => ("POST", "splits", `{"side":"left","class":"V","glyphs":["W"],"into":"W"}`)
-    :move => ("POST", "moves", `{"side":"right","glyphs":["A","Aacute"],"to":"O"}`)
-    :remove => ("POST", "removals", `{"glyphs":["A","Aacute","e","o"]}`)
-    :remove_by_class => ("POST", "removals", removal_of(words("left/V right/A e o")))
-    :plan => ("POST", "plans", release_plan)
+  match self {
+    :add_glyphs => client.post(
+      "/fonts/1/glyphs{query}",
+      `{"glyphs":[{"name":"eacute","components":["e","acute"]}]}`,
+    )
+    :replace_components =>
+      client.put("/fonts/1/glyphs/Aacute/components{query}", `{"components":["A","T"]}`)
+    :write_records => kern(client, "@V @O -45, Y e -15", query)
+    :delete_record => client.delete("/fonts/1/records/Y/c{query}")
+    :plan => client.post("/fonts/1/plans{query}", release_plan)
+    else => send_step(client, @step() else panic("any other change is a step"), query)
   }
-
-  client.call(method, "/fonts/1/{path}{query}", body)
 }
 
 // ## Designers at work together, and failures
@@ -840,10 +762,10 @@ test "reorganizations at the same time all take effect, and a reviewer never see
     rex = add_account("rex", :reviewer)
     original = export(ann)
     statuses = simulate(only: [], () => tasks.map_index(5, task => match task {
-      0 => merge(ann, "left", "V Y", "V").status()
-      1 => merge(bo, "right", "A O", "O").status()
-      2 => move(ann, "left", "T", "V").status()
-      3 => remove(bo, "e").status()
+      0 => send_step(ann, "merge left V V Y").status()
+      1 => send_step(bo, "merge right O A O").status()
+      2 => send_step(ann, "move left V T").status()
+      3 => send_step(bo, "remove e").status()
       else => {
         for _ in 0..4 { expect look_up(rex, "Y", "o").int_at("spacing") == -90 }
         200
@@ -860,13 +782,13 @@ test "of two designers who race for one glyph, just one wins" {
   with_plain_font(() => {
     (ann, bo) = (designer(), add_account("bo", :designer))
     classed =
-      tasks.map_index(2, task => create_class([ann, bo][task], "left", "T{task}", "T").status())
+      tasks.map_index(2, task => send_step([ann, bo][task], "create left T{task} T").status())
     expect classed.sorted() == [201, 409]
 
     ogonek = `{"glyphs":[{"name":"eogonek","components":["e"]}]}`
     statuses = tasks.map_index(2, task => {
       if task == 0 {
-        remove(ann, "e").status()
+        send_step(ann, "remove e").status()
       } else {
         bo.post("/fonts/1/glyphs", ogonek).status()
       }
@@ -1144,7 +1066,12 @@ test "a reorganization that isn't saved as it was worked out is rolled back" {
     // would notice a record that was left behind before the server did.
     since = checkpoint()
     is_about_glyphs = at == sabotages().size - 1
-    reply = if is_about_glyphs { remove(ann, "W") } else { move(ann, "left", "W T", "Y") }
+    reply = if is_about_glyphs {
+      send_step(ann, "remove W")
+    } else {
+      send_step(ann, "move left Y W T")
+    }
+
     expect reply.status() == 500 and stored_rows() == original
     expect since.was_logged("wasn't saved as it was worked out")
   })
@@ -1156,8 +1083,8 @@ test "a reorganization that isn't saved as it was worked out is rolled back" {
 fn start_alder() -> TestClient {
   ann = designer()
   add_font(ann, "Alder", words("V W Y o"))
-  expect create_class(ann, "left", "V", "V W").status() == 201
-  expect create_class(ann, "left", "Y", "Y").status() == 201
+  expect send_step(ann, "create left V V W").status() == 201
+  expect send_step(ann, "create left Y Y").status() == 201
   expect kern(ann, "@V o -40, @Y o -90").status() == 200
   ann
 }
@@ -1166,7 +1093,7 @@ test "a copy can't have the classes from before a merge and the records from aft
   with_server(() => {
     ann = start_alder()
     classes = ann.get("/fonts/1/classes")
-    expect merge(ann, "left", "V Y", "Diagonal").status() == 200
+    expect send_step(ann, "merge left Diagonal V Y").status() == 200
 
     records = ann.get("/fonts/1/records?revision=4")
     expect records.status() == 409 and records.text_at("code") == "font_changed"
@@ -1179,7 +1106,7 @@ test "Alder's revision follows its changes, and not refusals, repeats, restarts 
     (ann, rex) = (start_alder(), add_account("rex", :reviewer))
     expect revision_of(rex) == 4
 
-    expect merge(ann, "left", "V Y", "Diagonal").status() == 200
+    expect send_step(ann, "merge left Diagonal V Y").status() == 200
     for other in [4, 6] {
       expect refusal(rex.get("/fonts/1/records?revision={other}")) == "409 font_changed"
     }
@@ -1194,14 +1121,14 @@ test "Alder's revision follows its changes, and not refusals, repeats, restarts 
     expect refusal(rex.get("{second}&revision=5")) == "409 font_changed"
     expect names_in(rex.get(second)) == "Y o" and rex.get(second).int_at("revision") == 6
 
-    expect refusal(remove(ann, "V")) == "409 glyph_in_use"
+    expect refusal(send_step(ann, "remove V")) == "409 glyph_in_use"
     expect rex.delete("/fonts/1/records/Y/o").status() == 403
     expect ann.post("/fonts", `{"name":"Birch"}`).int_at("id") == 2
     expect ann.post("/fonts/2/glyphs", `{"glyphs":[{"name":"A"}]}`).status() == 201
     expect revision_of(rex) == 6 and revision_of(rex, 2) == 1
 
     for _ in 0..2 {
-      expect move(ann.with_header("idempotency-key", "once"), "left", "Y", "Diagonal").status()
+      expect send_step(ann.with_header("idempotency-key", "once"), "move left Diagonal Y").status()
         == 200
       expect revision_of(rex) == 7
     }
@@ -1237,7 +1164,7 @@ test "a lookup is only answered at the revision that it names, which comes befor
     expect refusal(ann.get("{unknown}&revision=0")) == "409 font_changed"
     expect refusal(ann.get("{unknown}&revision=4")) == "404 unknown_glyph"
 
-    expect merge(ann, "left", "V Y", "Diagonal").status() == 200
+    expect send_step(ann, "merge left Diagonal V Y").status() == 200
     expect refusal(ann.get("{known}&revision=4")) == "409 font_changed"
     merged = ann.get("{known}&revision=5")
     expect merged.int_at("spacing") == -40 and record_at(merged, "decided_by") == "@Diagonal o -40"
@@ -1338,7 +1265,7 @@ test "a change that alters nothing raises the revision too" {
       admin().put("/fonts/1/glyphs/T/components", `{"components":[]}`),
       admin().post("/fonts/1/records", `{"records":[]}`),
       kern(admin(), "Y c -40"),
-      move(admin(), "left", "T", none),
+      send_step(admin(), "move left - T"),
     ]
     expect replies.map(reply => reply.status()) == [201, 204, 200, 200, 200]
     expect contents(stored_rows()) == contents(original) and revision_of(admin()) == 5
@@ -1483,8 +1410,7 @@ test "of ten designers who name the same revision at once, one is accepted" {
   with_server(() => {
     ann = start_alder()
     expect refusal(ann.delete("/fonts/1/records/@V/o?revision=3")) == "409 font_changed"
-    expect refusal(ann.post("/fonts/1/removals?revision=3", `{"glyphs":["Z"]}`))
-      == "409 font_changed"
+    expect refusal(send_step(ann, "remove Z", "?revision=3")) == "409 font_changed"
 
     replies = simulate(only: [], () => tasks.map_index(10, task => {
       add_glyphs(ann, ["g{task}"], "?revision=4")
@@ -1498,24 +1424,41 @@ test "of ten designers who name the same revision at once, one is accepted" {
 
 // ## Plans
 
-// Steps are written as in "merge left Into V Y; split left From Into W; remove a e". A move's class
-// comes before its glyphs, and - is none.
+// A step is written as one of these, and ; separates a plan's steps:
+//   create SIDE NAME GLYPH…      merge SIDE INTO CLASS…        move SIDE TO GLYPH…, where - is none
+//   delete SIDE NAME             split SIDE FROM INTO GLYPH…   remove GLYPH… SIDE/CLASS…
+fn body_of(step: Str) -> Text {
+  parts = words(step)
+  body = json.object().text("side", parts[1])
+  match parts[0] {
+    "create" => body.text("name", parts[2]).put("glyphs", parts[3..]).finish()
+    "delete" => body.text("name", parts[2]).finish()
+    "merge" => body.text("into", parts[2]).put("classes", parts[3..]).finish()
+    "split" =>
+      body.text("class", parts[2]).text("into", parts[3]).put("glyphs", parts[4..]).finish()
+    "move" =>
+      body.text("to", parts[2]).put("glyphs", parts[3..]).finish().replace(`"to":"-"`, `"to":null`)
+    else => removal_of(parts[1..])
+  }
+}
+
+// Sends the step to its own route.
+fn send_step(client: TestClient, step: Str, query: Str = "") -> Reply {
+  parts = words(step)
+  route = match parts[0] {
+    "delete" => return client.delete("/fonts/1/classes/{parts[1]}/{parts[2]}{query}")
+    "create" => "classes"
+    "merge" => "merges"
+    "split" => "splits"
+    "move" => "moves"
+    else => "removals"
+  }
+
+  client.post("/fonts/1/{route}{query}", body_of(step))
+}
+
 fn plan_of(steps: Str) -> Text {
-  objects = steps.split(';').map(step => {
-    parts = words(step)
-    body = json.object().text("side", parts[1])
-    value = match parts[0] {
-      "create" => body.text("name", parts[2]).put("glyphs", parts[3..])
-      "delete" => body.text("name", parts[2])
-      "merge" => body.text("into", parts[2]).put("classes", parts[3..])
-      "split" => body.text("class", parts[2]).text("into", parts[3]).put("glyphs", parts[4..])
-      "move" => body.text("to", parts[2]).put("glyphs", parts[3..])
-      else => return `{"remove":` + removal_of(parts[1..]) + "}"
-    }
-
-    json.object().object(parts[0], value).finish().replace(`"to":"-"`, `"to":null`)
-  })
-
+  objects = steps.split(';').map(step => `{"` + words(step)[0] + `":` + body_of(step) + "}")
   `{"steps":[` + objects.join(",") + "]}"
 }
 
@@ -1573,7 +1516,7 @@ test "a plan reports what it changed, and so does its repeat, even once those na
       expect revision_of(ann) == 5
     }
 
-    expect remove(ann, "V W Y o").status() == 200
+    expect send_step(ann, "remove V W Y o").status() == 200
     expect retrying.post("/fonts/1/plans?revision=4", body).body
       == `{"revision":5,` + diagonal_report
   })
@@ -1658,7 +1601,8 @@ test "the first step that's refused stops a plan, and nothing is saved" {
     expect stored_rows() == original
     expect plan(ann, "remove Z").body
       == `{"error":"There's no glyph Z.","code":"unknown_glyph","step":1}`
-    expect remove(ann, "Z").body == `{"error":"There's no glyph Z.","code":"unknown_glyph"}`
+    expect send_step(ann, "remove Z").body
+      == `{"error":"There's no glyph Z.","code":"unknown_glyph"}`
   })
 }
 
@@ -1711,17 +1655,8 @@ test "only a plan's result has to keep to the limit on records" {
 }
 
 test "a plan of one step leaves the same font as that step's own route" {
-  (change, step) = each(
-    (Change.create_class, "create left A A Aacute"),
-    (Change.delete_class, "delete right O"),
-    (Change.merge, "merge left Diagonal V Y"),
-    (Change.split, "split left V W W"),
-    (Change.move, "move right O A Aacute"),
-    (Change.remove, "remove A Aacute e o"),
-    (Change.remove_by_class, "remove left/V right/A e o"),
-  )
-
-  expect outcome_of(() => [plan(admin(), step)]).1 == outcome_of(() => [change.send(admin())]).1
+  step = each(Change.all.filter_map(change => change.step()))
+  expect outcome_of(() => [plan(admin(), step)]).1 == outcome_of(() => [send_step(admin(), step)]).1
 }
 
 // ## Removing glyphs by their class
@@ -1735,14 +1670,15 @@ test "a removal deletes the members of a class that it names, and frees that nam
     expect export(ann).glyphs == words("Y o") and classes_of(ann) == "left Y: Y"
     expect look_up(ann, "Y", "o").int_at("spacing") == -90
     expect refusal(look_up(ann, "W", "o")) == "404 unknown_glyph"
-    expect create_class(ann, "left", "V", "o").status() == 201
+    expect send_step(ann, "create left V o").status() == 201
   })
 }
 
 test "a removal can name a class twice, and one of its members too" {
   with_server(() => {
     ann = start_alder()
-    expect remove(ann, "left/V left/V W Y").body == `{"written":0,"discarded":2,"records":0}`
+    expect send_step(ann, "remove left/V left/V W Y").body
+      == `{"written":0,"discarded":2,"records":0}`
     expect export(ann).glyphs == words("o") and classes_of(ann) == ""
   })
 }
@@ -1750,9 +1686,9 @@ test "a removal can name a class twice, and one of its members too" {
 test "a class of the same name on the other side only loses the members that the two share" {
   with_server(() => {
     ann = start_alder()
-    expect create_class(ann, "right", "V", "W Y").status() == 201
+    expect send_step(ann, "create right V W Y").status() == 201
     expect kern(ann, "o @V -10, o Y -30").status() == 200
-    expect remove(ann, "left/V").body == `{"written":1,"discarded":2,"records":2}`
+    expect send_step(ann, "remove left/V").body == `{"written":1,"discarded":2,"records":2}`
     expect classes_of(ann) == "left Y: Y, right V: Y"
     expect records_of(ann) == "@Y o -90, o @V -30"
   })
@@ -1761,8 +1697,8 @@ test "a class of the same name on the other side only loses the members that the
 test "a removal can name a class whose members are all in another that it names" {
   with_server(() => {
     ann = start_alder()
-    expect create_class(ann, "right", "W", "W").status() == 201
-    expect remove(ann, "left/V right/W").status() == 200
+    expect send_step(ann, "create right W W").status() == 201
+    expect send_step(ann, "remove left/V right/W").status() == 200
     expect export(ann).glyphs == words("Y o") and classes_of(ann) == "left Y: Y"
   })
 }
@@ -1793,10 +1729,10 @@ test "a removal's classes have to exist on their sides, and are looked up before
     ann = start_alder()
     original = stored_rows()
     for named in ["right/V", "zz left/Z", "zz right/Z", "left/V right/V"] {
-      expect refusal(remove(ann, named)) == "404 unknown_class"
+      expect refusal(send_step(ann, "remove {named}")) == "404 unknown_class"
     }
 
-    expect refusal(remove(ann, "left/V zz")) == "404 unknown_glyph"
+    expect refusal(send_step(ann, "remove left/V zz")) == "404 unknown_glyph"
     for (steps, expected) in [
       ("merge left Diagonal V Y; remove left/V", "404 unknown_class at 2"),
       ("remove left/V; remove left/V", "404 unknown_class at 2"),
@@ -1813,9 +1749,9 @@ test "a removal's classes have to exist on their sides, and are looked up before
 test "a class's member can't be removed while an accented character that stays is built from it" {
   with_kerned_font(() => {
     ann = designer()
-    expect create_class(ann, "left", "A", "A T").status() == 201
+    expect send_step(ann, "create left A A T").status() == 201
     original = stored_rows()
-    refused = remove(ann, "left/A")
+    refused = send_step(ann, "remove left/A")
     expect refusal(refused) == "409 glyph_in_use"
     expect refused.text_at("error") == "Aacute is still built from A."
     for (steps, number) in [
@@ -1835,7 +1771,7 @@ test "a letter can go with what's built from it, whichever of them is named by i
   named = each("right/A", "left/A Aacute", "A left/Accented", "left/A left/Accented")
   with_kerned_font(() => {
     expect plan(admin(), "create left A A; create left Accented Aacute").status() == 200
-    expect remove(admin(), named).status() == 200
+    expect send_step(admin(), "remove {named}").status() == 200
     expect export(admin()).glyphs == words("T V W Y a acute c e o")
   })
 }
@@ -1855,7 +1791,7 @@ test "a removal needs glyphs or 1 to 10,000 classes, and neither list can be emp
       `{"classes": [], "glyphs": ["W"]}`,
       `{"classes": [{"side": "left", "name": "@V"}]}`,
       `{"classes": [{"side": "left", "name": "V", "glyphs": ["W"]}]}`,
-      removal_of(words("left/V ".repeat(10_001))),
+      body_of("remove" + " left/V".repeat(10_001)),
     ] {
       expect ann.post("/fonts/1/removals", bad).status() == 400
       reply = send_plan(ann, `{"steps":[{"remove":{"glyphs":["Z"]}},{"remove":` + bad + "}]}")
@@ -1863,13 +1799,13 @@ test "a removal needs glyphs or 1 to 10,000 classes, and neither list can be emp
     }
 
     expect stored_rows() == original and revision_of(ann) == 4
-    expect remove(ann, "left/V ".repeat(10_000)).status() == 200
+    expect send_step(ann, "remove" + " left/V".repeat(10_000)).status() == 200
   })
 }
 
 // ## Plans against a model
 
-// Takes a step that's written as for `plan_of`, or else returns its refusal.
+// Takes a step that's written as for `body_of`, or else returns its refusal.
 fn Export.take_step(edit self, step: Str) -> Text? {
   parts = words(step)
   (kind, side) = (parts[0], parts[1])
@@ -1925,22 +1861,50 @@ fn Export.take_removal(edit self, named: [Text]) -> Text? {
 }
 
 // Few names, so that they're often used again. They sort differently in ASCII and in English.
-const planned_classes: List<Text> = ["A", "O", "V", "Y", "_n", "b"]
+const class_names: List<Text> = ["A", "O", "V", "Y", "_n", "b"]
 
-fn random_step(edit rng: random.Rng, glyphs: [Text]) -> Text {
+// `glyphs` may have some that the font has lost since.
+fn random_step(edit rng: random.Rng, glyphs: [Text], font: Export) -> Text {
   side = pick(edit rng, ["left", "right"])
-  (first, second) = (pick(edit rng, planned_classes), pick(edit rng, planned_classes))
-  named = pick_some(edit rng, glyphs, 3).join(" ")
-  match rng.below(20) {
-    0..=2 => "create {side} {first} {named}"
-    3 => "delete {side} {first}"
-    4..=7 => "merge {side} {first} {second} {pick(edit rng, planned_classes)}"
-    8..=12 => "split {side} {first} {second} {named}"
-    13 | 14 => "move {side} {pick(edit rng, [first, second, "-"])} {named}"
-    15 => "remove {pick(edit rng, glyphs)}"
-    16 => "remove {side}/{first}"
-    17 => "remove {side}/{first} {pick(edit rng, glyphs)}"
+  existing = class_names.filter(class => not font.members(side, class).is_empty())
+  likely = class_names + existing + existing + existing
+  (first, second) = (pick(edit rng, likely), pick(edit rng, likely))
+  new = pick(edit rng, class_names)
+  named = pick_some(edit rng, glyphs, 3)
+  some_glyphs = named.join(" ")
+  match rng.below(30) {
+    0..=6 => "create {side} {new} {some_glyphs}"
+    7..=9 => "delete {side} {first}"
+    10..=15 => "merge {side} {new} {first} {second}"
+    16 | 17 => "split {side} {first} {new} {some_glyphs}"
+    18 | 19 => {
+      members = font.members(side, first)
+      leaving = if members.is_empty() { named } else { pick_some(edit rng, members, 3) }
+      "split {side} {first} {new} {leaving.join(" ")}"
+    }
+    20..=23 => "move {side} {pick(edit rng, [first, second, "-"])} {some_glyphs}"
+    24 | 25 => "remove {some_glyphs}"
+    26 => {
+      accented = font.glyphs.filter(glyph => font.components.has((glyph, named[0])))
+      "remove {named[0]} {accented.join(" ")}"
+    }
+    27 => "remove {side}/{first}"
+    28 => "remove {side}/{first} {named[0]}"
     else => "remove {side}/{first} {pick(edit rng, ["left", "right"])}/{second}"
+  }
+}
+
+// Returns a step that the model has taken, or else refused. It keeps one refusal in `rarity`.
+fn take_random_step(
+  edit rng: random.Rng,
+  glyphs: [Text],
+  edit model: Export,
+  rarity: Int,
+) -> (Text, Text?) {
+  loop {
+    step = random_step(edit rng, glyphs, model)
+    refused = model.take_step(step)
+    if refused is none or rng.below(rarity) == 0 { return (step, refused) }
   }
 }
 
@@ -1951,9 +1915,7 @@ fn party_for(name: Str, side: Side, glyphs: [Text]) -> Party {
 }
 
 fn class_for(name: Str, side: Side) -> ClassId {
-  ClassId(
-    Int(side) * 10 + (planned_classes.find(Text(name)) else panic("it's one of planned_classes"))
-  )
+  ClassId(Int(side) * 10 + (class_names.find(Text(name)) else panic("it's one of class_names")))
 }
 
 fn Export.kerning(self, glyphs: [Text]) -> Kerning {
@@ -1974,6 +1936,15 @@ fn Export.kerning(self, glyphs: [Text]) -> Kerning {
   font
 }
 
+// The model doesn't choose a reorganization's records, so it takes the server's, and checks them.
+fn Export.adopt_records(edit self, client: TestClient, before: Export) {
+  @revision += 1
+  @records = export(client).records
+  (from, to) = (before.kerning(before.glyphs), @kerning(before.glyphs))
+  expect @keeps_spacing_of(before)
+  expect to.records == reorganize.reorganized(from, to.grouping, 1000).records
+}
+
 fn Export.value_text(self, pair: (Text, Text)) -> Text {
   @records.get(pair).map(value => "{value}") else "null"
 }
@@ -1981,7 +1952,7 @@ fn Export.value_text(self, pair: (Text, Text)) -> Text {
 fn check_report(reply: Reply, before: Export, after: Export) {
   var classes = List<Text>()
   for side in ["left", "right"] {
-    for class in planned_classes {
+    for class in class_names {
       members = after.members(side, class)
       if members != before.members(side, class) {
         classes.push("{side} {class}: {members.join(" ")}")
@@ -2004,14 +1975,9 @@ fn check_report(reply: Reply, before: Export, after: Export) {
 // Most steps that would be refused are left out, or few plans would get far.
 fn plan_at_random(edit rng: random.Rng, client: TestClient, edit model: Export) {
   var after = copy model, steps = List<Text>(), refused: Text? = none
-  size = 1 + rng.below(8)
-  while steps.size < size {
-    step = random_step(edit rng, model.glyphs)
-    if after.take_step(step) is some(reason) {
-      if rng.below(25) > 0 { continue }
-      if refused is none { refused = "{reason} at {steps.size + 1}" }
-    }
-
+  for number in 1..=1 + rng.below(8) {
+    (step, reason) = take_random_step(edit rng, model.glyphs, edit after, 12)
+    if refused is none { refused = reason.map(text => "{text} at {number}") }
     steps.push(step)
   }
 
@@ -2021,11 +1987,7 @@ fn plan_at_random(edit rng: random.Rng, client: TestClient, edit model: Export) 
     return
   }
 
-  grouping = after.kerning(model.glyphs).grouping
-  expected = reorganize.reorganized(model.kerning(model.glyphs), grouping, 1000).records
-  after.revision += 1
-  after.records = export(client).records
-  expect after.kerning(model.glyphs).records == expected and after.keeps_spacing_of(model)
+  after.adopt_records(client, model)
   check_report(reply, model, after)
   model = after
 }
@@ -2055,12 +2017,7 @@ test "a reviewer can preview a plan, and only a designer can make it" {
     expect anonymous().post("/fonts/1/previews", body).status() == 401
     expect rex.post("/fonts/2/previews", body).status() == 404
     for query in bad_queries.words() { expect send_plan(ann, body, "?{query}").status() == 400 }
-    expect refusal(
-      ann.post(
-        "/fonts/1/merges?revision=3",
-        `{"side":"left","classes":["V","Y"],"into":"Diagonal"}`,
-      )
-    ) == "409 font_changed"
+    expect refusal(send_step(ann, "merge left Diagonal V Y", "?revision=3")) == "409 font_changed"
     expect refusal(send_plan(ann, plan_of("remove Z"), "?revision=3")) == "409 font_changed"
     expect pages_at(4) == original
 
@@ -2272,20 +2229,7 @@ test "a reviewer is refused every change, and a stranger everything" {
     (ann, rex) = (designer(), add_account("rex", :reviewer))
     original = export(ann)
     for (client, status) in [(rex, 403), (anonymous(), 401)] {
-      replies = [
-        client.post("/fonts/1/glyphs", `{"glyphs":[{"name":"B"}]}`),
-        client.put("/fonts/1/glyphs/Aacute/components", `{"components":[]}`),
-        remove(client, "T"),
-        kern(client, "T o -80"),
-        client.delete("/fonts/1/records/Y/c"),
-        create_class(client, "left", "T", "T"),
-        client.delete("/fonts/1/classes/left/V"),
-        merge(client, "left", "V Y", "V"),
-        split(client, "left", "V", "W", "W"),
-        move(client, "left", "T", "V"),
-        Change.plan.send(client),
-      ]
-      expect replies.all(reply => reply.status() == status)
+      for change in Change.all { expect change.send(client).status() == status }
     }
 
     expect export(rex) == original
