@@ -44,10 +44,16 @@ fn admin() -> TestClient { with_token("admin", admin_token) }
 fn add_account(name: Str, role: Role) -> TestClient {
   body = json.object().text("name", name).text("role", role.name).finish()
   id = admin().post("/accounts", body).int_at("id")
-  with_token(name, admin().post("/accounts/{id}/token", "").text_at("token"))
+  with_token(name, replace_token(id).text_at("token"))
 }
 
 fn designer() -> TestClient { add_account("ann", :designer) }
+
+// The method and the path of each route that's served, with `id` for each of its parameters.
+fn every_route(id: Str = "1") -> List<(Text, Text)> {
+  scenarios.served_routes()
+    .map(((method, pattern)) => (method, scenarios.fill_in_path(pattern, [id])[0]))
+}
 
 fn names_in(page: Reply) -> Text {
   List.filled_by(page.int_at("items.size"), at => page.text_at("items.{at}.name")).join(" ")
@@ -61,7 +67,7 @@ test "only admins hand out tokens, and a new token ends the last one" {
     expect ann.get("/fonts").status() == 200 and anonymous().get("/fonts").status() == 401
     expect ann.post("/accounts", `{"name":"bo","role":"admin"}`).status() == 403
     expect ann.post("/accounts/2/token", "").status() == 403
-    expect admin().post("/accounts/2/token", "").status() == 201
+    expect replace_token(2).status() == 201
     expect ann.get("/fonts").status() == 401
   })
 }
@@ -88,9 +94,7 @@ test "no page of accounts, nor its `next`, depends on anyone's token" {
     paths = List.filled_by(4, at => "/accounts?limit={at + 1}")
     original = paths.map(path => admin().get(path).body)
 
-    for id in 1..=4 {
-      expect admin().post("/accounts/{id}/token", "").status() == 201
-    }
+    for id in 1..=4 { expect replace_token(id).status() == 201 }
 
     expect paths.map(path => admin().get(path).body) == original
   })
@@ -115,11 +119,12 @@ test "an admin can find an account that a stolen token made, and shut it out" {
 // Has `send` begin a slow request, and replaces the account's token before its body has arrived.
 fn send_while_revoked(name: Str, role: Role, send: concurrent fn(TestClient) -> Reply) -> Reply {
   slow = add_account(name, role).with_slow_body(2s)
-  id = test_db.rows("select max(id) from account")[0][0] else panic("an account was added")
+  id = test_db.rows("select max(id) from account")[0][0]?.to_int()
+    else panic("an account was added")
   replies = tasks.map_index(2, task => {
     if task == 0 { return send(slow) }
     wait(1s)
-    admin().post("/accounts/{id}/token", "")
+    replace_token(id)
   })
 
   expect with_token(name, replies[1].text_at("token")).get("/fonts").status() == 200
@@ -136,9 +141,8 @@ test "whoever stole an admin's token can't get a new one once it's been replaced
 
 test "no route, even one that's added later, serves a token that's replaced as its request arrives" {
   with_kerned_font(() => {
-    for (method, pattern) in scenarios.served_routes() {
-      if pattern == "/healthz" { continue }
-      path = scenarios.fill_in_path(pattern, ["1"])[0]
+    for (method, path) in every_route() {
+      if path == "/healthz" { continue }
       reply = send_while_revoked("ann", :admin, ann => ann.call(method, path, `{        }`))
       expect reply.status() == 401
     }
@@ -798,6 +802,8 @@ test "of two designers who race for one glyph, just one wins" {
   })
 }
 
+fn replace_token(id: Int) -> Reply { admin().post("/accounts/{id}/token", "") }
+
 // Runs `work` on a new font, and returns its replies and the font that it leaves.
 fn outcome_of<E>(work: fn() -> List<Reply> fails E) -> (List<Text>, Export?) {
   var replies = List<Text>(), font: Export? = none
@@ -892,7 +898,7 @@ test "a change is refused if its token is replaced while it waits for the font" 
     replies = send_while_held(
       :font_lock,
       () => send_together(ann, Change.all),
-      () => { expect admin().post("/accounts/2/token", "").status() == 201 },
+      () => { expect replace_token(2).status() == 201 },
     )
 
     expect replies.map(reply => reply.status()) == Change.all.map(_ => 401)
@@ -1089,16 +1095,9 @@ fn start_alder() -> TestClient {
   ann
 }
 
-test "a copy can't have the classes from before a merge and the records from after it" {
-  with_server(() => {
-    ann = start_alder()
-    classes = ann.get("/fonts/1/classes")
-    expect send_step(ann, "merge left Diagonal V Y").status() == 200
-
-    records = ann.get("/fonts/1/records?revision=4")
-    expect records.status() == 409 and records.text_at("code") == "font_changed"
-    expect classes.int_at("revision") == 4
-  })
+fn is_font_changed(reply: Reply) -> Bool {
+  reply.status() == 409
+    and reply.body == `{"error":"The font isn't at that revision.","code":"font_changed"}`
 }
 
 test "Alder's revision follows its changes, and not refusals, repeats, restarts or other fonts" {
@@ -1106,6 +1105,7 @@ test "Alder's revision follows its changes, and not refusals, repeats, restarts 
     (ann, rex) = (start_alder(), add_account("rex", :reviewer))
     expect revision_of(rex) == 4
 
+    // A copy can't have the classes from before a merge and the records from after it.
     expect send_step(ann, "merge left Diagonal V Y").status() == 200
     for other in [4, 6] {
       expect refusal(rex.get("/fonts/1/records?revision={other}")) == "409 font_changed"
@@ -1171,37 +1171,28 @@ test "a lookup is only answered at the revision that it names, which comes befor
   })
 }
 
-test "a list takes any whole number as a revision, and nothing else" {
+test "any GET of a font, even one that's added later, takes a whole number as its only revision" {
   with_kerned_font(() => {
-    for list in lists {
-      path = "/fonts/1/{list}?revision="
-      for bad in ["-1", "x", "", "0.5", "0x0", "%2B0", "%200", "0&revision=1"] {
-        expect admin().get(path + bad).status() == 400
-      }
-
-      expect admin().get(path + "00").int_at("revision") == 0
-      expect refusal(admin().get(path + "18446744073709551616")) == "409 font_changed"
-      expect admin().get("/fonts/2/{list}?revision=0").status() == 404
-    }
-  })
-}
-
-test "no GET of a font, even one that's added later, is answered at another revision" {
-  with_kerned_font(() => {
-    for (method, pattern) in scenarios.served_routes() {
-      if not pattern.starts_with("/fonts/") or method != "GET" { continue }
-      path = "{scenarios.fill_in_path(pattern, ["1"])[0]}?left=V&right=o"
+    for (method, route) in every_route() {
+      if not route.starts_with("/fonts/") or method != "GET" { continue }
+      path = "{route}?left=V&right=o"
       for other in words("1 18446744073709551616") {
-        expect admin().get("{path}&revision={other}").body
-          == `{"error":"The font isn't at that revision.","code":"font_changed"}`
+        expect is_font_changed(admin().get("{path}&revision={other}"))
       }
 
-      for bad in ["-1", "x", "", "%2B0", "0&revision=1"] {
+      for bad in ["-1", "x", "", "0.5", "0x0", "%2B0", "%200", "0&revision=1"] {
         expect admin().get("{path}&revision={bad}").status() == 400
       }
 
-      expect admin().get("{path}&revision=0").body == admin().get(path).body
+      for same in words("0 00") {
+        reply = admin().get("{path}&revision={same}")
+        expect reply.status() == 200 and reply.body == admin().get(path).body
+      }
+
+      expect admin().get("{path.replace("/1/", "/2/")}&revision=0").status() == 404
     }
+
+    expect revision_of(admin()) == 0
   })
 }
 
@@ -1240,8 +1231,7 @@ test "each kind of change raises the revision once, and every list then refuses 
     expect pages_at(1, "revision=1") == pages_at(1)
     for list in lists {
       for other in [0, 2] {
-        expect admin().get("/fonts/1/{list}?revision={other}").body
-          == `{"error":"The font isn't at that revision.","code":"font_changed"}`
+        expect is_font_changed(admin().get("/fonts/1/{list}?revision={other}"))
       }
     }
   })
@@ -1261,9 +1251,9 @@ test "a change that alters nothing raises the revision too" {
   with_kerned_font(() => {
     original = stored_rows()
     replies = [
-      admin().post("/fonts/1/glyphs", `{"glyphs":[]}`),
+      add_glyphs(admin(), []),
       admin().put("/fonts/1/glyphs/T/components", `{"components":[]}`),
-      admin().post("/fonts/1/records", `{"records":[]}`),
+      change_nothing(),
       kern(admin(), "Y c -40"),
       send_step(admin(), "move left - T"),
     ]
@@ -2073,13 +2063,7 @@ fn with_busy_fonts(count: Int, lock: sql.Statement, time: Duration, meanwhile: c
   execute("insert into font (name) select 'Busy ' || generate_series(1, {count})")
   replies = send_while_held(
     :locks_of([lock]),
-    () => {
-      patient = admin().with_timeout(5m)
-      tasks.map_index(
-        count * 3,
-        at => patient.post("/fonts/{2 + at / 3}/records", `{"records": []}`),
-      )
-    },
+    () => tasks.map_index(count * 3, at => change_nothing(2 + at / 3, 5m)),
     () => {
       meanwhile()
       wait(time)
@@ -2111,10 +2095,10 @@ test "no read, even one that's added later, waits for changes, which wait as lon
     with_busy_fonts(count, "update font set name = name where id > 1", 2m, () => {
       impatient = admin().with_timeout(1s)
       for font in words("1 2") {
-        for (method, pattern) in scenarios.served_routes() {
+        for (method, path) in every_route(font) {
           if method != "GET" { continue }
-          status = if pattern.ends_with("/spacing") { 400 } else { 200 }  // It has no pair.
-          expect impatient.get(scenarios.fill_in_path(pattern, [font])[0]).end == :status(status)
+          status = if path.ends_with("/spacing") { 400 } else { 200 }  // It has no pair.
+          expect impatient.get(path).end == :status(status)
         }
       }
 
@@ -2131,7 +2115,7 @@ const upload_size = 100_000
 
 // Sends the headers of a request as ann, on each of some new connections, and returns their names.
 fn begin_uploads(count: Int, route: Str, framing: Str = "content-length: 100000") -> List<Text> {
-  token = admin().post("/accounts/2/token", "").text_at("token")
+  token = replace_token(2).text_at("token")
   connections = List.filled_by(count, at => "upload {at}")
   headers =
     "{route} HTTP/1.1\r\nhost: 127.0.0.1\r\nauthorization: Bearer {token}\r\n{framing}\r\n\r\n"
@@ -2152,8 +2136,9 @@ fn trickle(connections: [Text], more: Str = " ") -> List<Duration> {
   })
 }
 
-fn change_nothing(font: Int = 1) -> Reply {
-  admin().with_timeout(1s).post("/fonts/{font}/records", `{"records": []}`)
+// An empty batch, which only raises the revision.
+fn change_nothing(font: Int = 1, patience: Duration = 1s) -> Reply {
+  admin().with_timeout(patience).post("/fonts/{font}/records", `{"records": []}`)
 }
 
 test "uploads that trickle in hold up no change, and are ended after three minutes" {
@@ -2161,7 +2146,7 @@ test "uploads that trickle in hold up no change, and are ended after three minut
   with_server(() => {
     _ = start_alder()
     uploads = begin_uploads(count, "POST /fonts/1/records")
-    if is_replaced { expect admin().post("/accounts/2/token", "").status() == 201 }
+    if is_replaced { expect replace_token(2).status() == 201 }
     expect change_nothing().end is :status(200)
     expect trickle(uploads).all(took => took < 182s and (is_replaced or took > 178s))
     expect revision_of(admin()) == 5
@@ -2174,7 +2159,7 @@ test "slow uploads are saved once they're finished, unless their token has been 
     _ = start_alder()
     uploads = begin_uploads(3, "POST /fonts/1/records")
     expect change_nothing().end is :status(200)
-    if is_replaced { expect admin().post("/accounts/2/token", "").status() == 201 }
+    if is_replaced { expect replace_token(2).status() == 201 }
     wait(each(5s, 55s))
 
     body = `{"records":[{"left":"V","right":"o","value":-5}]}`.pad_end(upload_size)
@@ -2206,9 +2191,9 @@ test "no route, even one that's added later, waits for a body for long or in any
   )
   with_kerned_font(() => {
     _ = add_account("ann", :admin)
-    for (method, pattern) in scenarios.served_routes() {
-      if pattern == "/healthz" { continue }
-      uploads = begin_uploads(20, "{method} {scenarios.fill_in_path(pattern, ["1"])[0]}", framing)
+    for (method, path) in every_route() {
+      if path == "/healthz" { continue }
+      uploads = begin_uploads(20, "{method} {path}", framing)
       impatient = admin().with_timeout(1s)
       large = `{"records":[]}`.pad_end(upload_size)
       expect impatient.post("/fonts/1/records", large).end is :status(200)
