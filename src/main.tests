@@ -1,4 +1,5 @@
-// These tests run the real server beside an empty database, on a simulated network and clock.
+// The tests in scenes/ run the real server beside an empty database, on a simulated network and
+// clock.
 import error
 import json
 import keys { FakeKeys }
@@ -8,25 +9,39 @@ import sql
 import tasks
 import server/access_test { Customer }
 import server/db { Db, Schema }
-import server/owned
-import server/scenarios { Reply, TestClient, anonymous, as_user, checkpoint, kill, start, wait }
+import server/scenarios { Reply, TestClient, anonymous, checkpoint, kill, start, wait }
 import server/test_db
 import ./grouping { ClassId, GlyphId, Grouping, Membership, Party, Side }
 import ./kerning { Kerning, Pair, Spacing }
 import ./reorganize
-import ./reports
 import ./store
+import ./scenes/helpers/changes {
+  Change, bad_queries, outcome_of, preview_release, release_plan, send_together,
+}
+import ./scenes/helpers/client {
+  add_account, add_glyphs, admin, change_nothing, classes_of, designer, every_route,
+  is_font_changed, kern, lists, look_up, names_in, pages_at, record_at, records_of, refusal,
+  replace_token, revision_of, with_token, words,
+}
+import ./scenes/helpers/fixtures {
+  add_font, diagonal_report, kerned_font, start_alder, with_kerned_font, with_plain_font,
+}
+import ./scenes/helpers/model { Explanation, Export, export }
+import ./scenes/helpers/rows { contents, every_row, execute, send_while_held, stored_rows }
+import ./scenes/helpers/steps {
+  body_of, changes_in, classes_in, counts_in, plan, plan_of, send_plan, send_step, step_refusal,
+}
 
 with scenarios
 
-const admin_token: Str = "the admin's token for tests"
+pub const admin_token: Str = "the admin's token for tests"
 
 // The test database accepts any client, so its password is empty.
 with Keys, KeyChecks =
   FakeKeys.with_keys([("DATABASE_URL", "".bytes), ("ADMIN_TOKEN", admin_token.bytes)])
 
 // The database starts with `migrations` and then `inserts`, and main runs any later migrations.
-fn with_server(
+pub fn with_server(
   migrations: [db.Step] = database.Migrations.steps,
   settings: [Str] = [],
   inserts: [Sql] = [],
@@ -34,32 +49,6 @@ fn with_server(
 ) {
   test_db.run(main, migrations, settings: settings, inserts: inserts, scene)
 }
-
-fn with_token(name: Str, token: Str) -> TestClient {
-  as_user(name).with_header("authorization", "Bearer {token}")
-}
-
-fn admin() -> TestClient { with_token("admin", admin_token) }
-
-fn add_account(name: Str, role: Role) -> TestClient {
-  body = json.object().text("name", name).text("role", role.name).finish()
-  id = admin().post("/accounts", body).int_at("id")
-  with_token(name, replace_token(id).text_at("token"))
-}
-
-fn designer() -> TestClient { add_account("ann", :designer) }
-
-// The method and the path of each route that's served, with `id` for each of its parameters.
-fn every_route(id: Str = "1") -> List<(Text, Text)> {
-  scenarios.served_routes()
-    .map(((method, pattern)) => (method, scenarios.fill_in_path(pattern, [id])[0]))
-}
-
-fn names_in(page: Reply) -> Text {
-  List.filled_by(page.int_at("items.size"), at => page.text_at("items.{at}.name")).join(" ")
-}
-
-// ## Accounts and fonts
 
 test "only admins hand out tokens, and a new token ends the last one" {
   with_server(() => {
@@ -170,36 +159,6 @@ test "a designer adds a font, and a reviewer can only see it" {
   })
 }
 
-// ## Glyphs
-
-// Font 1, in which Aacute is built from A and acute. It's given as rows, since a simulation runs
-// hundreds of times, and requests take longer.
-const plain_font: Sql = """
-  insert into font (name) values ('Cedar');
-  insert into glyph (font_id, name)
-    select 1, unnest(array['A', 'Aacute', 'acute', 'T', 'V', 'W', 'Y', 'a', 'c', 'e', 'o']);
-  insert into component values (1, 2, 1), (1, 2, 3)
-  """
-
-fn with_plain_font(scene: fn()) { with_server(inserts: [plain_font], scene) }
-
-// Adds font 1 by requests, with these glyphs.
-fn add_font(client: TestClient, name: Str, glyphs: [Text]) {
-  expect client.post("/fonts", json.object().text("name", name).finish()).int_at("id") == 1
-  for list in lists {
-    expect client.get("/fonts/1/{list}").body == `{"items":[],"revision":0}`
-  }
-
-  expect add_glyphs(client, glyphs).status() == 201
-}
-
-fn add_glyphs(client: TestClient, glyphs: [Text], query: Str = "") -> Reply {
-  items = glyphs.map(name => json.object().text("name", name).finish())
-  client.post("/fonts/1/glyphs{query}", `{"glyphs":[` + items.join(",") + "]}")
-}
-
-fn refusal(reply: Reply) -> Text { "{reply.status()} {reply.text_at("code")}" }
-
 test "glyphs are added in any order, and listed by name, a page at a time, with their components" {
   with_server(() => {
     ann = designer()
@@ -248,32 +207,6 @@ test "components can be replaced, unless that builds a glyph from itself" {
   })
 }
 
-// ## Records and lookups
-
-// Records are written as in "@T o -80, V A -60".
-fn kern(client: TestClient, records: Str, query: Str = "") -> Reply {
-  items = records.split(',').map(record => {
-    [left, right, value] = record.words().list() else panic("a record has three words")
-    `{"left":"` + left + `","right":"` + right + `","value":` + value + "}"
-  })
-
-  client.post("/fonts/1/records{query}", `{"records":[` + items.join(",") + "]}")
-}
-
-fn record_at(reply: Reply, path: Str) -> Text {
-  "{reply.text_at("{path}.left")} {reply.text_at("{path}.right")} {reply.int_at("{path}.value")}"
-}
-
-// All of the font's records, sorted.
-fn records_of(client: TestClient) -> Text {
-  page = client.get("/fonts/1/records")
-  List.filled_by(page.int_at("items.size"), at => record_at(page, "items.{at}")).sorted().join(", ")
-}
-
-fn look_up(client: TestClient, left: Str, right: Str) -> Reply {
-  client.get("/fonts/1/spacing?left={left}&right={right}")
-}
-
 test "a record is written, replaced, looked up and deleted" {
   with_plain_font(() => {
     ann = designer()
@@ -307,38 +240,6 @@ test "a batch with one bad record saves none" {
     expect records_of(ann) == ""
   })
 }
-
-// ## Classes
-
-fn words(text: Str) -> List<Text> { text.words().map(word => Text(word)) }
-
-// As in "left V: V W, right O: e o".
-fn classes_of(client: TestClient) -> Text {
-  page = client.get("/fonts/1/classes")
-  List
-    .filled_by(page.int_at("items.size"), at => {
-      glyphs = json.decode<List<Text>>(page.json_at("items.{at}.glyphs")).join(" ")
-      "{page.text_at("items.{at}.side")} {page.text_at("items.{at}.name")}: {glyphs}"
-    })
-    .join(", ")
-}
-
-// That font, with these classes and records:
-//   left V: V W, left Y: Y, right A: A Aacute, right O: c e o
-//   @V @A -70, @V @O -40, @Y @A -70, @Y @O -90, Y c -40
-const kerned_font: Sql = """
-  {plain_font};
-  insert into kerning_class (font_id, side, name)
-    values (1, 'left', 'V'), (1, 'left', 'Y'), (1, 'right', 'O'), (1, 'right', 'A');
-  insert into class_member values
-    (1, 5, 'left', 1), (1, 6, 'left', 1), (1, 7, 'left', 2),
-    (1, 9, 'right', 3), (1, 10, 'right', 3), (1, 11, 'right', 3), (1, 1, 'right', 4), (1, 2, 'right', 4);
-  insert into kerning_record (font_id, left_is_class, left_id, right_is_class, right_id, value) values
-    (1, true, 1, true, 3, -40), (1, true, 1, true, 4, -70), (1, true, 2, true, 3, -90),
-    (1, true, 2, true, 4, -70), (1, false, 7, false, 9, -40)
-  """
-
-fn with_kerned_font(scene: fn()) { with_server(inserts: [kerned_font], scene) }
 
 test "a lookup shows the deciding record, and those that it overrides" {
   with_kerned_font(() => {
@@ -381,8 +282,6 @@ test "a glyph can have one class on each side, but not two on one" {
     expect classes_of(ann) == "left V: V W, right V: V"
   })
 }
-
-// ## Merging, splitting and moving
 
 test "a merge takes the most common values, and a split drops the exceptions again" {
   with_kerned_font(() => {
@@ -460,28 +359,6 @@ test "a reorganization that's refused changes nothing" {
   })
 }
 
-// ## Removing glyphs
-
-data NamedClass is json.Json { side: Text, name: Text }
-
-// A removal is written as in "left/V o", which names the left class V and the glyph o.
-fn classes_and_glyphs(named: [Text]) -> (List<NamedClass>, List<Text>) {
-  classes = named.filter_map(word => {
-    (side, name) = word.cut('/')
-    NamedClass { side, name: try name }
-  })
-
-  (classes, named.filter(word => not word.has('/')))
-}
-
-fn removal_of(named: [Text]) -> Text {
-  (classes, glyphs) = classes_and_glyphs(named)
-  var body = json.object()
-  if not glyphs.is_empty() { body = body.put("glyphs", glyphs) }
-  if not classes.is_empty() { body = body.put("classes", classes) }
-  body.finish()
-}
-
 test "a letter can't be removed while an accented character is built from it" {
   with_kerned_font(() => {
     ann = designer()
@@ -513,95 +390,6 @@ test "a removal discards the exceptions that it makes redundant" {
     expect send_step(ann, "remove e o").body == `{"written":1,"discarded":1,"records":4}`
     expect records_of(ann) == "@V @A -70, @V @O -40, @Y @A -70, @Y @O -40"
   })
-}
-
-// ## The server against a model
-
-// A font as a client sees it. `classes` has the class of each side and glyph that has one.
-data Export {
-  revision: Int,
-  glyphs: List<Text>,
-  components: Set<(Text, Text)>,  // A glyph, and one that it's built from.
-  classes: Map<(Text, Text), Text>,
-  records: Map<(Text, Text), Int>,
-}
-
-const lists: List<Text> = ["glyphs", "classes", "records"]
-
-// The revision that all of the font's lists show.
-fn revision_of(client: TestClient, font: Int = 1) -> Int {
-  shown = lists.map(list => client.get("/fonts/{font}/{list}").int_at("revision"))
-  expect shown.all(revision => revision == shown[0])
-  shown[0]
-}
-
-fn export(client: TestClient) -> Export {
-  revision = revision_of(client)
-  var font = Export { revision, glyphs: [], components: Set(), classes: Map(), records: Map() }
-  for glyph in json.parse(client.get("/fonts/1/glyphs").body).at("items").items() {
-    name = glyph.at("name").text()
-    font.glyphs.push(name)
-    for base in glyph.at("components").decode<List<Text>>() { font.components.add((name, base)) }
-  }
-
-  for class in json.parse(client.get("/fonts/1/classes").body).at("items").items() {
-    expect not class.at("glyphs").decode<List<Text>>().is_empty()
-    for glyph in class.at("glyphs").decode<List<Text>>() {
-      expect font.classes.put((class.at("side").text(), glyph), class.at("name").text()) is none
-    }
-  }
-
-  for record in json.parse(client.get("/fonts/1/records").body).at("items").items() {
-    font.records[(record.at("left").text(), record.at("right").text())] = record.at("value").int()
-  }
-
-  font
-}
-
-// What a record may call this glyph, most specific first.
-fn Export.names_for(self, side: Str, glyph: Str) -> List<Text> {
-  class = @classes.get((Text(side), Text(glyph))) else return [Text(glyph)]
-  [Text(glyph), "@{class}"]
-}
-
-data Entry is json.Json { left: Text, right: Text, value: Int }
-data Explanation is json.Json { spacing: Int, decided_by: Entry?, overridden: List<Entry> }
-
-// NOTES.md's order of precedence, worked out from the names alone.
-fn Export.explain(self, left: Str, right: Str) -> Explanation {
-  var found = List<Entry>()
-  for first in @names_for("left", left) {
-    for second in @names_for("right", right) {
-      value = @records.get((first, second)) else continue
-      found.push(Entry { left: first, right: second, value })
-    }
-  }
-
-  winner = found.first() else return Explanation { spacing: 0, decided_by: none, overridden: [] }
-  Explanation { spacing: winner.value, decided_by: winner, overridden: found[1..] }
-}
-
-fn Export.spacing(self, left: Str, right: Str) -> Int { @explain(left, right).spacing }
-
-fn Export.is_built_from(self, glyph: Str, base: Str) -> Bool {
-  @components.any(
-    ((whole, part)) => whole == glyph and (part == base or @is_built_from(part, base))
-  )
-}
-
-fn Export.keeps_spacing_of(self, original: Export) -> Bool {
-  @glyphs.all(left => @glyphs.all(right => @spacing(left, right) == original.spacing(left, right)))
-}
-
-fn Export.members(self, side: Str, class: Str) -> List<Text> {
-  @glyphs.filter(glyph => @classes.get((Text(side), glyph)) == class)
-}
-
-fn Export.assign(edit self, side: Str, moved: [Text], class: Str?) {
-  for glyph in moved {
-    @classes.swap_remove((Text(side), glyph))
-    if class is some(name) { @classes[(Text(side), glyph)] = name }
-  }
 }
 
 fn pick(edit rng: random.Rng, choices: [Text]) -> Text { choices[rng.below(choices.size)] }
@@ -711,55 +499,6 @@ test "through any changes, the font is as asked, spacing stays and lookups name 
   })
 }
 
-// ## Every kind of change
-
-type Change =
-  | add_glyphs
-  | replace_components
-  | write_records
-  | delete_record
-  | create_class
-  | delete_class
-  | merge
-  | split
-  | move
-  | remove
-  | remove_by_class
-  | plan
-
-// It has every kind of step, and makes a class that's gone by the end.
-const release_plan: Str = `{"steps":[{"merge":{"side":"left","classes":["V","Y"],"into":"Diagonal"}},{"split":{"side":"left","class":"Diagonal","glyphs":["W"],"into":"W"}},{"create":{"side":"left","name":"V","glyphs":["T"]}},{"move":{"side":"left","glyphs":["W"],"to":"V"}},{"delete":{"side":"right","name":"O"}},{"remove":{"glyphs":["Aacute"]}}]}`
-
-// The step that it takes, if it's one of those.
-table Change.step(self) -> Str? {
-  :create_class    => "create left A A Aacute"
-  :delete_class    => "delete right O"
-  :merge           => "merge left Diagonal V Y"
-  :split           => "split left V W W"
-  :move            => "move right O A Aacute"
-  :remove          => "remove A Aacute e o"
-  :remove_by_class => "remove left/V right/A e o"
-  :add_glyphs or :replace_components or :write_records or :delete_record or :plan => none
-}
-
-// Each is valid in the kerned font, and changes as many tables as its route can.
-fn Change.send(self, client: TestClient, query: Str = "") -> Reply {
-  match self {
-    :add_glyphs => client.post(
-      "/fonts/1/glyphs{query}",
-      `{"glyphs":[{"name":"eacute","components":["e","acute"]}]}`,
-    )
-    :replace_components =>
-      client.put("/fonts/1/glyphs/Aacute/components{query}", `{"components":["A","T"]}`)
-    :write_records => kern(client, "@V @O -45, Y e -15", query)
-    :delete_record => client.delete("/fonts/1/records/Y/c{query}")
-    :plan => client.post("/fonts/1/plans{query}", release_plan)
-    else => send_step(client, @step() else panic("any other change is a step"), query)
-  }
-}
-
-// ## Designers at work together, and failures
-
 test "reorganizations at the same time all take effect, and a reviewer never sees one half done" {
   with_kerned_font(() => {
     (ann, bo) = (designer(), add_account("bo", :designer))
@@ -802,29 +541,12 @@ test "of two designers who race for one glyph, just one wins" {
   })
 }
 
-fn replace_token(id: Int) -> Reply { admin().post("/accounts/{id}/token", "") }
-
-// Runs `work` on a new font, and returns its replies and the font that it leaves.
-fn outcome_of<E>(work: fn() -> List<Reply> fails E) -> (List<Text>, Export?) {
-  var replies = List<Text>(), font: Export? = none
-  with_kerned_font(() => {
-    replies = work().map(reply => "{reply.status()} {reply.body}")
-    font = export(admin())
-  })
-
-  (replies, font)
-}
-
 // What two changes come to if one waits for the other, in either order.
 fn outcomes_in_turn(first: Change, second: Change) -> List<(List<Text>, Export?)> {
   [
     outcome_of(() => [first.send(admin()), second.send(admin())]),
     outcome_of(() => [second.send(admin()), first.send(admin())].reversed()),
   ]
-}
-
-fn send_together(client: TestClient, changes: [Change]) -> List<Reply> {
-  tasks.map(changes, change => change.send(client))
 }
 
 test "any two changes at the same time end as if one had waited for the other" {
@@ -854,42 +576,6 @@ test "two designers can't build two glyphs from each other" {
 
     expect statuses.sorted() == [204, 409]
   })
-}
-
-// What another connection holds. Font 1's lock stops a change before it begins, as a long change on
-// another copy of the server would. The fonts' rows stop one once it has done all of its work, and
-// has only to raise the revision.
-type Held = font_lock | font_rows | locks_of(List<sql.Statement>)
-
-// Takes those locks in a transaction, and commits once `send` is waiting and `meanwhile` has run.
-fn send_while_held<R: Owned>(
-  held: Held,
-  send: concurrent fn() -> R,
-  meanwhile: concurrent fn(),
-) -> R {
-  var holder = test_db.of_scene()
-  holder.idle_transaction_timeout = 5m
-  (_, replies) = tasks.all(
-    () => with db.Pool = db.new_pool(), Db = holder {
-      db.transaction_no_retry(tx => {
-        match held {
-          :font_lock => tx.lock(owned.any_tenant<access.Font>("1"))
-          :font_rows => tx.execute("update font set name = name")
-          :locks_of(statements) => for statement in statements { tx.execute(statement) }
-        }
-
-        _ = tx.one<Int>("select 1")  // Those are only sent with a read.
-        wait(2s)
-        meanwhile()
-      })
-    },
-    () => {
-      wait(1s)
-      send()
-    },
-  )
-
-  replies
 }
 
 test "a change is refused if its token is replaced while it waits for the font" {
@@ -1018,27 +704,6 @@ test "whichever of its writes fails, a change of any kind leaves nothing behind"
   })
 }
 
-const every_row: Sql = """
-  select font_id, 'glyph' as kind, glyph::text from glyph
-  union all select font_id, 'component', component::text from component
-  union all select font_id, 'class', kerning_class::text from kerning_class
-  union all select font_id, 'member', class_member::text from class_member
-  union all select font_id, 'record', kerning_record::text from kerning_record
-  union all select id, 'font', font::text from font
-  order by 1, 2, 3
-  """
-
-fn stored_rows(font: Str = "1") -> List<List<Text?>> {
-  test_db.rows(every_row).filter(row => row[0] == font)
-}
-
-// Leaves out the font's own row, whose revision goes up even if nothing else changes.
-fn contents(rows: [List<Text?>]) -> List<List<Text?>> { rows.filter(row => row[1] != "font") }
-
-fn execute(statement: sql.Statement) {
-  with db.Pool = db.new_pool(), Db = test_db.of_scene() { _ = db.execute(statement) }
-}
-
 // Each makes one statement of a reorganization do the wrong thing, without an error.
 fn sabotages() -> List<sql.Statement> {
   [
@@ -1081,23 +746,6 @@ test "a reorganization that isn't saved as it was worked out is rolled back" {
     expect reply.status() == 500 and stored_rows() == original
     expect since.was_logged("wasn't saved as it was worked out")
   })
-}
-
-// ## Revisions
-
-// Returns a designer, whose font 1 is README.md's Alder as it is before the merge.
-fn start_alder() -> TestClient {
-  ann = designer()
-  add_font(ann, "Alder", words("V W Y o"))
-  expect send_step(ann, "create left V V W").status() == 201
-  expect send_step(ann, "create left Y Y").status() == 201
-  expect kern(ann, "@V o -40, @Y o -90").status() == 200
-  ann
-}
-
-fn is_font_changed(reply: Reply) -> Bool {
-  reply.status() == 409
-    and reply.body == `{"error":"The font isn't at that revision.","code":"font_changed"}`
 }
 
 test "Alder's revision follows its changes, and not refusals, repeats, restarts or other fonts" {
@@ -1201,22 +849,6 @@ test "a font that was stored before there were revisions starts at 0" {
     expect revision_of(admin()) == 0
     expect Change.merge.send(admin()).status() == 200 and revision_of(admin()) == 1
   })
-}
-
-// The body of each page of each list, with one item on a page. Each has to be at this revision.
-fn pages_at(revision: Int, query: Str = "") -> List<Text> {
-  var pages = List<Text>()
-  for list in lists {
-    var after = ""
-    loop {
-      page = admin().with_timeout(500ms).get("/fonts/1/{list}?limit=1&after={after}&{query}")
-      expect page.int_at("revision") == revision
-      pages.push(page.body)
-      after = json.parse(page.body).at("next").opt_text() else break
-    }
-  }
-
-  pages
 }
 
 test "each kind of change raises the revision once, and every list then refuses any other" {
@@ -1326,8 +958,6 @@ test "a preview that a change overtakes is worked out from the revision that it 
   })
 }
 
-// ## Insisting on a revision
-
 test "each kind of change is only made at the revision that it names, and its repeat is answered" {
   change = each(Change.all)
   with_kerned_font(() => {
@@ -1349,11 +979,6 @@ test "each kind of change is only made at the revision that it names, and its re
     expect revision_of(admin()) == 5
   })
 }
-
-const bad_queries: Str = """
-  revision=x revision= revision revision=-1 revision=%2B0 revision=0&revision=0 Revision=0
-  preview=true dry_run preview= =true revision=0&limit=1 after=&revision=0 revision=0;preview=true
-  """
 
 test "each kind of change refuses any query but one revision" {
   change = each(Change.all)
@@ -1411,88 +1036,6 @@ test "of ten designers who name the same revision at once, one is accepted" {
     expect export(ann).glyphs.size == 5 and revision_of(ann) == 5
   })
 }
-
-// ## Plans
-
-// A step is written as one of these, and ; separates a plan's steps:
-//   create SIDE NAME GLYPH…      merge SIDE INTO CLASS…        move SIDE TO GLYPH…, where - is none
-//   delete SIDE NAME             split SIDE FROM INTO GLYPH…   remove GLYPH… SIDE/CLASS…
-fn body_of(step: Str) -> Text {
-  parts = words(step)
-  body = json.object().text("side", parts[1])
-  match parts[0] {
-    "create" => body.text("name", parts[2]).put("glyphs", parts[3..]).finish()
-    "delete" => body.text("name", parts[2]).finish()
-    "merge" => body.text("into", parts[2]).put("classes", parts[3..]).finish()
-    "split" =>
-      body.text("class", parts[2]).text("into", parts[3]).put("glyphs", parts[4..]).finish()
-    "move" =>
-      body.text("to", parts[2]).put("glyphs", parts[3..]).finish().replace(`"to":"-"`, `"to":null`)
-    else => removal_of(parts[1..])
-  }
-}
-
-// Sends the step to its own route.
-fn send_step(client: TestClient, step: Str, query: Str = "") -> Reply {
-  parts = words(step)
-  route = match parts[0] {
-    "delete" => return client.delete("/fonts/1/classes/{parts[1]}/{parts[2]}{query}")
-    "create" => "classes"
-    "merge" => "merges"
-    "split" => "splits"
-    "move" => "moves"
-    else => "removals"
-  }
-
-  client.post("/fonts/1/{route}{query}", body_of(step))
-}
-
-fn plan_of(steps: Str) -> Text {
-  objects = steps.split(';').map(step => `{"` + words(step)[0] + `":` + body_of(step) + "}")
-  `{"steps":[` + objects.join(",") + "]}"
-}
-
-fn plan(client: TestClient, steps: Str) -> Reply { send_plan(client, plan_of(steps)) }
-
-// Previews the plan first. That has to change nothing, and show just what the plan then does.
-fn send_plan(client: TestClient, body: Str, query: Str = "") -> Reply {
-  original = stored_rows()
-  preview = client.post("/fonts/1/previews{query}", body)
-  expect stored_rows() == original
-
-  reply = client.post("/fonts/1/plans{query}", body)
-  expect reply.status() == preview.status()
-  if reply.status() == 200 {
-    report = json.decode<reports.Report>(reply.body)
-    expect preview.body == json.encode(reports.Report { ..report, revision: report.revision - 1 })
-  } else {
-    expect preview.body == reply.body and stored_rows() == original
-  }
-
-  reply
-}
-
-fn step_refusal(reply: Reply) -> Text { "{refusal(reply)} at {reply.int_at("step")}" }
-
-// As in "revision 5: +1 -1 = 2, and 0 more".
-fn counts_in(reply: Reply) -> Text {
-  report = json.decode<reports.Report>(reply.body)
-  "revision {report.revision}: +{report.written} -{report.discarded} = {report.records}, and {report.more} more"
-}
-
-fn classes_in(reply: Reply) -> List<Text> {
-  json.decode<reports.Report>(reply.body).classes
-    .map(class => "{class.side} {class.name}: {class.glyphs.join(" ")}")
-}
-
-fn changes_in(reply: Reply) -> List<Text> {
-  json.parse(reply.body).at("changes").items().map(change => {
-    (left, right) = (change.at("left").text(), change.at("right").text())
-    "{left} {right} {change.at("from").json()} {change.at("to").json()}"
-  })
-}
-
-const diagonal_report: Str = `"written":2,"discarded":2,"records":2,"classes":[{"side":"left","name":"Diagonal","glyphs":["V","W","Y"]},{"side":"left","name":"V","glyphs":[]},{"side":"left","name":"Y","glyphs":[]}],"changes":[{"left":"@Diagonal","right":"o","from":null,"to":-40},{"left":"@V","right":"o","from":-40,"to":null},{"left":"@Y","right":"o","from":-90,"to":null},{"left":"Y","right":"o","from":null,"to":-90}],"more":0}`
 
 test "a plan reports what it changed, and so does its repeat, even once those names have gone" {
   with_server(() => {
@@ -1649,8 +1192,6 @@ test "a plan of one step leaves the same font as that step's own route" {
   expect outcome_of(() => [plan(admin(), step)]).1 == outcome_of(() => [send_step(admin(), step)]).1
 }
 
-// ## Removing glyphs by their class
-
 test "a removal deletes the members of a class that it names, and frees that name" {
   with_server(() => {
     ann = start_alder()
@@ -1791,63 +1332,6 @@ test "a removal needs glyphs or 1 to 10,000 classes, and neither list can be emp
     expect stored_rows() == original and revision_of(ann) == 4
     expect send_step(ann, "remove" + " left/V".repeat(10_000)).status() == 200
   })
-}
-
-// ## Plans against a model
-
-// Takes a step that's written as for `body_of`, or else returns its refusal.
-fn Export.take_step(edit self, step: Str) -> Text? {
-  parts = words(step)
-  (kind, side) = (parts[0], parts[1])
-  (needed, glyphs, new): (List<Text>, List<Text>, Text?) = match kind {
-    "create" => ([], parts[3..], parts[2])
-    "delete" => ([parts[2]], [], none)
-    "merge" => (parts[3..], [], if parts[3..].has(parts[2]) { none } else { parts[2] })
-    "split" => ([parts[2]], parts[4..], parts[3])
-    "move" => (parts[2..3].filter(class => class != "-"), parts[3..], none)
-    else => return @take_removal(parts[1..])
-  }
-
-  if needed.any(class => @members(side, class).is_empty()) { return "404 unknown_class" }
-  if not glyphs.all(glyph => @glyphs.has(glyph)) { return "404 unknown_glyph" }
-  if kind == "merge" and Set.of(needed).size < 2 { return "400 too_few_classes" }
-  if new is some(class) and not @members(side, class).is_empty() { return "409 name_taken" }
-
-  members = needed.flat_map(class => @members(side, class))
-  match kind {
-    "create" => {
-      if glyphs.any(glyph => @classes.has((side, glyph))) { return "409 already_in_class" }
-      @assign(side, glyphs, parts[2])
-    }
-    "delete" => @assign(side, members, none)
-    "merge" => @assign(side, members, parts[2])
-    "split" => {
-      if not glyphs.all(glyph => members.has(glyph)) { return "409 not_in_class" }
-      @assign(side, glyphs, parts[3])
-    }
-    else => @assign(side, glyphs, if needed.is_empty() { none } else { parts[2] })
-  }
-
-  none
-}
-
-fn Export.take_removal(edit self, named: [Text]) -> Text? {
-  (classes, glyphs) = classes_and_glyphs(named)
-  if classes.any(class => @members(class.side, class.name).is_empty()) {
-    return "404 unknown_class"
-  }
-
-  if not glyphs.all(glyph => @glyphs.has(glyph)) { return "404 unknown_glyph" }
-
-  removed = glyphs + classes.flat_map(class => @members(class.side, class.name))
-  if @components.any(((glyph, base)) => removed.has(base) and not removed.has(glyph)) {
-    return "409 glyph_in_use"
-  }
-
-  for side in ["left", "right"] { @assign(side, removed, none) }
-  @glyphs.retain(glyph => not removed.has(glyph))
-  @components.retain(((glyph, _)) => not removed.has(glyph))
-  none
 }
 
 // Few names, so that they're often used again. They sort differently in ASCII and in English.
@@ -1996,8 +1480,6 @@ test "any plan does what its preview and its reply say, keeps spacing, and knows
   })
 }
 
-// ## Previews
-
 test "a reviewer can preview a plan, and only a designer can make it" {
   with_server(() => {
     (ann, rex) = (start_alder(), add_account("rex", :reviewer))
@@ -2016,10 +1498,6 @@ test "a reviewer can preview a plan, and only a designer can make it" {
     expect send_plan(retrying, body, "?revision=4").body == `{"revision":5,` + diagonal_report
     expect refusal(retrying.post("/fonts/1/previews?revision=4", body)) == "409 font_changed"
   })
-}
-
-fn preview_release(query: Str = "") -> Reply {
-  admin().with_timeout(5s).post("/fonts/1/previews{query}", release_plan)
 }
 
 test "a preview doesn't wait for a change that's being saved, nor for those behind it" {
@@ -2054,8 +1532,6 @@ test "a change doesn't wait its turn behind previews" {
     expect reply.int_at("revision") == 0 and revision_of(admin()) == 1
   })
 }
-
-// ## Many busy fonts
 
 // Adds `count` fonts after the first, and has `lock` hold them for `time`. Each is sent three
 // changes, and `meanwhile` is run once those are all waiting. They have to be made in the end.
@@ -2109,8 +1585,6 @@ test "no read, even one that's added later, waits for changes, which wait as lon
   })
 }
 
-// ## Unfinished uploads
-
 const upload_size = 100_000
 
 // Sends the headers of a request as ann, on each of some new connections, and returns their names.
@@ -2134,11 +1608,6 @@ fn trickle(connections: [Text], more: Str = " ") -> List<Duration> {
 
     Clock.monotonic() - began
   })
-}
-
-// An empty batch, which only raises the revision.
-fn change_nothing(font: Int = 1, patience: Duration = 1s) -> Reply {
-  admin().with_timeout(patience).post("/fonts/{font}/records", `{"records": []}`)
 }
 
 test "uploads that trickle in hold up no change, and are ended after three minutes" {
@@ -2206,8 +1675,6 @@ test "no route, even one that's added later, waits for a body for long or in any
     }
   })
 }
-
-// ## Access and constraints
 
 test "a reviewer is refused every change, and a stranger everything" {
   with_kerned_font(() => {
