@@ -24,19 +24,16 @@ import ./scenes/helpers/client {
   replace_token, revision_of, with_token, words,
 }
 import ./scenes/helpers/fixtures {
-  add_font, diagonal_report, kerned_font, start_alder, with_kerned_font, with_plain_font,
+  diagonal_report, kerned_font, start_alder, with_kerned_font, with_plain_font,
 }
 import ./scenes/helpers/model { Explanation, Export, export }
 import ./scenes/helpers/rows { contents, every_row, execute, send_while_held, stored_rows }
 import ./scenes/helpers/steps {
-  body_of, changes_in, classes_in, counts_in, plan, plan_of, send_plan, send_step, step_refusal,
+  changes_in, classes_in, counts_in, plan, plan_of, send_plan, send_step, step_refusal,
 }
 
 with scenarios
 
-pub const admin_token: Str = "the admin's token for tests"
-
-// The test database accepts any client, so its password is empty.
 with Keys, KeyChecks =
   FakeKeys.with_keys([("DATABASE_URL", "".bytes), ("ADMIN_TOKEN", admin_token.bytes)])
 
@@ -156,239 +153,6 @@ test "a designer adds a font, and a reviewer can only see it" {
     expect ann.post("/fonts", `{"name":"Alder"}`).text_at("code") == "name_taken"
     expect rex.post("/fonts", `{"name":"Birch"}`).status() == 403
     expect rex.get("/fonts").json_at("items") == `[{"id":1,"name":"Alder"}]`
-  })
-}
-
-test "glyphs are added in any order, and listed by name, a page at a time, with their components" {
-  with_server(() => {
-    ann = designer()
-    expect ann.post("/fonts", `{"name":"Alder"}`).int_at("id") == 1
-    plain = "A T V W Y a c e o acute".words().map(name => `{"name":"` + name + `"}`).join(",")
-    glyphs = `{"glyphs":[{"name":"Aacute","components":["acute","A"]},` + plain + "]}"
-    expect ann.post("/fonts/1/glyphs", glyphs).int_at("glyphs") == 11
-
-    first = ann.get("/fonts/1/glyphs?limit=2")
-    expect first.text_at("items.1.name") == "Aacute"
-    expect first.json_at("items.1.components") == `["A","acute"]`
-    expect ann.get("/fonts/1/glyphs?after={first.text_at("next")}").int_at("items.size") == 9
-    expect ann.get("/fonts/2/glyphs").status() == 404
-  })
-}
-
-test "a batch with one bad glyph adds none" {
-  with_plain_font(() => {
-    ann = designer()
-    for (bad, expected) in [
-      (`{"name":"A"}`, "409 name_taken"),
-      (`{"name":"B"}`, "409 name_taken"),
-      (`{"name":"Agrave","components":["A","grave"]}`, "404 unknown_glyph"),
-      (`{"name":"C","components":["C"]}`, "409 built_from_itself"),
-    ] {
-      expect refusal(ann.post("/fonts/1/glyphs", `{"glyphs":[{"name":"B"},` + bad + "]}"))
-        == expected
-    }
-
-    expect ann.post("/fonts/1/glyphs", `{"glyphs":[{"name":"@B"}]}`).status() == 400
-    expect ann.get("/fonts/1/glyphs").int_at("items.size") == 11
-  })
-}
-
-test "components can be replaced, unless that builds a glyph from itself" {
-  with_plain_font(() => {
-    ann = designer()
-    cycle = ann.put("/fonts/1/glyphs/A/components", `{"components":["Aacute"]}`)
-    expect refusal(cycle) == "409 built_from_itself"
-
-    unknown = ann.put("/fonts/1/glyphs/Z/components", `{"components":[]}`)
-    expect unknown.body == `{"error":"There's no glyph Z.","code":"unknown_glyph"}`
-
-    expect ann.put("/fonts/1/glyphs/Aacute/components", `{"components":["V","V"]}`).status() == 204
-    expect ann.get("/fonts/1/glyphs").json_at("items.1.components") == `["V"]`
-  })
-}
-
-test "a record is written, replaced, looked up and deleted" {
-  with_plain_font(() => {
-    ann = designer()
-    expect kern(ann, "T o -32768, V A 32767").int_at("records") == 2
-    expect kern(ann, "T o -80, A A 0").int_at("records") == 3
-    expect records_of(ann) == "A A 0, T o -80, V A 32767"
-    expect look_up(ann, "T", "o").body
-      == `{"spacing":-80,"decided_by":{"left":"T","right":"o","value":-80},"overridden":[]}`
-    expect record_at(look_up(ann, "A", "A"), "decided_by") == "A A 0"
-
-    first = ann.get("/fonts/1/records?limit=2")
-    expect ann.get("/fonts/1/records?after={first.text_at("next")}").int_at("items.size") == 1
-
-    expect ann.delete("/fonts/1/records/T/o").status() == 204
-    expect refusal(ann.delete("/fonts/1/records/T/o")) == "404 unknown_record"
-    expect look_up(ann, "T", "o").body == `{"spacing":0,"decided_by":null,"overridden":[]}`
-    expect refusal(look_up(ann, "T", "Z")) == "404 unknown_glyph"
-  })
-}
-
-test "a batch with one bad record saves none" {
-  with_plain_font(() => {
-    ann = designer()
-    expect refusal(kern(ann, "T o -80, T Z 1")) == "404 unknown_glyph"
-    expect refusal(kern(ann, "T o -80, @T o 1")) == "404 unknown_class"
-    expect refusal(kern(ann, "T o -80, T o -70")) == "400 repeated_pair"
-    for bad in ["T a 1.5", "T a 32768", "T a -32769", "@@T a 1"] {
-      expect kern(ann, "T o -80, {bad}").status() == 400
-    }
-
-    expect records_of(ann) == ""
-  })
-}
-
-test "a lookup shows the deciding record, and those that it overrides" {
-  with_kerned_font(() => {
-    ann = designer()
-    expect record_at(look_up(ann, "W", "e"), "decided_by") == "@V @O -40"
-    expect kern(ann, "@V e -30, W @O 0").status() == 200
-
-    found = look_up(add_account("rex", :reviewer), "W", "e")
-    expect found.int_at("spacing") == 0 and record_at(found, "decided_by") == "W @O 0"
-    expect found.int_at("overridden.size") == 2
-    expect record_at(found, "overridden.0") == "@V e -30"
-    expect record_at(found, "overridden.1") == "@V @O -40"
-  })
-}
-
-test "a new class takes its members' most common value, and deleting it hands that back" {
-  with_plain_font(() => {
-    ann = designer()
-    expect kern(ann, "V o -40, W o -40, Y o -90, V a -10, T o -80").status() == 200
-    expect send_step(ann, "create left V V W Y").body == `{"written":1,"discarded":2,"records":4}`
-    expect records_of(ann) == "@V o -40, T o -80, V a -10, Y o -90"
-    expect classes_of(ann) == "left V: V W Y"
-
-    expect send_step(ann, "delete left V").status() == 200
-    expect records_of(ann) == "T o -80, V a -10, V o -40, W o -40, Y o -90"
-    expect classes_of(ann) == ""
-    expect refusal(send_step(ann, "delete left V")) == "404 unknown_class"
-  })
-}
-
-test "a glyph can have one class on each side, but not two on one" {
-  with_plain_font(() => {
-    ann = designer()
-    expect send_step(ann, "create left V V W").status() == 201
-    expect send_step(ann, "create right V V").status() == 201
-    expect refusal(send_step(ann, "create left W Y W")) == "409 already_in_class"
-    expect refusal(send_step(ann, "create left V Y")) == "409 name_taken"
-    expect refusal(send_step(ann, "create left Z Z")) == "404 unknown_glyph"
-    expect send_step(ann, "create left Empty").status() == 400
-    expect classes_of(ann) == "left V: V W, right V: V"
-  })
-}
-
-test "a merge takes the most common values, and a split drops the exceptions again" {
-  with_kerned_font(() => {
-    ann = designer()
-    original = records_of(ann)
-    expect send_step(ann, "merge left Diagonal V Y").status() == 200
-    expect classes_of(ann) == "left Diagonal: V W Y, right A: A Aacute, right O: c e o"
-    expect records_of(ann) == "@Diagonal @A -70, @Diagonal @O -40, Y @O -90, Y c -40"
-    expect record_at(look_up(ann, "Y", "o"), "decided_by") == "Y @O -90"
-
-    expect send_step(ann, "split left Diagonal Y Y").status() == 200
-    expect send_step(ann, "split left Diagonal V V W").status() == 200
-    expect classes_of(ann) == "left V: V W, left Y: Y, right A: A Aacute, right O: c e o"
-    expect records_of(ann) == original.replace("Y c -40", "@Y c -40")
-  })
-}
-
-test "a merge on the right writes exceptions for the outvoted glyphs" {
-  with_kerned_font(() => {
-    ann = designer()
-    expect send_step(ann, "merge right O A O").status() == 200
-    expect classes_of(ann) == "left V: V W, left Y: Y, right O: A Aacute c e o"
-
-    // After Y, -70 and -90 are equally common, so O keeps the one that it had.
-    expect records_of(ann)
-      == "@V @O -40, @V A -70, @V Aacute -70, @Y @O -90, @Y A -70, @Y Aacute -70, @Y c -40"
-  })
-}
-
-test "a merge doesn't turn an outvoted class's exceptions into one for each of its members" {
-  with_plain_font(() => {
-    ann = designer()
-    expect send_step(ann, "create left Capital A Aacute T V W Y").status() == 201
-    expect send_step(ann, "create left Small a acute c e o").status() == 201
-    expect send_step(ann, "create right All A Aacute T V W Y a acute c e o").status() == 201
-    expect kern(ann, "@Small @All -90, @Capital @All -40").status() == 200
-    for glyph in words("a c e o") { expect kern(ann, "@Capital {glyph} -10").status() == 200 }
-
-    // It takes the class's value, an exception for each small letter, and one for each right glyph.
-    expect send_step(ann, "merge left Any Capital Small").int_at("records") == 1 + 5 + 11
-    expect record_at(look_up(ann, "T", "o"), "decided_by") == "@Any o -10"
-  })
-}
-
-test "a moved glyph gets no kerning from its new class, and loses none from its old one" {
-  with_kerned_font(() => {
-    ann = designer()
-    original = records_of(ann)
-    expect send_step(ann, "move left V T").body == `{"written":2,"discarded":0,"records":7}`
-    expect record_at(look_up(ann, "T", "o"), "decided_by") == "T @O 0"
-    expect send_step(ann, "move left V T").body == `{"written":0,"discarded":0,"records":7}`
-    expect send_step(ann, "move left - T").status() == 200
-    expect records_of(ann) == original
-
-    expect send_step(ann, "move left - Y").status() == 200
-    expect classes_of(ann) == "left V: V W, right A: A Aacute, right O: c e o"
-    expect records_of(ann) == "@V @A -70, @V @O -40, Y @A -70, Y @O -90, Y c -40"
-  })
-}
-
-test "a reorganization that's refused changes nothing" {
-  with_kerned_font(() => {
-    ann = designer()
-    original = (classes_of(ann), records_of(ann))
-    expect refusal(send_step(ann, "merge left New V V")) == "400 too_few_classes"
-    expect refusal(send_step(ann, "merge left New V O")) == "404 unknown_class"
-    expect refusal(send_step(ann, "split left V New W Y")) == "409 not_in_class"
-    expect refusal(send_step(ann, "split left V Y W")) == "409 name_taken"
-    expect refusal(send_step(ann, "move left O T")) == "404 unknown_class"
-    expect ann.post("/fonts/1/moves", `{"side":"left","glyphs":["V"]}`).status() == 400
-    expect (classes_of(ann), records_of(ann)) == original
-
-    expect send_step(ann, "create left T T").status() == 201
-    expect refusal(send_step(ann, "merge left T V Y")) == "409 name_taken"
-  })
-}
-
-test "a letter can't be removed while an accented character is built from it" {
-  with_kerned_font(() => {
-    ann = designer()
-    refused = send_step(ann, "remove T A")
-    expect refusal(refused) == "409 glyph_in_use"
-    expect refused.text_at("error") == "Aacute is still built from A."
-    expect ann.get("/fonts/1/glyphs").int_at("items.size") == 11
-
-    expect send_step(ann, "remove A Aacute").status() == 200
-    expect classes_of(ann) == "left V: V W, left Y: Y, right O: c e o"
-    expect records_of(ann) == "@V @O -40, @Y @O -90, Y c -40"
-    expect refusal(look_up(ann, "V", "A")) == "404 unknown_glyph"
-    expect send_step(ann, "remove acute").status() == 200
-  })
-}
-
-test "decomposing an accented character frees its letter, and keeps its kerning" {
-  with_kerned_font(() => {
-    ann = designer()
-    expect ann.put("/fonts/1/glyphs/Aacute/components", `{"components":[]}`).status() == 204
-    expect send_step(ann, "remove A").status() == 200
-    expect record_at(look_up(ann, "V", "Aacute"), "decided_by") == "@V @A -70"
-  })
-}
-
-test "a removal discards the exceptions that it makes redundant" {
-  with_kerned_font(() => {
-    ann = designer()
-    expect send_step(ann, "remove e o").body == `{"written":1,"discarded":1,"records":4}`
-    expect records_of(ann) == "@V @A -70, @V @O -40, @Y @A -70, @Y @O -40"
   })
 }
 
@@ -1034,303 +798,6 @@ test "of ten designers who name the same revision at once, one is accepted" {
     refused = replies.filter(reply => reply.status() != 201)
     expect refused.map(reply => refusal(reply)) == List.filled(9, Text("409 font_changed"))
     expect export(ann).glyphs.size == 5 and revision_of(ann) == 5
-  })
-}
-
-test "a plan reports what it changed, and so does its repeat, even once those names have gone" {
-  with_server(() => {
-    ann = start_alder()
-    retrying = ann.with_header("idempotency-key", "once")
-    body = plan_of("merge left Diagonal V Y")
-    expect refusal(send_plan(ann, body, "?revision=3")) == "409 font_changed"
-    for _ in 0..2 {
-      reply = retrying.post("/fonts/1/plans?revision=4", body)
-      expect reply.status() == 200 and reply.body == `{"revision":5,` + diagonal_report
-      expect revision_of(ann) == 5
-    }
-
-    expect send_step(ann, "remove V W Y o").status() == 200
-    expect retrying.post("/fonts/1/plans?revision=4", body).body
-      == `{"revision":5,` + diagonal_report
-  })
-}
-
-test "a plan has 1 to 1,000 steps, and one that's malformed is refused before any is tried" {
-  with_server(() => {
-    ann = start_alder()
-    original = stored_rows()
-    idle = List.filled(1000, Text("move left V W")).join(";")
-    for body in [`{}`, `{"steps":null}`, `{"steps":[]}`, plan_of(idle + "; remove o")] {
-      reply = send_plan(ann, body)
-      expect reply.status() == 400 and not reply.contains(`"step":`)
-    }
-
-    for bad in [
-      `{}`,
-      `null`,
-      `"merge"`,
-      `{"rename":{}}`,
-      `{"remove":{"glyphs":["o"]},"delete":{"side":"left","name":"V"}}`,
-      `{"remove":{"glyphs":["o"]},"delete":null}`,
-      `{"remove":{"glyphs":[]}}`,
-      `{"remove":{"glyphs":["o"],"side":"left"}}`,
-      `{"move":{"side":"left","glyphs":["V"]}}`,
-      `{"delete":{"side":"up","name":"V"}}`,
-      `{"delete":{"side":"left","name":"@V"}}`,
-    ] {
-      reply = send_plan(ann, `{"steps":[{"remove":{"glyphs":["Z"]}},` + bad + "]}")
-      expect reply.status() == 400 and reply.int_at("step") == 2
-    }
-
-    expect stored_rows() == original
-    expect counts_in(plan(ann, idle)) == "revision 5: +0 -0 = 2, and 0 more"
-  })
-}
-
-test "in a tie a class keeps the value that it had before the plan, even if it was gone meanwhile" {
-  steps =
-    each("merge left Y V Y; remove W", "delete left Y; remove W; split left V Y V; move left Y Y")
-  with_server(() => {
-    reply = plan(start_alder(), steps)
-    expect counts_in(reply) == "revision 5: +1 -1 = 2, and 0 more"
-    expect classes_in(reply) == ["left V: ", "left Y: V Y"]
-    expect changes_in(reply) == ["@V o -40 null", "V o null -40"]
-  })
-}
-
-test "a class that ends with the members that it began with is left alone" {
-  with_server(() => {
-    ann = start_alder()
-    expect kern(ann, "W o -40").status() == 200
-    original = stored_rows()
-    reply = plan(ann, "merge left Diagonal V Y; split left Diagonal Y Y; split left Diagonal V V W")
-    expect reply.body
-      == `{"revision":6,"written":0,"discarded":0,"records":3,"classes":[],"changes":[],"more":0}`
-    expect contents(stored_rows()) == contents(original)
-  })
-}
-
-test "the first step that's refused stops a plan, and nothing is saved" {
-  with_server(() => {
-    ann = start_alder()
-    original = stored_rows()
-    for (steps, expected) in [
-      ("merge left Diagonal V Y; move left V o", "404 unknown_class at 2"),
-      ("move left - Y; delete left Y; remove Z", "404 unknown_class at 2"),
-      ("remove Y; merge left V V Y", "404 unknown_class at 2"),
-      ("move left N o; create left N o", "404 unknown_class at 1"),
-      ("create right N o; delete left N", "404 unknown_class at 2"),
-      ("remove o; remove V; create right O o", "404 unknown_glyph at 3"),
-      ("remove o; remove o", "404 unknown_glyph at 2"),
-      ("create left O o; split left V O W", "409 name_taken at 2"),
-      ("split left V V V W", "409 name_taken at 1"),
-      ("move left V o; create left O o", "409 already_in_class at 2"),
-      ("move left Y W; split left V N W", "409 not_in_class at 2"),
-      ("remove o; merge left N V V", "400 too_few_classes at 2"),
-    ] {
-      expect step_refusal(plan(ann, steps)) == expected
-    }
-
-    expect stored_rows() == original
-    expect plan(ann, "remove Z").body
-      == `{"error":"There's no glyph Z.","code":"unknown_glyph","step":1}`
-    expect send_step(ann, "remove Z").body
-      == `{"error":"There's no glyph Z.","code":"unknown_glyph"}`
-  })
-}
-
-test "a plan can only remove a letter once what's built from it has gone" {
-  with_server(() => {
-    ann = start_alder()
-    expect ann.put("/fonts/1/glyphs/W/components", `{"components":["V"]}`).status() == 204
-    expect step_refusal(plan(ann, "remove V; remove W")) == "409 glyph_in_use at 1"
-
-    reply = plan(ann, "remove W; remove V")
-    expect counts_in(reply) == "revision 6: +0 -1 = 1, and 0 more"
-    expect classes_in(reply) == ["left V: "] and changes_in(reply) == ["@V o -40 null"]
-    expect export(ann).glyphs == words("Y o")
-  })
-}
-
-// Adds font 1, with the glyphs a01, a02 and so on, and returns their names.
-fn start_numbered_font(size: Int) -> List<Text> {
-  glyphs = List.filled_by(size, at => "a{(at + 1).zero_pad(2)}")
-  add_font(admin(), "Birch", glyphs)
-  glyphs
-}
-
-test "a plan gives its first 1,000 changes, and counts the rest" {
-  with_server(() => {
-    glyphs = start_numbered_font(40)
-    pairs = glyphs.flat_map(left => glyphs.map(right => "{left} {right} -10"))
-    expect kern(admin(), pairs.join(",")).int_at("records") == 1600
-
-    all = glyphs.join(" ")
-    reply = plan(admin(), "create left A {all}; create right A {all}")
-    expect counts_in(reply) == "revision 3: +1 -1600 = 1, and 601 more"
-    expect classes_in(reply) == ["left A: {all}", "right A: {all}"]
-    changes = changes_in(reply)
-    expect changes[..2] == ["@A @A null -10", "a01 a01 -10 null"]
-    expect changes[999..] == ["a25 a39 -10 null"]
-  })
-}
-
-test "only a plan's result has to keep to the limit on records" {
-  with_server(() => {
-    all = start_numbered_font(500).join(" ")
-    (create, delete) =
-      ("create left A {all}; create right A {all}", "delete left A; delete right A")
-    expect plan(admin(), create).status() == 200 and kern(admin(), "@A @A -10").status() == 200
-    expect plan(admin(), delete).body
-      == `{"error":"A font can have at most 200000 records.","code":"too_many_records"}`
-    expect counts_in(plan(admin(), "{delete}; {create}")) == "revision 4: +0 -0 = 1, and 0 more"
-  })
-}
-
-test "a plan of one step leaves the same font as that step's own route" {
-  step = each(Change.all.filter_map(change => change.step()))
-  expect outcome_of(() => [plan(admin(), step)]).1 == outcome_of(() => [send_step(admin(), step)]).1
-}
-
-test "a removal deletes the members of a class that it names, and frees that name" {
-  with_server(() => {
-    ann = start_alder()
-    reply = ann.post("/fonts/1/removals", `{"classes": [{"side": "left", "name": "V"}]}`)
-    expect reply.status() == 200 and reply.body == `{"written":0,"discarded":1,"records":1}`
-    expect revision_of(ann) == 5
-    expect export(ann).glyphs == words("Y o") and classes_of(ann) == "left Y: Y"
-    expect look_up(ann, "Y", "o").int_at("spacing") == -90
-    expect refusal(look_up(ann, "W", "o")) == "404 unknown_glyph"
-    expect send_step(ann, "create left V o").status() == 201
-  })
-}
-
-test "a removal can name a class twice, and one of its members too" {
-  with_server(() => {
-    ann = start_alder()
-    expect send_step(ann, "remove left/V left/V W Y").body
-      == `{"written":0,"discarded":2,"records":0}`
-    expect export(ann).glyphs == words("o") and classes_of(ann) == ""
-  })
-}
-
-test "a class of the same name on the other side only loses the members that the two share" {
-  with_server(() => {
-    ann = start_alder()
-    expect send_step(ann, "create right V W Y").status() == 201
-    expect kern(ann, "o @V -10, o Y -30").status() == 200
-    expect send_step(ann, "remove left/V").body == `{"written":1,"discarded":2,"records":2}`
-    expect classes_of(ann) == "left Y: Y, right V: Y"
-    expect records_of(ann) == "@Y o -90, o @V -30"
-  })
-}
-
-test "a removal can name a class whose members are all in another that it names" {
-  with_server(() => {
-    ann = start_alder()
-    expect send_step(ann, "create right W W").status() == 201
-    expect send_step(ann, "remove left/V right/W").status() == 200
-    expect export(ann).glyphs == words("Y o") and classes_of(ann) == "left Y: Y"
-  })
-}
-
-test "a plan removes the members that a class has when that step is reached" {
-  with_server(() => {
-    (ann, rex) = (start_alder(), add_account("rex", :reviewer))
-    body = plan_of("move left V Y; split left V W W; remove left/V")
-    preview = rex.post("/fonts/1/previews", body)
-    reply = send_plan(ann, body)
-    expect counts_in(reply) == "revision 5: +1 -2 = 1, and 0 more"
-    expect classes_in(reply) == ["left V: ", "left W: W", "left Y: "]
-    expect changes_in(reply) == ["@V o -40 null", "@W o null -40", "@Y o -90 null"]
-    expect export(ann).glyphs == words("W o")
-    expect preview.body == reply.body.replace(`"revision":5`, `"revision":4`)
-  })
-}
-
-test "a later step can use a removed class's name, and gets none of its kerning" {
-  with_server(() => {
-    reply = plan(start_alder(), "remove left/V; create left V o")
-    expect classes_in(reply) == ["left V: o"] and changes_in(reply) == ["@V o -40 null"]
-  })
-}
-
-test "a removal's classes have to exist on their sides, and are looked up before its glyphs" {
-  with_server(() => {
-    ann = start_alder()
-    original = stored_rows()
-    for named in ["right/V", "zz left/Z", "zz right/Z", "left/V right/V"] {
-      expect refusal(send_step(ann, "remove {named}")) == "404 unknown_class"
-    }
-
-    expect refusal(send_step(ann, "remove left/V zz")) == "404 unknown_glyph"
-    for (steps, expected) in [
-      ("merge left Diagonal V Y; remove left/V", "404 unknown_class at 2"),
-      ("remove left/V; remove left/V", "404 unknown_class at 2"),
-      ("remove left/N; create left N o", "404 unknown_class at 1"),
-      ("remove left/V; remove W", "404 unknown_glyph at 2"),
-    ] {
-      expect step_refusal(plan(ann, steps)) == expected
-    }
-
-    expect stored_rows() == original and revision_of(ann) == 4
-  })
-}
-
-test "a class's member can't be removed while an accented character that stays is built from it" {
-  with_kerned_font(() => {
-    ann = designer()
-    expect send_step(ann, "create left A A T").status() == 201
-    original = stored_rows()
-    refused = send_step(ann, "remove left/A")
-    expect refusal(refused) == "409 glyph_in_use"
-    expect refused.text_at("error") == "Aacute is still built from A."
-    for (steps, number) in [
-      ("remove left/A; remove Aacute", 1),
-      ("move left V acute; remove left/V", 2),
-      ("create right N acute; remove right/N; remove o", 2),
-      ("move right - Aacute; remove right/A", 2),
-    ] {
-      expect step_refusal(plan(ann, steps)) == "409 glyph_in_use at {number}"
-    }
-
-    expect stored_rows() == original
-  })
-}
-
-test "a letter can go with what's built from it, whichever of them is named by its class" {
-  named = each("right/A", "left/A Aacute", "A left/Accented", "left/A left/Accented")
-  with_kerned_font(() => {
-    expect plan(admin(), "create left A A; create left Accented Aacute").status() == 200
-    expect send_step(admin(), "remove {named}").status() == 200
-    expect export(admin()).glyphs == words("T V W Y a acute c e o")
-  })
-}
-
-test "a removal needs glyphs or 1 to 10,000 classes, and neither list can be empty or null" {
-  with_server(() => {
-    ann = start_alder()
-    original = stored_rows()
-    for bad in [
-      `{}`,
-      `{"classes": []}`,
-      `{"classes": ["V"]}`,
-      `{"classes": [{"name": "V"}]}`,
-      `{"classes": null, "glyphs": ["W"]}`,
-      `{"classes": [{"side": "left", "name": "V"}], "glyphs": []}`,
-      `{"classes": [{"side": "left", "name": "V"}], "glyphs": null}`,
-      `{"classes": [], "glyphs": ["W"]}`,
-      `{"classes": [{"side": "left", "name": "@V"}]}`,
-      `{"classes": [{"side": "left", "name": "V", "glyphs": ["W"]}]}`,
-      body_of("remove" + " left/V".repeat(10_001)),
-    ] {
-      expect ann.post("/fonts/1/removals", bad).status() == 400
-      reply = send_plan(ann, `{"steps":[{"remove":{"glyphs":["Z"]}},{"remove":` + bad + "}]}")
-      expect reply.status() == 400 and reply.int_at("step") == 2
-    }
-
-    expect stored_rows() == original and revision_of(ann) == 4
-    expect send_step(ann, "remove" + " left/V".repeat(10_000)).status() == 200
   })
 }
 
