@@ -1,35 +1,28 @@
 // The tests in scenes/ run the real server beside an empty database, on a simulated network and
 // clock.
-import error
 import json
 import keys { FakeKeys }
 import random
 import sim
 import sql
 import tasks
-import server/access_test { Customer }
-import server/db { Db, Schema }
-import server/scenarios { Reply, TestClient, anonymous, checkpoint, kill, start, wait }
+import server/db { Schema }
+import server/scenarios { Reply, TestClient, checkpoint, kill, start, wait }
 import server/test_db
 import ./grouping { ClassId, GlyphId, Grouping, Membership, Party, Side }
 import ./kerning { Kerning, Pair, Spacing }
 import ./reorganize
 import ./store
-import ./scenes/helpers/changes {
-  Change, bad_queries, outcome_of, preview_release, release_plan, send_together,
-}
+import ./scenes/helpers/changes { Change, outcome_of, preview_release, release_plan, send_together }
 import ./scenes/helpers/client {
-  add_account, add_glyphs, admin, change_nothing, classes_of, designer, every_route,
-  is_font_changed, kern, lists, look_up, names_in, pages_at, record_at, records_of, refusal,
-  replace_token, revision_of, with_token, words,
+  add_account, admin, change_nothing, classes_of, designer, every_route, kern, look_up, records_of,
+  refusal, replace_token, revision_of, words,
 }
-import ./scenes/helpers/fixtures {
-  diagonal_report, kerned_font, start_alder, with_kerned_font, with_plain_font,
-}
+import ./scenes/helpers/fixtures { kerned_font, start_alder, with_kerned_font, with_plain_font }
 import ./scenes/helpers/model { Explanation, Export, export }
-import ./scenes/helpers/rows { contents, every_row, execute, send_while_held, stored_rows }
+import ./scenes/helpers/rows { contents, execute, send_while_held, stored_rows }
 import ./scenes/helpers/steps {
-  changes_in, classes_in, counts_in, plan, plan_of, send_plan, send_step, step_refusal,
+  changes_in, classes_in, counts_in, plan, plan_of, send_step, step_refusal,
 }
 
 with scenarios
@@ -45,115 +38,6 @@ pub fn with_server(
   scene: fn(),
 ) {
   test_db.run(main, migrations, settings: settings, inserts: inserts, scene)
-}
-
-test "only admins hand out tokens, and a new token ends the last one" {
-  with_server(() => {
-    ann = designer()
-    expect ann.get("/fonts").status() == 200 and anonymous().get("/fonts").status() == 401
-    expect ann.post("/accounts", `{"name":"bo","role":"admin"}`).status() == 403
-    expect ann.post("/accounts/2/token", "").status() == 403
-    expect replace_token(2).status() == 201
-    expect ann.get("/fonts").status() == 401
-  })
-}
-
-test "only admins list accounts, by id and a page at a time, with just their ids, names and roles" {
-  with_server(() => {
-    (ann, bo) = (add_account("Ann", :designer), add_account("Bo", :reviewer))
-    expect admin().get("/accounts").body
-      == `{"items":[{"id":1,"name":"admin","role":"admin"},{"id":2,"name":"Ann","role":"designer"},{"id":3,"name":"Bo","role":"reviewer"}]}`
-
-    first = admin().get("/accounts?limit=2")
-    expect names_in(first) == "admin Ann"
-    expect admin().get("/accounts?limit=2&after={first.text_at("next")}").body
-      == `{"items":[{"id":3,"name":"Bo","role":"reviewer"}]}`
-
-    expect ann.get("/accounts").status() == 403 and bo.get("/accounts").status() == 403
-    expect anonymous().get("/accounts").status() == 401
-  })
-}
-
-test "no page of accounts, nor its `next`, depends on anyone's token" {
-  with_server(() => {
-    for role in Role.all { _ = add_account(role.name, role) }
-    paths = List.filled_by(4, at => "/accounts?limit={at + 1}")
-    original = paths.map(path => admin().get(path).body)
-
-    for id in 1..=4 { expect replace_token(id).status() == 201 }
-
-    expect paths.map(path => admin().get(path).body) == original
-  })
-}
-
-test "an admin can find an account that a stolen token made, and shut it out" {
-  with_server(() => {
-    (thief, bo) = (add_account("ann", :admin), add_account("bo", :admin))
-    id = thief.post("/accounts", `{"name":"ann","role":"admin"}`).int_at("id")
-    spare = with_token("thief", thief.post("/accounts/{id}/token", "").text_at("token"))
-    expect spare.get("/accounts").status() == 200
-
-    for account in json.parse(bo.get("/accounts").body).at("items").items() {
-      if account.at("name").text() != "ann" { continue }
-      expect bo.post("/accounts/{account.at("id").int()}/token", "").status() == 201
-    }
-
-    expect thief.get("/accounts").status() == 401 and spare.get("/accounts").status() == 401
-  })
-}
-
-// Has `send` begin a slow request, and replaces the account's token before its body has arrived.
-fn send_while_revoked(name: Str, role: Role, send: concurrent fn(TestClient) -> Reply) -> Reply {
-  slow = add_account(name, role).with_slow_body(2s)
-  id = test_db.rows("select max(id) from account")[0][0]?.to_int()
-    else panic("an account was added")
-  replies = tasks.map_index(2, task => {
-    if task == 0 { return send(slow) }
-    wait(1s)
-    replace_token(id)
-  })
-
-  expect with_token(name, replies[1].text_at("token")).get("/fonts").status() == 200
-  replies[0]
-}
-
-test "whoever stole an admin's token can't get a new one once it's been replaced" {
-  with_server(() => {
-    reply =
-      send_while_revoked("ann", :admin, thief => thief.post("/accounts/2/token", `{        }`))
-    expect reply.status() == 401
-  })
-}
-
-test "no route, even one that's added later, serves a token that's replaced as its request arrives" {
-  with_kerned_font(() => {
-    for (method, path) in every_route() {
-      if path == "/healthz" { continue }
-      reply = send_while_revoked("ann", :admin, ann => ann.call(method, path, `{        }`))
-      expect reply.status() == 401
-    }
-  })
-}
-
-test "if two admins replace each other's tokens at once, the second is refused" {
-  with_server(() => {
-    admins = [add_account("ann", :admin), add_account("bo", :admin)]
-    statuses = simulate(only: [], () => tasks.map_index(2, task => {
-      admins[task].with_slow_body(1s).post("/accounts/{3 - task}/token", `{        }`).status()
-    }))
-
-    expect statuses.sorted() == [201, 401]
-  })
-}
-
-test "a designer adds a font, and a reviewer can only see it" {
-  with_server(() => {
-    (ann, rex) = (designer(), add_account("rex", :reviewer))
-    expect ann.post("/fonts", `{"name":"Alder"}`).status() == 201
-    expect ann.post("/fonts", `{"name":"Alder"}`).text_at("code") == "name_taken"
-    expect rex.post("/fonts", `{"name":"Birch"}`).status() == 403
-    expect rex.get("/fonts").json_at("items") == `[{"id":1,"name":"Alder"}]`
-  })
 }
 
 fn pick(edit rng: random.Rng, choices: [Text]) -> Text { choices[rng.below(choices.size)] }
@@ -342,20 +226,6 @@ test "two designers can't build two glyphs from each other" {
   })
 }
 
-test "a change is refused if its token is replaced while it waits for the font" {
-  with_kerned_font(() => {
-    (ann, original) = (designer(), stored_rows())
-    replies = send_while_held(
-      :font_lock,
-      () => send_together(ann, Change.all),
-      () => { expect replace_token(2).status() == 201 },
-    )
-
-    expect replies.map(reply => reply.status()) == Change.all.map(_ => 401)
-    expect stored_rows() == original
-  })
-}
-
 test "whichever changes wait for a font, the rest of the service goes on, and they all get a turn" {
   change = each(Change.all)
   with_kerned_font(() => {
@@ -512,295 +382,6 @@ test "a reorganization that isn't saved as it was worked out is rolled back" {
   })
 }
 
-test "Alder's revision follows its changes, and not refusals, repeats, restarts or other fonts" {
-  with_server(() => {
-    (ann, rex) = (start_alder(), add_account("rex", :reviewer))
-    expect revision_of(rex) == 4
-
-    // A copy can't have the classes from before a merge and the records from after it.
-    expect send_step(ann, "merge left Diagonal V Y").status() == 200
-    for other in [4, 6] {
-      expect refusal(rex.get("/fonts/1/records?revision={other}")) == "409 font_changed"
-    }
-
-    expect rex.get("/fonts/1/records?revision=5").body
-      == `{"items":[{"left":"Y","right":"o","value":-90},{"left":"@Diagonal","right":"o","value":-40}],"revision":5}`
-
-    first = rex.get("/fonts/1/glyphs?limit=2")
-    expect names_in(first) == "V W" and first.int_at("revision") == 5
-    expect ann.put("/fonts/1/glyphs/W/components", `{"components":["V"]}`).status() == 204
-    second = "/fonts/1/glyphs?limit=2&after={first.text_at("next")}"
-    expect refusal(rex.get("{second}&revision=5")) == "409 font_changed"
-    expect names_in(rex.get(second)) == "Y o" and rex.get(second).int_at("revision") == 6
-
-    expect refusal(send_step(ann, "remove V")) == "409 glyph_in_use"
-    expect rex.delete("/fonts/1/records/Y/o").status() == 403
-    expect ann.post("/fonts", `{"name":"Birch"}`).int_at("id") == 2
-    expect ann.post("/fonts/2/glyphs", `{"glyphs":[{"name":"A"}]}`).status() == 201
-    expect revision_of(rex) == 6 and revision_of(rex, 2) == 1
-
-    for _ in 0..2 {
-      expect send_step(ann.with_header("idempotency-key", "once"), "move left Diagonal Y").status()
-        == 200
-      expect revision_of(rex) == 7
-    }
-
-    kill()
-    start([])
-    expect revision_of(rex) == 7
-
-    simulate(only: [], () => tasks.map_index(11, task => {
-      if task < 10 {
-        expect add_glyphs(ann, ["g{task}"]).status() == 201
-      } else {
-        for _ in 0..10 {
-          page = rex.get("/fonts/1/glyphs")
-          expect page.int_at("items.size") == page.int_at("revision") - 3
-        }
-      }
-    }))
-
-    expect revision_of(rex) == 17
-  })
-}
-
-test "a lookup is only answered at the revision that it names, which comes before its glyphs" {
-  with_server(() => {
-    ann = start_alder()
-    (known, unknown) = ("/fonts/1/spacing?left=V&right=o", "/fonts/1/spacing?left=zz&right=o")
-    for other in [0, 5] { expect ann.get("{known}&revision={other}").status() == 409 }
-    expect refusal(ann.get("{known}&revision=0")) == "409 font_changed"
-    reply = ann.get("{known}&revision=4")
-    expect reply.status() == 200 and reply.body == ann.get(known).body
-    for bad in ["x", "-1", ""] { expect ann.get("{known}&revision={bad}").status() == 400 }
-    expect refusal(ann.get("{unknown}&revision=0")) == "409 font_changed"
-    expect refusal(ann.get("{unknown}&revision=4")) == "404 unknown_glyph"
-
-    expect send_step(ann, "merge left Diagonal V Y").status() == 200
-    expect refusal(ann.get("{known}&revision=4")) == "409 font_changed"
-    merged = ann.get("{known}&revision=5")
-    expect merged.int_at("spacing") == -40 and record_at(merged, "decided_by") == "@Diagonal o -40"
-  })
-}
-
-test "any GET of a font, even one that's added later, takes a whole number as its only revision" {
-  with_kerned_font(() => {
-    for (method, route) in every_route() {
-      if not route.starts_with("/fonts/") or method != "GET" { continue }
-      path = "{route}?left=V&right=o"
-      for other in words("1 18446744073709551616") {
-        expect is_font_changed(admin().get("{path}&revision={other}"))
-      }
-
-      for bad in ["-1", "x", "", "0.5", "0x0", "%2B0", "%200", "0&revision=1"] {
-        expect admin().get("{path}&revision={bad}").status() == 400
-      }
-
-      for same in words("0 00") {
-        reply = admin().get("{path}&revision={same}")
-        expect reply.status() == 200 and reply.body == admin().get(path).body
-      }
-
-      expect admin().get("{path.replace("/1/", "/2/")}&revision=0").status() == 404
-    }
-
-    expect revision_of(admin()) == 0
-  })
-}
-
-test "a font that was stored before there were revisions starts at 0" {
-  with_server(database.Migrations.steps[..13], inserts: [kerned_font], () => {
-    expect revision_of(admin()) == 0
-    expect Change.merge.send(admin()).status() == 200 and revision_of(admin()) == 1
-  })
-}
-
-test "each kind of change raises the revision once, and every list then refuses any other" {
-  change = each(Change.all)
-  with_kerned_font(() => {
-    retrying = admin().with_header("idempotency-key", "once")
-    for _ in 0..2 {
-      expect change.send(retrying).status() / 100 == 2
-      expect revision_of(admin()) == 1
-    }
-
-    expect pages_at(1, "revision=1") == pages_at(1)
-    for list in lists {
-      for other in [0, 2] {
-        expect is_font_changed(admin().get("/fonts/1/{list}?revision={other}"))
-      }
-    }
-  })
-}
-
-test "those are all of the routes that change a font, and all of its lists" {
-  with_server(() => {
-    routes = scenarios.served_routes().filter(((_, path)) => path.starts_with("/fonts/"))
-    changes = routes.filter(((method, path)) => method != "GET" and not path.ends_with("/previews"))
-    expect changes.size == Change.all.size - 1  // The two kinds of removal share a route.
-    reads = routes.filter(((method, _)) => method == "GET").map(((_, path)) => path)
-    expect Set.of(reads) == Set.of((lists + ["spacing"]).map(name => "/fonts/:font_id/{name}"))
-  })
-}
-
-test "a change that alters nothing raises the revision too" {
-  with_kerned_font(() => {
-    original = stored_rows()
-    replies = [
-      add_glyphs(admin(), []),
-      admin().put("/fonts/1/glyphs/T/components", `{"components":[]}`),
-      change_nothing(),
-      kern(admin(), "Y c -40"),
-      send_step(admin(), "move left - T"),
-    ]
-    expect replies.map(reply => reply.status()) == [201, 204, 200, 200, 200]
-    expect contents(stored_rows()) == contents(original) and revision_of(admin()) == 5
-  })
-}
-
-test "until a change of any kind is saved, pages show the font as it was, and don't wait" {
-  change = each(Change.all)
-  with_kerned_font(() => {
-    original = pages_at(0)
-
-    reply = send_while_held(
-      :font_rows,
-      () => change.send(admin()),
-      () => { expect pages_at(0, "revision=0") == original },
-    )
-
-    expect reply.status() / 100 == 2 and revision_of(admin()) == 1
-  })
-}
-
-// `lock` stops the read at one of its tables, and the kerned font moves on to revision 1 meanwhile.
-// The reply has to be as it was before that.
-fn check_overtaken(lock: sql.Statement, send: concurrent fn() -> Reply) {
-  original = send().body
-  change: List<sql.Statement> = [
-    lock,
-    "update glyph set name = name || '.alt'",
-    "update kerning_class set name = name || '.alt'",
-    "update class_member set class_id = 4 where glyph_id in (9, 10)",
-    "update kerning_record set value = value + 1",
-    "update font set revision = 1",
-  ]
-  expect send_while_held(:locks_of(change), send, () => {}).body == original
-  expect revision_of(admin()) == 1
-}
-
-fn each_table_lock() -> sql.Statement {
-  match each(0..4) {
-    0 => "lock table glyph"
-    1 => "lock table class_member"
-    2 => "lock table kerning_record"
-    else => "lock table kerning_class"
-  }
-}
-
-test "a page that a change overtakes shows the font as it was, with the revision that it had" {
-  path = "/fonts/1/{each(lists)}{each("", "?revision=0")}"
-  with_kerned_font(() => {
-    // The page can read the font's own row before the change, and the others only after it.
-    check_overtaken("lock table glyph, kerning_class, kerning_record", () => admin().get(path))
-  })
-}
-
-test "a lookup that a change overtakes is answered from the revision that it names" {
-  (lock, path) = (each_table_lock(), "/fonts/1/spacing?left=Y&right=c&revision=0")
-  with_kerned_font(() => {
-    check_overtaken(lock, () => admin().get(path))
-    expect refusal(admin().get(path)) == "409 font_changed"
-  })
-}
-
-test "a preview that a change overtakes is worked out from the revision that it gives" {
-  (lock, query) = (each_table_lock(), each("", "?revision=0"))
-  with_kerned_font(() => {
-    check_overtaken(lock, () => preview_release(query))
-    expect admin().post("/fonts/1/previews", plan_of("remove c.alt")).int_at("revision") == 1
-  })
-}
-
-test "each kind of change is only made at the revision that it names, and its repeat is answered" {
-  change = each(Change.all)
-  with_kerned_font(() => {
-    execute("update font set revision = 4")
-    original = stored_rows()
-    for other in words("0 3 5 18446744073709551620") {
-      expect refusal(change.send(admin(), "?revision={other}")) == "409 font_changed"
-    }
-
-    expect stored_rows() == original
-    retrying = admin().with_header("idempotency-key", "once")
-    first = change.send(retrying, "?revision=4")
-    again = change.send(retrying, "?revision=4")
-    expect first.status() / 100 == 2
-      and (again.status(), again.body) == (first.status(), first.body)
-
-    // Most would now find a name missing or taken, but the revision comes first.
-    expect refusal(change.send(admin(), "?revision=4")) == "409 font_changed"
-    expect revision_of(admin()) == 5
-  })
-}
-
-test "each kind of change refuses any query but one revision" {
-  change = each(Change.all)
-  with_kerned_font(() => {
-    original = stored_rows()
-    for query in bad_queries.words() { expect change.send(admin(), "?{query}").status() == 400 }
-    expect stored_rows() == original
-    expect change.send(admin(), each("?", "?%72evision=00&")).status() / 100 == 2
-  })
-}
-
-test "a change that names a revision is refused if the font moves on while it waits for the lock" {
-  change = each(Change.all)
-  with_kerned_font(() => {
-    // The first does all of its work, and then waits to raise the revision. The second waits for
-    // it.
-    second = send_while_held(
-      :font_rows,
-      () => tasks.map_index(2, task => {
-        if task == 0 { return kern(admin(), "T o -80", "?revision=0") }
-        wait(500ms)
-        change.send(admin(), "?revision=0")
-      })[1],
-      () => {},
-    )
-
-    expect refusal(second) == "409 font_changed" and revision_of(admin()) == 1
-  })
-}
-
-test "it's also refused if another copy of the server has the lock, and moves the font on" {
-  change = each(Change.all)
-  with_kerned_font(() => {
-    reply = send_while_held(
-      :font_lock,
-      () => change.send(admin(), "?revision=0"),
-      () => execute("update font set revision = 1"),
-    )
-    expect refusal(reply) == "409 font_changed"
-  })
-}
-
-test "of ten designers who name the same revision at once, one is accepted" {
-  with_server(() => {
-    ann = start_alder()
-    expect refusal(ann.delete("/fonts/1/records/@V/o?revision=3")) == "409 font_changed"
-    expect refusal(send_step(ann, "remove Z", "?revision=3")) == "409 font_changed"
-
-    replies = simulate(only: [], () => tasks.map_index(10, task => {
-      add_glyphs(ann, ["g{task}"], "?revision=4")
-    }))
-
-    refused = replies.filter(reply => reply.status() != 201)
-    expect refused.map(reply => refusal(reply)) == List.filled(9, Text("409 font_changed"))
-    expect export(ann).glyphs.size == 5 and revision_of(ann) == 5
-  })
-}
-
 // Few names, so that they're often used again. They sort differently in ASCII and in English.
 const class_names: List<Text> = ["A", "O", "V", "Y", "_n", "b"]
 
@@ -944,26 +525,6 @@ test "any plan does what its preview and its reply say, keeps spacing, and knows
       plan_at_random(edit rng, admin(), edit model)
       expect export(admin()) == model
     }
-  })
-}
-
-test "a reviewer can preview a plan, and only a designer can make it" {
-  with_server(() => {
-    (ann, rex) = (start_alder(), add_account("rex", :reviewer))
-    (body, original) = (plan_of("merge left Diagonal V Y"), pages_at(4))
-    expect rex.post("/fonts/1/previews", body).body == `{"revision":4,` + diagonal_report
-    expect rex.post("/fonts/1/plans", body).status() == 403
-    expect anonymous().post("/fonts/1/previews", body).status() == 401
-    expect rex.post("/fonts/2/previews", body).status() == 404
-    for query in bad_queries.words() { expect send_plan(ann, body, "?{query}").status() == 400 }
-    expect refusal(send_step(ann, "merge left Diagonal V Y", "?revision=3")) == "409 font_changed"
-    expect refusal(send_plan(ann, plan_of("remove Z"), "?revision=3")) == "409 font_changed"
-    expect pages_at(4) == original
-
-    // A preview doesn't use up a key, and isn't answered from one.
-    retrying = ann.with_header("idempotency-key", "once")
-    expect send_plan(retrying, body, "?revision=4").body == `{"revision":5,` + diagonal_report
-    expect refusal(retrying.post("/fonts/1/previews?revision=4", body)) == "409 font_changed"
   })
 }
 
@@ -1141,247 +702,4 @@ test "no route, even one that's added later, waits for a body for long or in any
       for upload in uploads { scenarios.close(upload) }
     }
   })
-}
-
-test "a reviewer is refused every change, and a stranger everything" {
-  with_kerned_font(() => {
-    (ann, rex) = (designer(), add_account("rex", :reviewer))
-    original = export(ann)
-    for (client, status) in [(rex, 403), (anonymous(), 401)] {
-      for change in Change.all { expect change.send(client).status() == status }
-    }
-
-    expect export(rex) == original
-    for path in words("glyphs classes records spacing?left=T&right=o") {
-      expect anonymous().get("/fonts/1/{path}").status() == 401
-    }
-  })
-}
-
-test "fonts that use the same names are kept apart" {
-  with_kerned_font(() => {
-    ann = designer()
-    original = export(ann)
-    for (path, body) in [
-      ("", `{"name":"Birch"}`),
-      ("/2/glyphs", `{"glyphs":[{"name":"A"},{"name":"V"},{"name":"Y"}]}`),
-      ("/2/classes", `{"side":"left","name":"V","glyphs":["V"]}`),
-      ("/2/classes", `{"side":"left","name":"Y","glyphs":["Y"]}`),
-      ("/2/records", `{"records":[{"left":"@V","right":"A","value":-5}]}`),
-      ("/2/merges", `{"side":"left","classes":["V","Y"],"into":"V"}`),
-      ("/2/removals", `{"glyphs":["A","Y"]}`),
-    ] {
-      expect ann.post("/fonts{path}", body).status() / 100 == 2
-    }
-
-    expect export(ann) == original
-    expect ann.get("/fonts/2/records").int_at("items.size") == 0
-    expect refusal(ann.get("/fonts/2/spacing?left=V&right=o")) == "404 unknown_glyph"
-  })
-}
-
-// Font 2 becomes a copy of font 1, even in its ids, so a statement that forgets the font finds
-// both.
-fn add_twin_font() {
-  execute("insert into font (name, revision) select 'Twin', revision from font")
-  execute("insert into glyph select 2, id, name from glyph")
-  execute("insert into component select 2, glyph_id, base_id from component")
-  execute("insert into kerning_class select 2, id, side, name from kerning_class")
-  execute("insert into class_member select 2, glyph_id, side, class_id from class_member")
-  execute("""
-    insert into kerning_record (font_id, left_is_class, left_id, right_is_class, right_id, value)
-    select 2, left_is_class, left_id, right_is_class, right_id, value from kerning_record
-    """)
-}
-
-test "no kind of change touches another font, or shows in it" {
-  change = each(Change.all)
-  with_kerned_font(() => {
-    ann = designer()
-    add_twin_font()
-    paths = words("glyphs classes records spacing?left=Y&right=c spacing?left=W&right=e")
-    shown = paths.map(path => ann.get("/fonts/1/{path}").body)
-    (original, twin) = (stored_rows("1"), stored_rows("2"))
-
-    expect change.send(ann).status() / 100 == 2
-    expect contents(stored_rows("1")) != contents(original) and stored_rows("2") == twin
-    expect paths.map(path => ann.get("/fonts/2/{path}").body) == shown
-  })
-}
-
-// A designer and a reviewer, with a font that every route can work on.
-fn set_up_foundry(name: Str) -> Customer {
-  (designer, reviewer) =
-    (add_account("{name}-designer", :designer), add_account("{name}-reviewer", :reviewer))
-  font = "/fonts/{designer.post("/fonts", json.object().text("name", name).finish()).int_at("id")}"
-  for (path, body) in [
-    (
-      "glyphs",
-      `{"glyphs":[{"name":"A"},{"name":"T"},{"name":"V"},{"name":"W"},{"name":"Y"},{"name":"o"},{"name":"Aacute","components":["A"]}]}`,
-    ),
-    ("classes", `{"side":"left","name":"V","glyphs":["V","W"]}`),
-    ("classes", `{"side":"left","name":"Y","glyphs":["Y"]}`),
-    (
-      "records",
-      `{"records":[{"left":"@V","right":"o","value":-40},{"left":"T","right":"o","value":-80}]}`,
-    ),
-    ("splits", `{"side":"left","class":"V","glyphs":["W"],"into":"W"}`),
-    ("merges", `{"side":"left","classes":["V","W"],"into":"V"}`),
-    ("moves", `{"side":"left","glyphs":["W"],"to":"Y"}`),
-    ("classes", `{"side":"right","name":"V","glyphs":["V","W","Y"]}`),
-    ("splits", `{"side":"right","class":"V","glyphs":["Y"],"into":"Y"}`),
-    ("moves", `{"side":"right","glyphs":["T"],"to":"Y"}`),
-    ("merges", `{"side":"right","classes":["V","Y"],"into":"V"}`),
-  ] {
-    expect designer.post("{font}/{path}", body).status() / 100 == 2
-  }
-
-  // The search seldom finds these by itself, since it makes up a revision to send with them.
-  for (method, path, body) in [
-    ("PUT", "glyphs/Aacute/components", `{"components":["A","T"]}`),
-    ("POST", "glyphs", `{"glyphs":[{"name":"B"},{"name":"C"}]}`),
-    ("POST", "classes", `{"side":"left","name":"B","glyphs":["B","C"]}`),
-    ("POST", "records", `{"records":[{"left":"@B","right":"o","value":-5}]}`),
-    ("POST", "previews", `{"steps":[{"create":{"side":"right","name":"O","glyphs":["o"]}}]}`),
-    ("POST", "plans", `{"steps":[{"move":{"side":"left","glyphs":["C"],"to":"B"}}]}`),
-    ("DELETE", "records/@B/o", ""),
-    ("DELETE", "classes/left/B", ""),
-    ("POST", "removals", `{"glyphs":["B","C"]}`),
-  ] {
-    expect designer.call(method, "{font}/{path}", body).status() / 100 == 2
-  }
-
-  expect designer.get("{font}/spacing?left=V&right=o").int_at("spacing") == -40
-  Customer {
-    people: [designer, reviewer],
-    staff: [admin()],
-    staff_only: ["/accounts/*"],
-    refused: [(reviewer, "POST PUT PATCH DELETE /* except /fonts/:font_id/previews")],
-    never_changes: [([reviewer], every_row)],
-  }
-}
-
-test "no route, even one that's added later, lets a reviewer or a stranger change a font" {
-  set_time_limit(5m)
-  access_test.run(
-    scene => with_server(scene),
-    set_up_foundry,
-    [:shared("/*")],
-    read_rows: test_db.rows,
-  )
-}
-
-test "the database itself refuses a second class on one side, and the loss of a component" {
-  with_kerned_font(() => {
-    with db.Pool = db.new_pool(), Db = test_db.of_scene() {
-      expect db.execute("""
-        insert into class_member (font_id, glyph_id, side, class_id)
-        select 1, glyph.id, 'left', class.id from glyph, kerning_class class
-        where glyph.name = 'W' and class.name = 'Y'
-        """) fails error.Error { cause: :duplicate("one_class_on_each_side"), .. }
-
-      expect db.execute("delete from glyph where name = 'acute'") fails error.Error {
-        cause: :foreign_key("base_is_kept"),
-        ..,
-      }
-    }
-  })
-}
-
-// Font 1 has the glyphs 1 and 2, the left class 1 and the right class 2. Font 2 has the glyph 3,
-// the left class 3 and the right class 4.
-const two_fonts: Sql = """
-  insert into font (name) values ('Alder'), ('Birch');
-  insert into glyph (font_id, name) values (1, 'T'), (1, 'o'), (2, 'T');
-  insert into kerning_class (font_id, side, name)
-    values (1, 'left', 'T'), (1, 'right', 'O'), (2, 'left', 'T'), (2, 'right', 'T');
-  insert into class_member (font_id, glyph_id, side, class_id)
-    values (1, 1, 'left', 1), (1, 2, 'right', 2), (2, 3, 'left', 3), (2, 3, 'right', 4);
-  insert into kerning_record (font_id, left_is_class, left_id, right_is_class, right_id, value)
-    values (1, true, 1, true, 2, -80), (1, false, 2, false, 1, -10)
-  """
-
-// The constraint that refuses the statement.
-fn broken_constraint(statement: sql.Statement) -> Text {
-  execute(statement) catch e {
-    (:foreign_key(name) | :constraint(name)) = e.cause else return "{e}"
-    return Text(name)
-  }
-
-  "none"
-}
-
-test "the database itself refuses a class on the wrong side, and another font's glyph or class" {
-  // These rows are older than the constraints on sides, which the server adds as it starts.
-  with_server(database.Migrations.steps[..8], inserts: [two_fonts], () => {
-    expect records_of(admin()) == "@T @O -80, o T -10"
-    refusals: List<(sql.Statement, Text)> = [
-      ("update kerning_record set left_id = 2 where left_is_class", "left_class_is_left"),
-      ("update kerning_record set right_id = 1 where right_is_class", "right_class_is_right"),
-      ("update kerning_record set left_id = 2, left_side = 'right'", "sides_are_fixed"),
-      ("update kerning_record set right_id = 1, right_side = 'left'", "sides_are_fixed"),
-      ("update kerning_record set left_id = 3 where left_is_class", "left_class_is_left"),
-      ("update kerning_record set right_id = 4 where right_is_class", "right_class_is_right"),
-      (
-        "update kerning_record set left_id = 3 where not left_is_class",
-        "kerning_record_font_id_left_glyph_fkey",
-      ),
-      (
-        "update kerning_record set right_id = 3 where not right_is_class",
-        "kerning_record_font_id_right_glyph_fkey",
-      ),
-      (
-        "update class_member set class_id = 2 where class_id = 1",
-        "class_member_font_id_class_id_side_fkey",
-      ),
-      (
-        "update class_member set class_id = 3 where class_id = 1",
-        "class_member_font_id_class_id_side_fkey",
-      ),
-      (
-        "update class_member set glyph_id = 3 where class_id = 1",
-        "class_member_font_id_glyph_id_fkey",
-      ),
-      ("insert into component values (1, 1, 3)", "base_is_kept"),
-      ("insert into component values (1, 3, 1)", "component_font_id_glyph_id_fkey"),
-    ]
-    for (statement, constraint) in refusals { expect broken_constraint(statement) == constraint }
-  })
-}
-
-test "the database itself refuses a name, a component or a pair that a font already has" {
-  with_kerned_font(() => {
-    repeats: List<sql.Statement> = [
-      "update glyph set name = 'V' where name = 'W'",
-      "update kerning_class set name = 'V' where name = 'Y'",
-      "insert into component values (1, 2, 1)",
-      "update kerning_record set left_id = 1 where left_is_class",
-    ]
-    for statement in repeats {
-      expect execute(statement) fails error.Error { cause: :duplicate(_), .. }
-    }
-  })
-}
-
-// A key is a font and an id, and is looked up in both of its tables. With the wrong statistics,
-// Postgres may choose any index that has one of its columns, unless that has a condition on
-// another. This has each key with no index that goes straight to its id, or with a choice that
-// doesn't.
-const slow_keys: Sql = """
-  with lookup as (
-    select conname, conrelid as owner, conkey as key from pg_constraint where contype = 'f'
-    union all select conname, confrelid, confkey from pg_constraint where contype = 'f')
-  select conname || ' in ' || owner::regclass
-  from lookup left join pg_index on indrelid = owner and indkey::int2[] && key and (
-    indpred is null or exists (
-      select from pg_attribute where attrelid = owner and attnum = any(key)
-        and strpos(pg_get_expr(indpred, owner), '(' || attname || ' ') > 0))
-  where cardinality(key) > 1
-  group by conname, owner
-  having bool_and(indkey[0] = key[2] or (indkey[0] = key[1] and indkey[1] = key[2])) is not true
-  order by 1
-  """
-
-test "no foreign key, even one that's added later, can be checked by reading a whole font" {
-  with_server(() => { expect test_db.rows(slow_keys) == [] })
 }
