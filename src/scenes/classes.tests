@@ -1,10 +1,10 @@
 // Creating, deleting, merging and splitting classes, and moving glyphs between them.
 import ./helpers/client {
-  classes_of, designer, kern, look_up, record_at, records_of, refusal, words,
+  classes_of, designer, kern, look_up, record_at, records_of, refusal, revision_of, words,
 }
-import ./helpers/fixtures { with_kerned_font, with_plain_font }
-import ./helpers/steps { send_step }
-import ../main
+import ./helpers/fixtures { add_font, start_alder, with_kerned_font, with_plain_font }
+import ./helpers/steps { send_plan, send_step }
+import ../main { with_server }
 
 with main
 
@@ -79,6 +79,17 @@ test "a merge doesn't turn an outvoted class's exceptions into one for each of i
   })
 }
 
+test "splitting off all of a class's glyphs renames it, and its values are chosen afresh" {
+  with_server(() => {
+    ann = designer()
+    add_font(ann, "Birch", words("V W o"))
+    expect send_step(ann, "create left V V W").status() == 201
+    expect kern(ann, "@V o -40, W o -10").status() == 200
+    expect send_step(ann, "split left V Vee V W").body == `{"written":2,"discarded":2,"records":2}`
+    expect records_of(ann) == "@Vee o -10, V o -40"
+  })
+}
+
 test "a moved glyph gets no kerning from its new class, and loses none from its old one" {
   with_kerned_font(() => {
     ann = designer()
@@ -92,6 +103,26 @@ test "a moved glyph gets no kerning from its new class, and loses none from its 
     expect send_step(ann, "move left - Y").status() == 200
     expect classes_of(ann) == "left V: V W, right A: A Aacute, right O: c e o"
     expect records_of(ann) == "@V @A -70, @V @O -40, Y @A -70, Y @O -90, Y c -40"
+  })
+}
+
+test "a move with no `to` is refused after the revision on its own route, and before it in a plan" {
+  with_server(() => {
+    (ann, move) = (start_alder(), `{"side": "left", "glyphs": ["W"]}`)
+    alone = ann.post("/fonts/1/moves", move)
+    expect alone.status() == 400 and alone.text_at("field") == "to"
+    expect alone.text_at("error") == "to: must be a class's name, or null"
+    expect refusal(ann.post("/fonts/1/moves?revision=3", move)) == "409 font_changed"
+
+    for query in ["", "?revision=3"] {
+      planned = send_plan(ann, `{"steps":[{"move":` + move + "}]}", query)
+      expect planned.status() == 400 and planned.int_at("step") == 1
+      expect planned.text_at("field") == "steps[0].move"
+      expect planned.text_at("error")
+        == "steps[0].move: must have `to`, which is a class's name or null"
+    }
+
+    expect revision_of(ann) == 4
   })
 }
 

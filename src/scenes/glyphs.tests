@@ -1,9 +1,20 @@
-// Adding glyphs, and what they're built from.
+// Adding fonts and glyphs, and what glyphs are built from.
+import json
 import ../main { with_server }
 import ./helpers/client { designer, refusal }
-import ./helpers/fixtures { with_plain_font }
+import ./helpers/fixtures { add_font, with_plain_font }
 
 with main
+
+test "a font's name has 1 to 100 characters, and is compared exactly" {
+  with_server(() => {
+    ann = designer()
+    statuses = ["é".repeat(100), "é".repeat(101), "", "Elm", "elm"].map(
+      name => ann.post("/fonts", json.object().text("name", name).finish()).status()
+    )
+    expect statuses == [201, 400, 400, 201, 201]
+  })
+}
 
 test "glyphs are added in any order, and listed by name, a page at a time, with their components" {
   with_server(() => {
@@ -50,5 +61,23 @@ test "components can be replaced, unless that builds a glyph from itself" {
 
     expect ann.put("/fonts/1/glyphs/Aacute/components", `{"components":["V","V"]}`).status() == 204
     expect ann.get("/fonts/1/glyphs").json_at("items.1.components") == `["V"]`
+  })
+}
+
+test "a glyph can have 16 components, but not 17" {
+  with_server(() => {
+    (ann, glyphs) = (designer(), List.filled_by(17, at => "g{at}"))
+    add_font(ann, "Birch", glyphs)
+    [too_many, most] = [17, 16].map(count => {
+      x = json.object().text("name", "x").put("components", glyphs[..count]).finish()
+      ann.post("/fonts/1/glyphs", `{"glyphs":[` + x + "]}")
+    }) else panic("two were sent")
+
+    expect too_many.status() == 400 and too_many.text_at("field") == "glyphs[0].components"
+    expect most.status() == 201 and most.int_at("glyphs") == 18
+
+    all = json.object().put("components", glyphs).finish()
+    replaced = ann.put("/fonts/1/glyphs/x/components", all)
+    expect replaced.status() == 400 and replaced.text_at("field") == "components"
   })
 }

@@ -1,7 +1,7 @@
 // Writing records, and looking up which of them decides a pair.
 import ./helpers/client { add_account, designer, kern, look_up, record_at, records_of, refusal }
-import ./helpers/fixtures { with_kerned_font, with_plain_font }
-import ../main
+import ./helpers/fixtures { start_alder, with_kerned_font, with_plain_font }
+import ../main { with_server }
 
 with main
 
@@ -36,6 +36,25 @@ test "a batch with one bad record saves none" {
     }
 
     expect records_of(ann) == ""
+  })
+}
+
+test "a batch looks up its left glyphs and classes, then its right ones, and names a repeat" {
+  with_server(() => {
+    ann = start_alder()
+    for (batch, expected) in [
+      ("V @R 1, V r 1, @L o 1, l o 1", "There's no glyph l."),
+      ("V @R 1, V r 1, @L o 1", "There's no class L on that side."),
+      ("V @R 1, V r 1", "There's no glyph r."),
+      ("V @R 1", "There's no class R on that side."),
+    ] {
+      reply = kern(ann, batch)
+      expect reply.status() == 404 and reply.text_at("error") == expected
+    }
+
+    repeated = kern(ann, "V o 1, W o 1, V o 2")
+    expect refusal(repeated) == "400 repeated_pair"
+    expect repeated.text_at("error") == "Record 2 repeats an earlier pair."
   })
 }
 

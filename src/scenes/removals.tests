@@ -4,7 +4,7 @@ import ./helpers/client {
   add_account, admin, classes_of, designer, kern, look_up, record_at, records_of, refusal,
   revision_of, words,
 }
-import ./helpers/fixtures { start_alder, with_kerned_font }
+import ./helpers/fixtures { add_font, start_alder, with_kerned_font }
 import ./helpers/model { export }
 import ./helpers/rows { stored_rows }
 import ./helpers/steps {
@@ -20,6 +20,17 @@ test "a removal discards the exceptions that it makes redundant" {
     ann = designer()
     expect send_step(ann, "remove e o").body == `{"written":1,"discarded":1,"records":4}`
     expect records_of(ann) == "@V @A -70, @V @O -40, @Y @A -70, @Y @O -40"
+  })
+}
+
+test "a removal can add records, since its class's values are chosen afresh" {
+  with_server(() => {
+    ann = designer()
+    add_font(ann, "Birch", words("a b c x p q r"))
+    expect plan(ann, "create left L a b c x; create right R p q r").status() == 200
+    expect kern(ann, "@L @R -40, a @R -10, @L p -10").status() == 200
+    expect send_step(ann, "remove x").body == `{"written":3,"discarded":1,"records":4}`
+    expect records_of(ann) == "@L @R -10, @L q -40, @L r -40, a @R -10"
   })
 }
 
@@ -177,6 +188,17 @@ test "a removal's classes have to exist on their sides, and are looked up before
     }
 
     expect stored_rows() == original and revision_of(ann) == 4
+  })
+}
+
+test "a removal names an unknown left class before a right one, whatever their order" {
+  with_server(() => {
+    ann = start_alder()
+    for (named, unknown) in [("zz right/R left/L", "L"), ("zz right/R", "R")] {
+      reply = send_step(ann, "remove {named}")
+      expect reply.status() == 404
+      expect reply.text_at("error") == "There's no class {unknown} on that side."
+    }
   })
 }
 

@@ -97,6 +97,37 @@ test "five busy fonts hold up nothing in another, and thirty hold up no read" {
   })
 }
 
+test "by default seven fonts are changed at once, and an eighth's change waits, but not its lookup" {
+  locked = each(6, 7)
+
+  // A scene's database would set SQL_POOL, and an empty setting is the same as none.
+  with_server(settings: ["SQL_POOL="], () => {
+    _ = start_alder()
+    execute("insert into font (name) select 'Busy ' || generate_series(1, 7)")
+    (others, own) = send_while_held(
+      :locks_of(["select from font where id between 2 and {1 + locked} for update"]),
+      () => tasks.all(
+        () => tasks.map_index(locked, at => change_nothing(2 + at, 1m)),
+        () => {
+          wait(2s)
+          change_nothing(1, 1m)
+        },
+      ),
+      () => {
+        // Alder's change is sent a second after this begins.
+        wait(1500ms)
+        expect look_up(admin().with_timeout(500ms), "V", "o").end is :status(200)
+        expect revision_of(admin()) == if locked == 6 { 5 } else { 4 }
+        wait(20s)
+        expect revision_of(admin()) == if locked == 6 { 5 } else { 4 }
+      },
+    )
+
+    expect others.all(reply => reply.status() == 200) and own.status() == 200
+    expect revision_of(admin()) == 5
+  })
+}
+
 test "no read, even one that's added later, waits for changes, which wait as long as they have to" {
   set_time_limit(5m)
   (connections, count) = each((16, 8), (16, 100), (8, 8), (4, 8))
