@@ -3,5 +3,4 @@
 #   DATA=$(mktemp -d) kit/bin/with-database slow/largest_class.sh
 set -e
 export PROGRAM="${PROGRAM:-tmp/main}" PORT="${PORT:-8123}"
-export URL="http://127.0.0.1:$PORT"
 exec "$(dirname "$0")/../test/largest.py" 10000

@@ -1,25 +1,26 @@
 #!/usr/bin/env python3
 """Sends the same requests, of every kind, to databases that have had different pasts.
 
-It needs what largest.py does. Postgres has to read about as much for them in each. That doesn't
-depend on the machine, but misses work that reads nothing, so each request's time is compared too.
+Postgres has to read about as much for them in each. That doesn't depend on the machine, but misses
+work that reads nothing, so each request's time is compared too.
 """
 import random, sys, time
 
 sys.dont_write_bytecode = True
-from largest import TABLES, all_items, call, kern, new_font, psql, running_server, work_done
+from harness import (
+    TABLES, add_lone_classes, all_items, call, kern, new_font, on_both_sides, psql, running_server,
+    short_names, work_done,
+)
 
 SIZE = 1000
 
 
 def fill(title, size, timed=lambda name, send: send()):
     """Adds a font with rows in every table, and records of all four kinds."""
-    glyphs, rng = [f"g{number}" for number in range(size)], random.Random(1)
-    built = [{"name": name, "components": glyphs[max(at - 4, 0):at]} for at, name in enumerate(glyphs)]
-    font = timed("add glyphs", lambda: new_font(title, built))
-    classes = [{"side": side, "name": name} for side in ["left", "right"] for name in glyphs[::2]]
-    steps = [{"create": {**each, "glyphs": [each["name"]]}} for each in classes]
-    timed("create classes", lambda: call("POST", f"{font}/plans", {"steps": steps}))
+    glyphs, rng = short_names[:size], random.Random(1)
+    font = timed("add glyphs", lambda: new_font(title, glyphs, components=4))
+    classes = on_both_sides(glyphs[::2])
+    timed("create classes", lambda: add_lone_classes(font, classes))
     parties = glyphs + [f"@{name}" for name in glyphs[::2]]
     values = {(rng.choice(parties), rng.choice(parties)): 5 for _ in range(size * 15)}
     timed("add records", lambda: kern(font, values))

@@ -1,20 +1,22 @@
 #!/usr/bin/env python3
 """Deletes a font's classes, once Postgres has noted that they left it hardly any records.
 
-It needs what largest.py does. The plan takes seconds, or else minutes, if it's run by plans that
-were made for the small moves before it.
+The plan takes seconds, or else minutes, if it's run by plans that were made for the small moves
+before it.
 """
 import sys
 
 sys.dont_write_bytecode = True
-from largest import TABLES, call, check, kern, new_font, psql, running_server, within
+from harness import (
+    TABLES, call, check_spacing, kern, new_font, on_both_sides, psql, running_server, short_names, within,
+)
 
-glyphs = [f"g{number}" for number in range(400)]
-classes = [{"side": side, "name": f"c{digit}"} for side in ["left", "right"] for digit in range(10)]
+glyphs = short_names[:400]
+classes = on_both_sides([f"c{digit}" for digit in range(10)])
 
 for moves in [10, 40]:
     with running_server(f"moves_{moves}"):
-        font = new_font("Even", [{"name": name} for name in glyphs])
+        font = new_font("Even", glyphs)
         kern(font, {(f"g{i}", f"g{j}"): -40 for i in range(400) for j in range(400) if (i + j) % 2 == 0})
         steps = [{"create": {**each, "glyphs": glyphs[int(each["name"][1])::10]}} for each in classes]
         assert call("POST", f"{font}/plans", {"steps": steps})["records"] == 50
@@ -27,4 +29,4 @@ for moves in [10, 40]:
             reply = call("POST", f"{font}/plans", {"steps": [{"delete": each} for each in classes]})
         counts = [reply[name] for name in ["revision", "written", "discarded", "records"]]
         assert counts == [moves + 4, 80_000, 50, 80_000]
-        check(font, {("g0", "g2"): -40, ("g0", "g1"): 0})
+        check_spacing(font, {("g0", "g2"): -40, ("g0", "g1"): 0})

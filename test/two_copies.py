@@ -2,24 +2,26 @@
 """Copies a font from two servers that share a database, while every kind of change is made to it.
 Then has plans that name one revision race on both.
 
-It needs PROGRAM, PORT and an empty database in DATABASE_URL, and uses the next port too.
+It uses the port after PORT too.
 """
-import json, os, random, subprocess, time, urllib.error, urllib.request
+import random, sys
 from concurrent.futures import ThreadPoolExecutor
 
-TOKEN = "a token for this script alone"
-PORTS = [int(os.environ["PORT"]), int(os.environ["PORT"]) + 1]
+sys.dont_write_bytecode = True
+from harness import PORT, call, running_server, send, within
+
+PORTS = [PORT, PORT + 1]
 DESIGNERS, REVIEWERS, ROUNDS = 2, 3, 15
 
 
-def call(method, path, body=None, port=None):
-    request = urllib.request.Request(
-        f"http://127.0.0.1:{port or random.choice(PORTS)}{path}",
-        method=method,
-        data=None if body is None else json.dumps(body).encode(),
-        headers={"authorization": f"Bearer {TOKEN}", "content-type": "application/json"},
-    )
-    return json.loads(urllib.request.urlopen(request, timeout=60).read() or "null")
+def ask(method, path, body=None, port=None):
+    """Asks either copy about font 1. Returns none if the font isn't at the revision that's named."""
+    with within(60):
+        status, reply = send(method, f"/fonts/1/{path}", body, port=port or random.choice(PORTS))
+    if "?revision=" in path and status == 409 and reply["code"] == "font_changed":
+        return None
+    assert status // 100 == 2, (method, path, status, reply)
+    return reply
 
 
 def changes(designer):
@@ -46,7 +48,7 @@ def changes(designer):
 
 def design(designer):
     for method, path, body in changes(designer) * ROUNDS:
-        call(method, f"/fonts/1/{path}", body)
+        ask(method, path, body)
 
 
 def review(designers, seen):
@@ -54,10 +56,7 @@ def review(designers, seen):
     while not all(designer.done() for designer in designers):
         query = ""
         for name in random.sample(["glyphs", "classes", "records"], 3):
-            try:
-                page = call("GET", f"/fonts/1/{name}{query}")
-            except urllib.error.HTTPError as refusal:
-                assert query and (refusal.status, json.load(refusal)["code"]) == (409, "font_changed")
+            if (page := ask("GET", name + query)) is None:
                 break
             assert query in ("", f"?revision={page['revision']}")
             query = f"?revision={page['revision']}"
@@ -66,37 +65,23 @@ def review(designers, seen):
 
 def race_plans(revision):
     """Eight designers preview a plan each, and send it at that revision. Only one can be made."""
-    call("POST", "/fonts/1/glyphs", {"glyphs": [{"name": "a"}]})
+    ask("POST", "glyphs", {"glyphs": [{"name": "a"}]})
     plans = [{"steps": [{"create": {"side": "left", "name": f"C{n}", "glyphs": ["a"]}}]} for n in range(8)]
-    previews = [call("POST", f"/fonts/1/previews?revision={revision + 1}", plan) for plan in plans]
+    previews = [ask("POST", f"previews?revision={revision + 1}", plan) for plan in plans]
+    assert all(previews)
 
-    def send(number):
-        try:
-            reply = call("POST", f"/fonts/1/plans?revision={revision + 1}", plans[number], PORTS[number % 2])
-        except urllib.error.HTTPError as refusal:
-            assert (refusal.status, json.load(refusal)["code"]) == (409, "font_changed")
-            return False
-        assert reply == {**previews[number], "revision": revision + 2}
-        return True
+    def make(number):
+        reply = ask("POST", f"plans?revision={revision + 1}", plans[number], PORTS[number % 2])
+        assert reply in (None, {**previews[number], "revision": revision + 2})
+        return reply is not None
 
     with ThreadPoolExecutor(len(plans)) as pool:
-        assert sum(pool.map(send, range(len(plans)))) == 1
-    call("POST", f"/fonts/1/removals?revision={revision + 2}", {"glyphs": ["a"]})
+        assert sum(pool.map(make, range(len(plans)))) == 1
+    assert ask("POST", f"removals?revision={revision + 2}", {"glyphs": ["a"]})
 
 
-servers = [
-    subprocess.Popen([os.environ["PROGRAM"]], env={**os.environ, "ADMIN_TOKEN": TOKEN, "PORT": str(port)})
-    for port in PORTS
-]
-try:
-    for port in PORTS:
-        for _ in range(300):
-            try:
-                urllib.request.urlopen(f"http://127.0.0.1:{port}/healthz")
-                break
-            except OSError:
-                time.sleep(0.1)
-    call("POST", "/fonts", {"name": "Alder"})
+with running_server(ports=PORTS):
+    call("POST", "/fonts", {"name": "Alder"}, 201)
     seen = {}
     with ThreadPoolExecutor(DESIGNERS + REVIEWERS) as pool:
         designers = [pool.submit(design, number) for number in range(DESIGNERS)]
@@ -106,11 +91,7 @@ try:
 
     made = DESIGNERS * ROUNDS * len(changes(0))
     for port in PORTS:
-        assert call("GET", "/fonts/1/glyphs", port=port) == {"items": [], "revision": made}
+        assert ask("GET", "glyphs", port=port) == {"items": [], "revision": made}
     print(f"{made} changes, and pages of {len({revision for _, revision in seen})} revisions")
     for race in range(ROUNDS):
         race_plans(made + race * 3)
-finally:
-    for server in servers:
-        server.terminate()
-        server.wait()
