@@ -3,4 +3,4 @@
 #   DATA=$(mktemp -d) kit/bin/with-database slow/largest_class.sh
 set -e
 export PROGRAM="${PROGRAM:-tmp/main}" PORT="${PORT:-8123}"
-exec "$(dirname "$0")/../test/largest.py" 10000
+exec "$(dirname "$0")/../test/largest_fonts.py" 10000

@@ -1,8 +1,8 @@
 #!/usr/bin/env python3
-"""Removes 10,000 classes by name from the largest font, and previews that in 1,000 steps.
+"""Removes all of the largest font, whose records are all between glyphs, by naming 10,000 classes.
 
-The removal takes seconds, or else minutes, if Postgres reads all of the font's records for each
-glyph.
+It also previews that in 1,000 steps. The removal takes seconds, or else minutes, if Postgres reads
+all of the font's records for each glyph.
 """
 import sys
 

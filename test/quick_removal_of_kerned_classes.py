@@ -1,5 +1,5 @@
 #!/usr/bin/env python3
-"""Has one plan delete 10,000 classes and their records.
+"""Has one removal empty 10,000 classes, in a font whose records are all between classes.
 
 That takes a second or two, or else minutes, if Postgres reads all of the font's records for each
 class.
