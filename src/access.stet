@@ -12,8 +12,8 @@ import server/owned
 import server/row_ids { Id }
 import server/tables
 import server/verbs
-import ./planner
 import ./revisions { Expected }
+import ./schema
 
 // ## Callers
 
@@ -138,7 +138,6 @@ data InFont { font_id: Int }
 
 // Every account works for the one foundry, so there's no membership to check.
 fn find_font(edit tx: Tx, id: Int) -> OpenFont {
-  planner.restrict(edit tx)
   found = error.found(tx.one<Int>("select id from {Fonts.rows()} where id = {id}"))
   OpenFont { id: found, tenant: owned.any_tenant<Font>("{found}") }
 }
@@ -151,6 +150,7 @@ pub OpenFont is verbs.Caller<Bearer> {
   may_write = false
   fn admit(take by: SignedIn<Bearer>, given: InFont, edit tx: Tx) -> OpenFont {
     check_token(edit tx, by)
+    schema.restrict_planner(edit tx)
     find_font(edit tx, given.font_id)
   }
 }
@@ -168,6 +168,7 @@ pub FontChanger is verbs.Caller<Bearer> {
   checks = ["token", "designer", "font"]
   role = Int(Role.designer)
   fn admit(take by: SignedIn<Bearer>, given: ToChange, edit tx: Tx) -> FontChanger {
+    schema.restrict_planner(edit tx)
     open = find_font(edit tx, given.font_id)
     revisions.refuse_other_parameters(given.request)
     expected = given.expected.read()
@@ -237,11 +238,10 @@ Records is tables.OfTenant {
   tenant_column = "font_id"
 }
 
-// Every id is above 0. Saying so lets a statement use the index of a font's pairs.
 pub fn OpenFont.records(self) -> sql.Rows<Records> {
-  Records.readable(@tenant).where("left_id > 0")
+  Records.readable(@tenant).where(schema.by_pair())
 }
 
 pub fn LockedFont.records(self) -> sql.Writable<Records> {
-  Records.writable(@open.tenant).where("left_id > 0")
+  Records.writable(@open.tenant).where(schema.by_pair())
 }

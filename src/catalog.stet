@@ -6,6 +6,7 @@ import ./access { LockedFont, OpenFont }
 import ./grouping { ClassId, GlyphId, Grouping, Party, Side }
 import ./names { Name }
 import ./refusals
+import ./schema
 
 pub data ClassName is Json, Row { side: Side, name: Name }
 
@@ -28,11 +29,7 @@ pub type Catalog {
 
 // Each class that may be created gets a row. store.regroup deletes those that end with no members.
 pub fn for_change(edit tx: Tx, font: LockedFont, needs: Needs) -> Catalog {
-  _ = tx.insert_all(
-    font.classes(),
-    needs.classes,
-    on_conflict: "(font_id, side, name) where name is not null do nothing",
-  )
+  _ = tx.insert_all(font.classes(), needs.classes, on_conflict: schema.keep_existing_class())
   load(edit tx, font.open, needs)
 }
 

@@ -12,6 +12,7 @@ import ./catalog { ClassName }
 import ./grouping { Side }
 import ./names { Name }
 import ./revisions { Expected, FontPage }
+import ./schema
 import ./steps { Merge, Move, NewClass, Split }
 import ./store { Outcome }
 
@@ -37,7 +38,7 @@ fn list_classes(
       array(
         select (select glyph.name from {font.glyphs()} glyph where glyph.id = member.glyph_id)
         from {font.members()} member where member.class_id = class.id order by 1) as glyphs
-    from {font.classes()} class where class.name > '' -- for the index of names
+    from {font.classes()} class where {schema.in_name_order}
     """
   revisions.page(
     edit tx,

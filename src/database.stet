@@ -1,11 +1,11 @@
-// The tables, and the constraints that hold whichever route writes to them.
+// How the tables came to be as they are. To see what they are now, and why, read schema.stet.
 import server/db
 import server/idempotency_sql
 
 pub type Migrations {}
 
 // At startup the server runs any of these that it hasn't run before. To change a table, add a step
-// at the end, and never edit one that has run.
+// at the end and bring schema.stet up to date. Never edit one that has run.
 pub Migrations is db.Schema {
   steps = [
     // Another app has another id, so neither starts on the other's database.
@@ -27,7 +27,6 @@ pub Migrations is db.Schema {
       "create table font (id bigserial primary key, name text not null unique)",
     ),
 
-    // Each foreign key has the font's id in it, so that no row can refer to another font's.
     db.step(
       "create_glyph",
       """
@@ -72,8 +71,6 @@ pub Migrations is db.Schema {
         """,
     ),
 
-    // The generated columns give each id a foreign key of its kind. None of them cascades, so a
-    // glyph or a class can't take a record with it unnoticed.
     db.step(
       "create_kerning_record",
       """
@@ -100,8 +97,6 @@ pub Migrations is db.Schema {
         """,
     ),
 
-    // Statistics say that a font which was imported since they were taken has no rows. Postgres
-    // would then scan the whole font for each row of a join, which takes minutes for a large one.
     db.step(
       "no_statistics_on_font_id",
       """
@@ -113,7 +108,6 @@ pub Migrations is db.Schema {
         """,
     ),
 
-    // A foreign key can't name a constant, so each side is a column that only has one value.
     db.step(
       "add_record_sides",
       """
@@ -137,7 +131,6 @@ pub Migrations is db.Schema {
         """,
     ).ignorable(),
 
-    // The keys above imply these, which would only slow each write.
     db.step(
       "drop_sideless_class_keys",
       """
@@ -147,9 +140,6 @@ pub Migrations is db.Schema {
         """,
     ).ignorable(),
 
-    // If statistics say that fonts are tiny, any index that begins with font_id looks as good as
-    // the primary key. A foreign key that's checked by the wrong one reads the whole font for each
-    // row.
     db.step(
       "index_glyph_by_name",
       "create unique index concurrently if not exists glyph_by_name on glyph (name, font_id)",
@@ -161,8 +151,6 @@ pub Migrations is db.Schema {
     db.step("add_font_revision", "alter table font add revision bigint not null default 0")
       .block_rollback(),
 
-    // One plan can delete thousands of classes. Without font_id in these, the check that a class
-    // has no record left also reads the primary key's entries for the whole font.
     db.step(
       "index_record_by_left_class",
       """
@@ -186,7 +174,6 @@ pub Migrations is db.Schema {
       "drop index concurrently if exists kerning_record_right_class_idx",
     ).ignorable(),
 
-    // The same goes for glyphs, of which one removal can delete thousands.
     db.step(
       "index_record_by_left_glyph",
       """
@@ -210,9 +197,6 @@ pub Migrations is db.Schema {
       "drop index concurrently if exists kerning_record_right_glyph_idx",
     ).ignorable(),
 
-    // Statistics can say that a table is empty, and then all indexes look alike, however they're
-    // ordered. So a foreign key's check mustn't have a choice. Each condition here is true of every
-    // row, but keeps its index from any statement that doesn't compare that column.
     db.step(
       "index_only_glyph_names",
       """
@@ -264,8 +248,7 @@ pub Migrations is db.Schema {
         """,
     ).ignorable(),
 
-    // Those replace these. An older build's `on conflict` needs the old keys, so it mustn't start.
-    // Without a primary key, a table needs a replica identity if it's ever published.
+    // An older build's `on conflict` needs the keys that these drop, so it mustn't start.
     db.step("drop_glyph_by_name", "drop index concurrently if exists glyph_by_name").ignorable(),
     db.step(
       "drop_class_name_key",

@@ -13,6 +13,7 @@ import ./grouping { GlyphId }
 import ./names { Name, max_glyphs }
 import ./refusals
 import ./revisions { Expected, FontPage }
+import ./schema
 import ./steps { Removal }
 import ./store { Outcome }
 
@@ -36,7 +37,7 @@ fn list_glyphs(
       array(
         select (select base.name from {font.glyphs()} base where base.id = part.base_id)
         from {font.components()} part where part.glyph_id = glyph.id order by 1) as components
-    from {font.glyphs()} glyph where glyph.name > '' -- for the index of names
+    from {font.glyphs()} glyph where {schema.in_name_order}
     """
   revisions.page(edit tx, font, expected, same => same.page<Glyph>(glyphs, "name", paging.page()))
 }

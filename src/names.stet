@@ -4,6 +4,7 @@ import server/db { Tx }
 import ./access { OpenFont }
 import ./grouping { ClassId, GlyphId, Party, Side }
 import ./refusals
+import ./schema
 
 pub const max_glyphs = 10_000
 
@@ -24,15 +25,11 @@ pub type PartyName = Text
 data NamedClass is Row { id: ClassId, name: Text }
 data NamedGlyph is Row { id: GlyphId, name: Text }
 
-// For `= any`, Postgres may compare each of the font's names with each of these. So many are
-// joined.
-fn is_one_of(names: Set<Text>) -> sql.Fragment<Name> {
-  if names.size <= 16 { "name = any({names})" } else { "name in (select unnest({names}::text[]))" }
-}
-
 // Has an id for each of `names`, or fails with 404.
 pub fn glyph_ids(edit tx: Tx, font: OpenFont, names: [Text]) -> Map<Text, GlyphId> {
-  rows = tx.all<NamedGlyph>("select id, name from {font.glyphs()} where {is_one_of(Set.of(names))}")
+  rows = tx.all<NamedGlyph>(
+    "select id, name from {font.glyphs()} where {schema.has_name_in(Set.of(names))}"
+  )
   ids = Map.of(rows, row => (copy row.name, row.id))
   if names.first_where(name => not ids.has(name)) is some(name) {
     fail refusals.unknown_glyph(name)
@@ -48,7 +45,7 @@ pub fn glyph_id(edit tx: Tx, font: OpenFont, name: Str) -> GlyphId {
 // Has an id for each of `names`, or fails with 404.
 fn class_ids(edit tx: Tx, font: OpenFont, side: Side, names: [Text]) -> Map<Text, ClassId> {
   rows = tx.all<NamedClass>(
-    "select id, name from {font.classes()} where side = {side} and {is_one_of(Set.of(names))}"
+    "select id, name from {font.classes()} where side = {side} and {schema.has_name_in(Set.of(names))}"
   )
   ids = Map.of(rows, row => (copy row.name, row.id))
   if names.first_where(name => not ids.has(name)) is some(name) {

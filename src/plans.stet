@@ -7,10 +7,10 @@ import server/verbs { Verbs }
 import ./access { LockedFont, OpenFont }
 import ./catalog { Catalog }
 import ./grouping { Grouping }
-import ./planner
 import ./refusals
 import ./reports { Report }
 import ./revisions { Expected }
+import ./schema
 import ./steps { Step }
 import ./store
 
@@ -50,7 +50,7 @@ fn make_plan(font: LockedFont, edit tx: Tx, plan: Plan) -> Report {
 fn preview_plan(font: OpenFont, request: http.Request, expected: Expected, plan: Plan) -> Report {
   revisions.refuse_other_parameters(request)
   (revision, known, before) = db.snapshot(tx => {
-    planner.restrict(edit tx)
+    schema.restrict_planner(edit tx)
     (
       revisions.current(edit tx, font, expected),
       catalog.for_preview(edit tx, font, steps.needs_of(plan.steps)),

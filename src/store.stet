@@ -7,8 +7,8 @@ import server/row
 import ./access { LockedFont, OpenFont }
 import ./grouping { ClassId, GlyphId, Grouping, Membership, Party, Side }
 import ./kerning { Difference, Kerning, Pair, Records, Spacing }
-import ./planner
 import ./reorganize
+import ./schema
 
 pub const max_records = 200_000
 
@@ -86,7 +86,7 @@ pub fn load(edit tx: Tx, font: OpenFont) -> Kerning {
 
 fn load_all_records(edit tx: Tx, font: OpenFont) -> Records {
   records_of(
-    planner.in_stored_order(
+    schema.in_stored_order(
       edit tx,
       same => same.all<RecordRow>("select {pair_columns}, value from {font.records()}"),
     )
@@ -99,7 +99,7 @@ fn load_grouping(edit tx: Tx, font: OpenFont) -> Grouping {
 
 // The records of those of these pairs that have one.
 fn load_records(edit tx: Tx, font: OpenFont, pairs: [Pair]) -> Records {
-  // The limit keeps this from becoming a join, which would read all of the font's records.
+  // The limit keeps this from becoming a join (schema.restrict_planner).
   records_of(tx.all<RecordRow>("""
     select found.* from {table_of(pairs)} wanted, lateral (
       select {pair_columns}, value from {font.records()}
@@ -131,14 +131,10 @@ pub fn page_of_records(
 // Adds or replaces these records, and returns how many the font then has.
 pub fn put_records(edit tx: Tx, font: LockedFont, records: Records) -> Int {
   rows = records.map((pair, value) => RecordRow { pair: PairRow.of(pair), value })
-  _ = tx.insert_all(
-    font.records(),
-    rows,
-    on_conflict: "(left_is_class, left_id, right_is_class, right_id) where left_id is not null do update set value = excluded.value",
-  )
+  _ = tx.insert_all(font.records(), rows, on_conflict: schema.replace_value())
 
   count = row.required(
-    planner.in_stored_order(edit tx, same => same.one<Int>("select count(*) from {font.records()}"))
+    schema.in_stored_order(edit tx, same => same.one<Int>("select count(*) from {font.records()}"))
   )
   if count > max_records { fail too_many_records() }
   count
@@ -156,7 +152,7 @@ pub fn delete_record(edit tx: Tx, font: LockedFont, pair: Pair) -> Bool {
 
 fn delete_records(edit tx: Tx, font: LockedFont, pairs: [Pair]) {
   if pairs.is_empty() { return }
-  _ = planner.in_stored_order(edit tx, same => same.execute_and_count("""
+  _ = schema.in_stored_order(edit tx, same => same.execute_and_count("""
     delete from {font.records()} where ({pair_columns}) in (select * from {table_of(pairs)})
     """))
 }
@@ -259,6 +255,8 @@ fn save(edit tx: Tx, font: LockedFont, regrouped: Regrouped) {
     tx.execute("delete from {font.glyphs()} where id in (select unnest({removed}::bigint[]))")
   }
 
+  // This deletes the classes that have no member. `not exists` would become a join
+  // (schema.restrict_planner), so it asks for a single value, which needs the limit.
   tx.execute("""
     delete from {font.classes()}
     where (select 1 from {font.members()} member where member.class_id = kerning_class.id limit 1) is null
