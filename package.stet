@@ -10,7 +10,7 @@ limits src/main.stet
   only src/access may use owned.any_tenant
   nobody may use db.unchecked
 
-  // A route takes one of src/access's callers, which check its token again after any wait.
+  // A route takes one of this program's own callers, which check its token again after any wait.
   nobody may use http.SignedIn.admit, http.Staff.admit
 
   // A glyph can only change its class through store.regroup, which keeps every pair's spacing.
@@ -19,5 +19,7 @@ limits src/main.stet
   // A reorganization's handler can't write records of its own, which no proof would cover.
   only src/records may use src/store.put_records, src/store.delete_record
 
-  // A route can only change a font through revisions.change, which raises its revision.
-  only src/revisions may use src/access.FontChanger.font, src/access.FontChanger.row
+  // A route can only change a font through changes.add_route, which raises its revision.
+  only src/changes may use src/access.find_font, src/access.lock_and_check_token
+  only src/changes may use src/revisions.raise
+  only src/revisions may use src/access.LockedFont.row

@@ -12,7 +12,6 @@ import server/owned
 import server/row_ids { Id }
 import server/tables
 import server/verbs
-import ./revisions { Expected }
 import ./schema
 
 // ## Callers
@@ -128,7 +127,7 @@ pub fn writable_fonts(_: Designer) -> sql.Writable<Fonts, sql.Everyone> { Fonts.
 
 // ## One font's rows
 // A handler for a path under /fonts/:font_id takes an OpenFont to read, or a LockedFont to write.
-// One that writes is added with revisions.change.
+// One that writes is added with changes.add_route.
 
 // Each font is a tenant, so the library keeps a statement to one font's rows.
 pub type Font {}
@@ -137,7 +136,7 @@ pub Font is auth.TenantKind { name = "font" }
 data InFont { font_id: Int }
 
 // Every account works for the one foundry, so there's no membership to check.
-fn find_font(edit tx: Tx, id: Int) -> OpenFont {
+pub fn find_font(edit tx: Tx, id: Int) -> OpenFont {
   found = error.found(tx.one<Int>("select id from {Fonts.rows()} where id = {id}"))
   OpenFont { id: found, tenant: owned.any_tenant<Font>("{found}") }
 }
@@ -159,30 +158,16 @@ pub OpenFont is verbs.Caller<Bearer> {
 // a handler has read is still true when it commits.
 pub check LockedFont { pub readonly open: OpenFont }
 
-pub data ToChange { font_id: Int, request: http.Request, expected: http.Later<Expected> }
-
-// A designer who has a font's lock. Only revisions.change may turn one into a LockedFont.
-pub check FontChanger { open: OpenFont, pub readonly expected: Expected }
-
-pub FontChanger is verbs.Caller<Bearer> {
-  checks = ["token", "designer", "font"]
-  role = Int(Role.designer)
-  fn admit(take by: SignedIn<Bearer>, given: ToChange, edit tx: Tx) -> FontChanger {
-    schema.restrict_planner(edit tx)
-    open = find_font(edit tx, given.font_id)
-    revisions.refuse_other_parameters(given.request)
-    expected = given.expected.read()
-    tx.lock(open.tenant)
-    check_token(edit tx, by)
-    FontChanger { open, expected }
-  }
+// Waits for any other change to the font. The token may have been replaced by then.
+pub fn lock_and_check_token(edit tx: Tx, take open: OpenFont, by: SignedIn<Bearer>) -> LockedFont {
+  tx.lock(open.tenant)
+  check_token(edit tx, by)
+  LockedFont { open }
 }
-
-pub fn FontChanger.font(self) -> LockedFont { LockedFont { open: @open } }
 
 pub fn OpenFont.row(self) -> sql.Rows<Fonts> { Fonts.rows().where("id = {@id}").read_only() }
 
-pub fn FontChanger.row(self) -> sql.Writable<Fonts, sql.Everyone> {
+pub fn LockedFont.row(self) -> sql.Writable<Fonts, sql.Everyone> {
   Fonts.rows().where("id = {@open.id}")
 }
 

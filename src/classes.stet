@@ -9,6 +9,7 @@ import server/owned
 import server/verbs { Verbs }
 import ./access { LockedFont, OpenFont }
 import ./catalog { ClassName }
+import ./changes
 import ./grouping { Side }
 import ./names { Name }
 import ./revisions { Expected, FontPage }
@@ -18,11 +19,11 @@ import ./store { Outcome }
 
 pub fn add_routes(edit router: http.Router<access.Bearer>) {
   router.query("GET /fonts/:font_id/classes", list_classes)
-  revisions.change(edit router, "POST /fonts/:font_id/classes", create_class)
-  revisions.change(edit router, "DELETE /fonts/:font_id/classes/:side/:name", delete_class)
-  revisions.change(edit router, "POST /fonts/:font_id/merges", merge_classes)
-  revisions.change(edit router, "POST /fonts/:font_id/splits", split_class)
-  revisions.change(edit router, "POST /fonts/:font_id/moves", move_glyphs)
+  changes.add_route(edit router, "POST /fonts/:font_id/classes", create_class)
+  changes.add_route(edit router, "DELETE /fonts/:font_id/classes/:side/:name", delete_class)
+  changes.add_route(edit router, "POST /fonts/:font_id/merges", merge_classes)
+  changes.add_route(edit router, "POST /fonts/:font_id/splits", split_class)
+  changes.add_route(edit router, "POST /fonts/:font_id/moves", move_glyphs)
 }
 
 data Class is Json, Row { side: Side, name: Text, glyphs: List<Text> }

@@ -9,6 +9,7 @@ import server/owned
 import server/row
 import server/verbs { Verbs }
 import ./access { LockedFont, OpenFont }
+import ./changes
 import ./grouping { GlyphId }
 import ./names { Name, max_glyphs }
 import ./refusals
@@ -19,9 +20,9 @@ import ./store { Outcome }
 
 pub fn add_routes(edit router: http.Router<access.Bearer>) {
   router.query("GET /fonts/:font_id/glyphs", list_glyphs)
-  revisions.change(edit router, "POST /fonts/:font_id/glyphs", add_glyphs)
-  revisions.change(edit router, "PUT /fonts/:font_id/glyphs/:name/components", replace_components)
-  revisions.change(edit router, "POST /fonts/:font_id/removals", remove_glyphs)
+  changes.add_route(edit router, "POST /fonts/:font_id/glyphs", add_glyphs)
+  changes.add_route(edit router, "PUT /fonts/:font_id/glyphs/:name/components", replace_components)
+  changes.add_route(edit router, "POST /fonts/:font_id/removals", remove_glyphs)
 }
 
 data Glyph is Json, Row { name: Text, components: List<Text> }

@@ -6,6 +6,7 @@ import server/http
 import server/verbs { Verbs }
 import ./access { LockedFont, OpenFont }
 import ./catalog { Catalog }
+import ./changes
 import ./grouping { Grouping }
 import ./refusals
 import ./reports { Report }
@@ -15,7 +16,7 @@ import ./steps { Step }
 import ./store
 
 pub fn add_routes(edit router: http.Router<access.Bearer>) {
-  revisions.change(edit router, "POST /fonts/:font_id/plans", make_plan)
+  changes.add_route(edit router, "POST /fonts/:font_id/plans", make_plan)
   router.read("POST /fonts/:font_id/previews", preview_plan)
 }
 
@@ -36,13 +37,7 @@ fn make_plan(font: LockedFont, edit tx: Tx, plan: Plan) -> Report {
 
   known = catalog.for_change(edit tx, font, steps.needs_of(plan.steps))
   regrouped = store.regroup(edit tx, font, grouping => plan.apply(edit grouping, known))
-
-  // revisions.change raises the revision once this has returned.
-  Report.of(
-    regrouped,
-    known,
-    revisions.current(edit tx, font.open, Expected { revision: none }) + 1,
-  )
+  Report.of(regrouped, known, revisions.after_change(edit tx, font))
 }
 
 // It only holds a connection while it loads, and works on another thread, so that a reviewer's long
@@ -51,8 +46,10 @@ fn preview_plan(font: OpenFont, request: http.Request, expected: Expected, plan:
   revisions.refuse_other_parameters(request)
   (revision, known, before) = db.snapshot(tx => {
     schema.restrict_planner(edit tx)
+    current = revisions.current(edit tx, font)
+    expected.check(current)
     (
-      revisions.current(edit tx, font, expected),
+      current,
       catalog.for_preview(edit tx, font, steps.needs_of(plan.steps)),
       store.load(edit tx, font),
     )

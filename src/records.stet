@@ -6,6 +6,7 @@ import server/http
 import server/owned
 import server/verbs { Verbs }
 import ./access { LockedFont, OpenFont }
+import ./changes
 import ./kerning { Pair, Records, Spacing }
 import ./names { Name, PartyName }
 import ./revisions { Expected, FontPage }
@@ -14,8 +15,8 @@ import ./store { max_records }
 pub fn add_routes(edit router: http.Router<access.Bearer>) {
   router.query("GET /fonts/:font_id/spacing", look_up)
   router.query("GET /fonts/:font_id/records", list_records)
-  revisions.change(edit router, "POST /fonts/:font_id/records", write_records)
-  revisions.change(edit router, "DELETE /fonts/:font_id/records/:left/:right", delete_record)
+  changes.add_route(edit router, "POST /fonts/:font_id/records", write_records)
+  changes.add_route(edit router, "DELETE /fonts/:font_id/records/:left/:right", delete_record)
 }
 
 data Record is Json { left: PartyName, right: PartyName, value: Spacing }
@@ -45,7 +46,7 @@ fn look_up(font: OpenFont, edit tx: Tx, asked: GlyphPair, expected: Expected) ->
   claim if succeeds and result.decided_by is none { result.overridden.is_empty() }
 
   // A query sees one snapshot, so the font stays at this revision.
-  if expected.revision is not none { _ = revisions.current(edit tx, font, expected) }
+  revisions.check(edit tx, font, expected)
   ids = names.glyph_ids(edit tx, font, [asked.left, asked.right])
   (left, right) = (ids[asked.left], ids[asked.right])
   found = store.load_pair(edit tx, font, left, right)

@@ -5,38 +5,23 @@ import json { Json }
 import url
 import server/db { Page, Tx }
 import server/http
-import server/marks
 import server/row
-import server/row_ids
-import server/verbs
-import ./access { Bearer, FontChanger, LockedFont, OpenFont }
-import ./turns
+import ./access { LockedFont, OpenFont }
 
-// Adds a route that changes a font. The revision is saved in the handler's transaction, so it stays
-// as it was if that fails, or if the request is a repeat and the handler isn't run.
-pub inline fn change<A: record of http.Input, R: Owned + row_ids.Searchable + verbs.Outcome of db.Recorded>(
-  edit router: http.Router<Bearer>,
-  route: turns.Route<A>,
-  handler: pure fn(
-    LockedFont,
-    edit Tx,
-    ..A,
-  ) -> R fails error.Error | json.Error allowing marks.InTx,
-) {
-  from handler
+// ## Reading and raising it
 
-  turns.change(edit router, route, (changer: FontChanger, edit tx: Tx, ..inputs) => {
-    font = changer.font()
-
-    // The lock keeps the font at this revision. `admit` can't do this, since it runs for repeats.
-    if changer.expected.revision is not none { _ = current(edit tx, font.open, changer.expected) }
-    reply = handler(font, edit tx, ..inputs)
-
-    // This comes last, since a request to add a font of the same name has to wait for the row.
-    tx.must_change("update {changer.row()} set revision = revision + 1")
-    reply
-  })
+pub fn current(edit tx: Tx, font: OpenFont) -> Int {
+  row.required(tx.one<Int>("select revision from {font.row()}"))
 }
+
+// The revision that the font will have once the change that has its lock is saved.
+pub fn after_change(edit tx: Tx, font: LockedFont) -> Int { current(edit tx, font.open) + 1 }
+
+pub fn raise(edit tx: Tx, font: LockedFont) {
+  tx.must_change("update {font.row()} set revision = revision + 1")
+}
+
+// ## Checking it
 
 // It's text, since a whole number that's too large for an Int is still just another revision.
 type WholeNumber = Text
@@ -55,17 +40,25 @@ pub fn refuse_other_parameters(request: http.Request) {
   )
 }
 
-// Returns the font's revision, or fails with 409 if the client expects another.
-pub fn current(edit tx: Tx, font: OpenFont, expected: Expected) -> Int {
-  claim if succeeds and expected.revision is some(number) { number.to_int() == result }
+// Fails with 409 if the client expects another revision.
+pub fn Expected.check(self, revision: Int) {
+  claim if succeeds and @revision is some(number) { number.to_int() == revision }
 
-  revision = row.required(tx.one<Int>("select revision from {font.row()}"))
-  if expected.revision is some(number) and number.to_int() != revision {
+  if @revision is some(number) and number.to_int() != revision {
     fail error.conflict("The font isn't at that revision.", code: "font_changed")
   }
-
-  revision
 }
+
+// The same, for a request with no other use for the revision. That's only read if one is expected.
+pub fn check(edit tx: Tx, font: OpenFont, expected: Expected) {
+  claim if succeeds and expected.revision is some(number) {
+    last current returned revision and number.to_int() == revision
+  }
+
+  if expected.revision is not none { expected.check(current(edit tx, font)) }
+}
+
+// ## Pages
 
 pub data FontPage<T> { items: List<T>, next: Text?, revision: Int }
 pub FontPage<T: Json> is Json
@@ -78,7 +71,10 @@ pub fn page<T>(
   expected: Expected,
   read_page: fn(edit Tx) -> Page<T> fails error.Error,
 ) -> FontPage<T> {
-  revision = current(edit tx, font, expected)
+  claim if succeeds and expected.revision is some(number) { number.to_int() == result.revision }
+
+  revision = current(edit tx, font)
+  expected.check(revision)
   Page { items, next } = read_page(edit tx)
   FontPage { items, next, revision }
 }
