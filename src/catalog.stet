@@ -10,13 +10,12 @@ import ./schema
 
 pub data ClassName is Json, Row { side: Side, name: Name }
 
-// The classes that some steps may create, and the glyphs that they may remove. A removal that names
-// a class may remove any glyph, since its members aren't known until that step is reached.
-pub data Needs {
-  classes: List<ClassName> = [],
-  removed: Set<Text> = Set(),
-  may_remove_any: Bool = false,
-}
+// The classes that some steps may create, and the glyphs that they may remove.
+pub data Needs { classes: List<ClassName> = [], removable: Removable = :only(Set()) }
+
+// A removal that names a class may remove any glyph, since its members aren't known until that step
+// is reached.
+pub type Removable = only(Set<Text>) | any
 
 // It doesn't change as steps are taken, so a name has one id whatever happens to its class. It's
 // the grouping that says what exists: a glyph that's still in it, and a class that has a member.
@@ -58,10 +57,9 @@ fn load(edit tx: Tx, font: OpenFont, needs: Needs) -> Catalog {
     known.add_class(row.class, row.id)
   }
 
-  bases = if needs.may_remove_any {
-    known.glyphs.values()
-  } else {
-    needs.removed.filter_map(name => known.glyphs.get(name))
+  bases = match needs.removable {
+    :only(named) => named.filter_map(name => known.glyphs.get(name))
+    :any => known.glyphs.values()
   }
 
   if bases.is_empty() { return known }

@@ -14,7 +14,7 @@ import ./grouping { Side }
 import ./names { Name }
 import ./revisions { Expected, FontPage }
 import ./schema
-import ./steps { Merge, Move, NewClass, Split }
+import ./steps { Merge, Move, NewClass, Split, WholeMove }
 import ./store { Outcome }
 
 pub fn add_routes(edit router: http.Router<access.Bearer>) {
@@ -67,7 +67,8 @@ fn split_class(font: LockedFont, edit tx: Tx, split: Split) -> Outcome {
   steps.make(edit tx, font, :split(split))
 }
 
+// It doesn't take a WholeMove, since this route refuses a wrong revision before a missing `to`.
 fn move_glyphs(font: LockedFont, edit tx: Tx, move: Move) -> Outcome {
-  _ = error.check_field("to", move.to, "must be a class's name, or null")
-  steps.make(edit tx, font, :move(move))
+  whole = error.check_field("to", WholeMove.of(move), "must be a class's name, or null")
+  steps.make(edit tx, font, :move(whole))
 }

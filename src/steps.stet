@@ -28,9 +28,11 @@ pub data Merge is Json { side: Side, classes: Names, into: Name }
 // The glyphs leave their class for a new one. If they're all of its members, that renames it.
 pub data Split is Json { side: Side, class: Name, glyphs: Names, into: Name }
 
-// A null `to` means no class. It has to be sent, so that a slip doesn't empty a class.
+// A move as it's sent, whose `to` may be missing, null or a name. A null means no class.
 pub data Move is Json { side: Side, glyphs: Names, to: Name?? }
-type WholeMove = Move where it.to is not none, "must have `to`, which is a class's name or null"
+
+// Only one that has its `to` can be a step, so that a slip doesn't empty a class.
+pub type WholeMove = Move where it.to is not none, "must have `to`, which is a class's name or null"
 
 // Deletes `glyphs` and every member of `classes` at once, so a letter can go along with the
 // accented characters that are built from it.
@@ -54,9 +56,10 @@ pub fn needs_of(steps: [Step]) -> catalog.Needs {
       :create(new) => needs.classes.push(ClassName { side: new.side, name: new.name })
       :merge(merge) => needs.classes.push(ClassName { side: merge.side, name: merge.into })
       :split(split) => needs.classes.push(ClassName { side: split.side, name: split.into })
-      :remove(removal) => {
-        for name in (removal.glyphs else []) { needs.removed.add(name) }
-        if removal.classes is not none { needs.may_remove_any = true }
+      :remove(removal) => if removal.classes is not none {
+        needs.removable = :any
+      } else if edit needs.removable is :only(named) {
+        for name in (removal.glyphs else []) { named.add(name) }
       }
       :delete(_) | :move(_) => {}
     }
@@ -121,9 +124,8 @@ fn Split.apply(self, edit grouping: Grouping, known: Catalog) {
   grouping.assign(@side, glyphs, into)
 }
 
-fn Move.apply(self, edit grouping: Grouping, known: Catalog) {
-  to = @to else panic("a step has a WholeMove")
-  class = to.map(name => known.class_ids(grouping, @side, [name])[0])
+fn WholeMove.apply(self, edit grouping: Grouping, known: Catalog) {
+  class = if @to is some(some(name)) { known.class_ids(grouping, @side, [name])[0] } else { none }
   grouping.assign(@side, known.glyph_ids(grouping, @glyphs), class)
 }
 
