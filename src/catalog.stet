@@ -4,7 +4,7 @@ import sql { Row }
 import server/db { Tx }
 import ./access { LockedFont, OpenFont }
 import ./grouping { ClassId, GlyphId, Grouping, Party, Side }
-import ./names { Name }
+import ./names { Name, Named, party_name_of_class }
 import ./refusals
 import ./schema
 
@@ -42,13 +42,14 @@ pub fn for_preview(edit tx: Tx, font: OpenFont, needs: Needs) -> Catalog {
   known
 }
 
-data GlyphRow is Row { id: GlyphId, name: Text }
 data ClassRow is Row { id: ClassId, class: ClassName }
-data ComponentRow is Row { glyph_id: GlyphId, base_id: GlyphId }
+
+// A glyph, and one that it's built from.
+pub data ComponentRow is Row { glyph_id: GlyphId, base_id: GlyphId }
 
 fn load(edit tx: Tx, font: OpenFont, needs: Needs) -> Catalog {
   var known = Catalog {}
-  for row in tx.all<GlyphRow>("select id, name from {font.glyphs()}") {
+  for row in tx.all<Named<GlyphId>>("select id, name from {font.glyphs()}") {
     known.glyphs[row.name] = row.id
     known.names[:glyph(row.id)] = row.name
   }
@@ -76,11 +77,16 @@ fn load(edit tx: Tx, font: OpenFont, needs: Needs) -> Catalog {
 
 fn Catalog.add_class(edit self, class: ClassName, id: ClassId) {
   @classes[class] = id
-  @names[:class(id)] = "@{class.name}"
+  @names[:class(id)] = party_name_of_class(class.name)
 }
 
 // What a record calls this glyph or class.
 pub fn Catalog.name_of(self, party: Party) -> Str { @names[party] }
+
+// The side and the name of each of these classes, in no particular order.
+pub fn Catalog.class_names(self, wanted: Set<ClassId>) -> List<(ClassId, ClassName)> {
+  @classes.filter_map((class, id) => if wanted.has(id) { (id, class) } else { none })
+}
 
 // The glyphs that were built directly from one that may be removed. Some may have gone since.
 pub fn Catalog.built_from(self, base: GlyphId) -> [GlyphId] { @accented.get(base) else return [] }

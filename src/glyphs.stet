@@ -9,6 +9,7 @@ import server/owned
 import server/row
 import server/verbs { Verbs }
 import ./access { LockedFont, OpenFont }
+import ./catalog { ComponentRow }
 import ./changes
 import ./grouping { GlyphId }
 import ./names { Name, max_glyphs }
@@ -50,7 +51,7 @@ type NewGlyphs = List<NewGlyph> where it.size <= max_glyphs, "must have at most 
 
 data Addition is Json { glyphs: NewGlyphs }
 data GlyphCount is Json { glyphs: Int }
-data GlyphRow is Row { name: Text }
+data NameRow is Row { name: Text }
 
 // The glyphs may be in any order, so a component can come after what's built from it.
 fn add_glyphs(font: LockedFont, edit tx: Tx, addition: Addition) -> Created<GlyphCount> {
@@ -65,7 +66,7 @@ fn add_glyphs(font: LockedFont, edit tx: Tx, addition: Addition) -> Created<Glyp
     fail error.conflict("A font can have at most {max_glyphs} glyphs.", code: "too_many_glyphs")
   }
 
-  rows = addition.glyphs.map(glyph => GlyphRow { name: glyph.name })
+  rows = addition.glyphs.map(glyph => NameRow { name: glyph.name })
   _ = tx.insert_all(font.glyphs(), rows)
   add_components(edit tx, font, addition.glyphs)
   Created(GlyphCount { glyphs: taken.size })
@@ -75,12 +76,10 @@ data NewComponents is Json { components: Components }
 
 // An empty list decomposes the glyph, which frees the letters that it was built from.
 fn replace_components(font: LockedFont, edit tx: Tx, name: Name, new: NewComponents) {
-  id = names.glyph_id(edit tx, font.open, name)
+  id = names.find_glyphs(edit tx, font.open, [name])[name]
   tx.execute("delete from {font.components()} where glyph_id = {id}")
   add_components(edit tx, font, [NewGlyph { name, components: new.components }])
 }
-
-data ComponentRow is Row { glyph_id: GlyphId, base_id: GlyphId }
 
 fn add_components(edit tx: Tx, font: LockedFont, glyphs: [NewGlyph]) {
   var mentioned = List<Text>()
@@ -89,7 +88,7 @@ fn add_components(edit tx: Tx, font: LockedFont, glyphs: [NewGlyph]) {
     for base in glyph.components { mentioned.push(base) }
   }
 
-  ids = names.glyph_ids(edit tx, font.open, mentioned)
+  ids = names.find_glyphs(edit tx, font.open, mentioned)
   var rows = List<ComponentRow>()
   for glyph in glyphs {
     for base in Set.of(glyph.components) {

@@ -1,4 +1,6 @@
-// Callers know glyphs and classes by their names, and the rest of the program by their ids.
+// Callers know glyphs and classes by their names, and the rest of the program by their ids. This
+// asks the database for some of them. catalog.stet has all of a font's in memory, for trying steps.
+import error
 import sql { Row }
 import server/db { Tx }
 import ./access { OpenFont }
@@ -22,43 +24,41 @@ pub type Names = List<Name> where 1 <= it.size <= max_glyphs, "must have 1 to 10
 pub type PartyName = Text
   where is_name(it.trim_prefix("@")), "must be a glyph's name, or @ and a class's"
 
-data NamedClass is Row { id: ClassId, name: Text }
-data NamedGlyph is Row { id: GlyphId, name: Text }
+pub fn party_name_of_class(class: Str) -> Text { "@{class}" }
 
-// Has an id for each of `names`, or fails with 404.
-pub fn glyph_ids(edit tx: Tx, font: OpenFont, names: [Text]) -> Map<Text, GlyphId> {
-  rows = tx.all<NamedGlyph>(
+pub data Named<Id> { id: Id, name: Text }
+pub Named<Id: Row> is Row
+
+// These have an id for each of `names`, or fail with 404.
+pub fn find_glyphs(edit tx: Tx, font: OpenFont, names: [Text]) -> Map<Text, GlyphId> {
+  rows = tx.all<Named<GlyphId>>(
     "select id, name from {font.glyphs()} where {schema.has_name_in(Set.of(names))}"
   )
-  ids = Map.of(rows, row => (copy row.name, row.id))
-  if names.first_where(name => not ids.has(name)) is some(name) {
-    fail refusals.unknown_glyph(name)
-  }
-
-  ids
+  ids_of(names, rows, refusals.unknown_glyph)
 }
 
-pub fn glyph_id(edit tx: Tx, font: OpenFont, name: Str) -> GlyphId {
-  glyph_ids(edit tx, font, [copy name])[name]
-}
-
-// Has an id for each of `names`, or fails with 404.
-fn class_ids(edit tx: Tx, font: OpenFont, side: Side, names: [Text]) -> Map<Text, ClassId> {
-  rows = tx.all<NamedClass>(
+fn find_classes(edit tx: Tx, font: OpenFont, side: Side, names: [Text]) -> Map<Text, ClassId> {
+  rows = tx.all<Named<ClassId>>(
     "select id, name from {font.classes()} where side = {side} and {schema.has_name_in(Set.of(names))}"
   )
-  ids = Map.of(rows, row => (copy row.name, row.id))
-  if names.first_where(name => not ids.has(name)) is some(name) {
-    fail refusals.unknown_class(name)
-  }
+  ids_of(names, rows, refusals.unknown_class)
+}
 
+// Refuses the first of `names` that has no row.
+fn ids_of<Id: Plain>(
+  names: [Text],
+  rows: [Named<Id>],
+  refusal: fn(Str) -> error.Error,
+) -> Map<Text, Id> {
+  ids = Map.of(rows, row => (copy row.name, row.id))
+  if names.first_where(name => not ids.has(name)) is some(name) { fail refusal(name) }
   ids
 }
 
 // The party for each of `names`, in the same order. Fails with 404 if one is unknown.
 pub fn parties(edit tx: Tx, font: OpenFont, side: Side, names: [Text]) -> List<Party> {
-  glyphs = glyph_ids(edit tx, font, names.filter(name => not name.starts_with("@")))
-  classes = class_ids(
+  glyphs = find_glyphs(edit tx, font, names.filter(name => not name.starts_with("@")))
+  classes = find_classes(
     edit tx,
     font,
     side,
@@ -83,18 +83,18 @@ pub fn party_names(edit tx: Tx, font: OpenFont, wanted: [Party]) -> Map<Party, T
     }
   }
 
-  named_glyphs = tx.all<NamedGlyph>("""
+  named_glyphs = tx.all<Named<GlyphId>>("""
     select wanted.id, (select name from {font.glyphs()} where id = wanted.id)
     from unnest({glyphs}::bigint[]) wanted (id)
     """)
-  named_classes = tx.all<NamedClass>("""
+  named_classes = tx.all<Named<ClassId>>("""
     select wanted.id, (select name from {font.classes()} where id = wanted.id)
     from unnest({classes}::bigint[]) wanted (id)
     """)
 
   var names = Map<Party, Text>()
   for row in named_glyphs { names[:glyph(row.id)] = row.name }
-  for row in named_classes { names[:class(row.id)] = "@{row.name}" }
+  for row in named_classes { names[:class(row.id)] = party_name_of_class(row.name) }
   names
 }
 

@@ -47,7 +47,7 @@ fn look_up(font: OpenFont, edit tx: Tx, asked: GlyphPair, expected: Expected) ->
 
   // A query sees one snapshot, so the font stays at this revision.
   revisions.check(edit tx, font, expected)
-  ids = names.glyph_ids(edit tx, font, [asked.left, asked.right])
+  ids = names.find_glyphs(edit tx, font, [asked.left, asked.right])
   (left, right) = (ids[asked.left], ids[asked.right])
   found = store.load_pair(edit tx, font, left, right)
   spacing = found.spacing(left, right)

@@ -54,11 +54,11 @@ fn class_changes(side: Side, from: Grouping, to: Grouping, known: Catalog) -> Li
   }
 
   members = to.parties(side)
-  changed
-    .map(class => ClassChange {
+  known.class_names(changed)
+    .map(((id, class)) => ClassChange {
       side,
-      name: known.name_of(:class(class)).trim_prefix("@"),
-      glyphs: (members.get(:class(class)) else [])
+      name: class.name,
+      glyphs: (members.get(:class(id)) else [])
         .map(glyph => Text(known.name_of(:glyph(glyph))))
         .sorted(),
     })

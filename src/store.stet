@@ -18,9 +18,9 @@ fn too_many_records() -> error.Error {
 
 // ## Rows
 
-data GlyphRow is Row { id: GlyphId, left_class: ClassId?, right_class: ClassId? }
+data MembershipRow is Row { id: GlyphId, left_class: ClassId?, right_class: ClassId? }
 
-fn glyph_rows(font: OpenFont) -> sql.Rows<GlyphRow> {
+fn membership_rows(font: OpenFont) -> sql.Rows<MembershipRow> {
   """
     select glyph.id,
       (select class_id from {font.members()} where glyph_id = glyph.id and side = 'left') as left_class,
@@ -29,7 +29,7 @@ fn glyph_rows(font: OpenFont) -> sql.Rows<GlyphRow> {
     """
 }
 
-fn grouping_of(rows: [GlyphRow]) -> Grouping {
+fn grouping_of(rows: [MembershipRow]) -> Grouping {
   Grouping {
     glyphs: Map.of(
       rows,
@@ -94,7 +94,7 @@ fn load_all_records(edit tx: Tx, font: OpenFont) -> Records {
 }
 
 fn load_grouping(edit tx: Tx, font: OpenFont) -> Grouping {
-  grouping_of(tx.all<GlyphRow>("select * from {glyph_rows(font)}"))
+  grouping_of(tx.all<MembershipRow>("select * from {membership_rows(font)}"))
 }
 
 // The records of those of these pairs that have one.
@@ -110,8 +110,9 @@ fn load_records(edit tx: Tx, font: OpenFont, pairs: [Pair]) -> Records {
 
 // Just these two glyphs, and the records that apply to them as a pair.
 pub fn load_pair(edit tx: Tx, font: OpenFont, left: GlyphId, right: GlyphId) -> Kerning {
-  grouping =
-    grouping_of(tx.all<GlyphRow>("select * from {glyph_rows(font)} where id in ({left}, {right})"))
+  grouping = grouping_of(
+    tx.all<MembershipRow>("select * from {membership_rows(font)} where id in ({left}, {right})")
+  )
   pairs = kerning.candidates(grouping, left, right).filter_map(candidate => candidate)
   Kerning { grouping, records: load_records(edit tx, font, pairs) }
 }
@@ -271,7 +272,7 @@ fn save(edit tx: Tx, font: LockedFont, regrouped: Regrouped) {
   if not is_saved { fail error.other("a font wasn't saved as it was worked out") }
 }
 
-data MemberRow is Row { glyph_id: GlyphId, side: Side, class_id: ClassId }
+data ClassMemberRow is Row { glyph_id: GlyphId, side: Side, class_id: ClassId }
 
 fn save_members(edit tx: Tx, font: LockedFont, side: Side, before: Grouping, after: Grouping) {
   moved = before.glyphs.keys()
@@ -279,7 +280,7 @@ fn save_members(edit tx: Tx, font: LockedFont, side: Side, before: Grouping, aft
   if moved.is_empty() { return }
 
   tx.execute("delete from {font.members()} where side = {side} and glyph_id = any({moved})")
-  rows = moved.filter_map(glyph => MemberRow {
+  rows = moved.filter_map(glyph => ClassMemberRow {
     glyph_id: glyph,
     side,
     class_id: try after.class_of(side, glyph),
