@@ -8,6 +8,7 @@ import ./access { LockedFont, OpenFont }
 import ./catalog { Catalog }
 import ./changes
 import ./grouping { Grouping }
+import ./kerning { Kerning }
 import ./refusals
 import ./reports { Report }
 import ./revisions { Expected }
@@ -44,20 +45,26 @@ fn make_plan(font: LockedFont, edit tx: Tx, plan: Plan) -> Report {
 // preview holds up nobody.
 fn preview_plan(font: OpenFont, request: http.Request, expected: Expected, plan: Plan) -> Report {
   revisions.refuse_other_parameters(request)
-  (revision, known, before) = db.snapshot(tx => {
-    schema.restrict_planner(edit tx)
-    current = revisions.current(edit tx, font)
-    expected.check(current)
-    (
-      current,
-      catalog.for_preview(edit tx, font, steps.needs_of(plan.steps)),
-      store.load(edit tx, font),
-    )
-  })
-
+  (revision, known, before) = db.snapshot(tx => load_for_preview(edit tx, font, expected, plan))
   request.compute(() => {
     var grouping = copy before.grouping
     plan.apply(edit grouping, known)
     Report.of(store.work_out(before, grouping), known, revision)
   })
+}
+
+// Returns the font's revision, with its names and its kerning at that revision.
+fn load_for_preview(
+  edit tx: Tx,
+  font: OpenFont,
+  expected: Expected,
+  plan: Plan,
+) -> (Int, Catalog, Kerning) {
+  claim if succeeds and expected.revision is some(number) { number.to_int() == result.0 }
+
+  schema.restrict_planner(edit tx)
+  revision = revisions.current(edit tx, font)
+  expected.check(revision)
+  known = catalog.for_preview(edit tx, font, steps.needs_of(plan.steps))
+  (revision, known, store.load(edit tx, font))
 }
